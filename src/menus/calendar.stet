@@ -114,6 +114,14 @@ pub fn Calendar.periods(self, slots: [Int], per: Per, user: Str) -> List<Period>
     }
   }
 
+  @split(slots, per)
+}
+
+pub fn Calendar.meals(self) -> List<Period> {
+  @split(List.filled_by(@places.size, slot => slot), :meal)
+}
+
+fn Calendar.split(self, slots: [Int], per: Per) -> List<Period> {
   var by_name = Map<Text, List<Int>>()
   for slot in slots {
     place = @places[slot]
