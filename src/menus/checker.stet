@@ -4,7 +4,10 @@ import ./problem {
   serves, solves, sum_over,
 }
 
-pub type Breach = too_little(sum: Int) | too_much(sum: Int) | too_close(List<ClosePair>)
+pub type Breach =
+  | too_little(sum: Int, least: Int)
+  | too_much(sum: Int, most: Int)
+  | too_close(List<ClosePair>)
 
 // Two servings in a row. `second` is in the next cycle if the pair wraps.
 pub data ClosePair { first: Slot, second: Slot, days_apart: Int, wraps: Bool }
@@ -59,8 +62,8 @@ fn total_breach(total: Total, menu: [Int]) -> Breach? {
     sum += total.amounts.value[menu[slot]]
   }
 
-  if total.at_least is some(least) and sum < least { return :too_little(sum) }
-  if total.at_most is some(most) and sum > most { return :too_much(sum) }
+  if total.at_least is some(least) and sum < least { return :too_little(sum, least) }
+  if total.at_most is some(most) and sum > most { return :too_much(sum, most) }
   none
 }
 

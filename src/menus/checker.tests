@@ -32,8 +32,8 @@ test "a single serving comes round again after a whole cycle" {
 
 test "a total may equal its bounds" {
   expect find_breach(fish_total(10, 10), [fish, 0, fish]) is none
-  expect find_breach(fish_total(11, none), [fish, 0, fish]) == :too_little(10)
-  expect find_breach(fish_total(none, 9), [fish, 0, fish]) == :too_much(10)
+  expect find_breach(fish_total(11, none), [fish, 0, fish]) == :too_little(10, 11)
+  expect find_breach(fish_total(none, 9), [fish, 0, fish]) == :too_much(10, 9)
 }
 
 test "a solution fills each slot from its choices, and keeps every rule" {

@@ -1,7 +1,7 @@
 // The dishes that a cafeteria can cook, what's in them, and how a rule picks some out.
 import json { Json }
 import ./mistake { Mistake, check_declared }
-import ./pantry { Amount, Food, Ingredients, Pantry, Recipe, is_safe }
+import ./pantry { Amount, Food, Ingredients, Pantry, Recipe, check_food_names, is_safe }
 import ./quantity { Quantity }
 
 // An empty list is refused, since it could as well mean "any" as "none".
@@ -58,7 +58,7 @@ pub fn Kitchen.new(
   var entries = List<Entry>()
   for name, dish in dishes {
     user = "the dish \"{name}\""
-    dish.food().check_names(pantry.parts_first, vocabulary.allergens, user)
+    check_food_names(dish.food(), pantry.parts_first, vocabulary.allergens, user)
     check_declared(dish.tags, vocabulary.tags, "tag", user)
     check_declared(dish.equipment.keys(), vocabulary.equipment, "equipment", user)
     entries.push(Entry { name, dish, contents: contents_of(dish.ingredients, per_unit) })

@@ -31,7 +31,7 @@ pub fn Pantry.new(ingredients: Ingredients, allergens: [Text]) -> Pantry {
   names = ingredients.keys()
   var needs = List<(Text, Text)>()
   for name, food in ingredients {
-    food.check_names(names, allergens, "the ingredient \"{name}\"")
+    check_food_names(food, names, allergens, "the ingredient \"{name}\"")
     for part, _ in food.made_of { needs.push((name, part)) }
   }
 
@@ -50,9 +50,9 @@ pub fn Pantry.new(ingredients: Ingredients, allergens: [Text]) -> Pantry {
   Pantry { ingredients, parts_first, free_of }
 }
 
-pub fn Food.check_names(self, ingredients: [Text], allergens: [Text], user: Str) {
-  check_declared(@allergens else [], allergens, "allergen", user)
-  check_declared(@made_of.keys(), ingredients, "ingredient", user)
+pub fn check_food_names(food: Food, ingredients: [Text], allergens: [Text], user: Str) {
+  check_declared(food.allergens else [], allergens, "allergen", user)
+  check_declared(food.made_of.keys(), ingredients, "ingredient", user)
 }
 
 // A food with a recipe needs no label of its own, because its parts speak for it.

@@ -43,6 +43,8 @@ pub data NamedRule {
   places: Size = 0,      // Its totals are counted in units of 10^-places.
 }
 
+pub fn NamedRule.shown(self, total: Int) -> Text { "{Quantity.from_units(total, @places)}" }
+
 // No total may be able to pass this, so that the solver can add and subtract a few of them.
 const largest_total = 1 << 60
 

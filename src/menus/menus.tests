@@ -1,0 +1,78 @@
+const sample_json = `
+  {
+    "days": 4,
+    "meals": [{"name": "lunch", "courses": ["main"]}],
+    "allergens": ["peanut"],
+    "tags": ["fish"],
+    "ingredients": {"beef": {"allergens": []}, "ragu": {"made_of": {"beef": 0.4}}},
+    "dishes": {
+      "Cod": {"courses": ["main"], "tags": ["fish"], "allergens": []},
+      "Tuna": {"courses": ["main"], "tags": ["fish"], "allergens": []},
+      "Lasagna": {"courses": ["main"], "ingredients": {"ragu": 3}},
+      "Beans": {"courses": ["main"], "allergens": []},
+      "Special": {"courses": ["main"]}
+    },
+    "limits": [
+      {"name": "Nut-free", "dishes": {"free_of": ["peanut"]}, "per": "day", "at_least": 1},
+      {"name": "Beef", "of": {"ingredient": "beef"}, "per": "cycle", "at_most": 2}
+    ],
+    "spacings": [{"name": "Fish apart", "dishes": {"tagged": ["fish"]}, "days_apart": 2}],
+    "pins": [{"dish": "Cod", "day": 1}]
+  }
+  `
+
+fn sample() -> Plan { Plan.from_json(sample_json) }
+
+fn lunches(dishes: [Text]) -> List<Serving> {
+  List.filled_by(dishes.size, day => Serving {
+    day: day + 1,
+    meal: "lunch",
+    course: "main",
+    dish: dishes[day],
+  })
+}
+
+fn broken(rule: Str, detail: Str) -> Verdict { :broken([Violation { rule, detail }]) }
+
+test "a menu that keeps every rule is valid, in any order" {
+  menu = lunches(["Cod", "Lasagna", "Tuna", "Beans"])
+  expect sample().check(menu) == :valid
+  expect sample().check(menu.reversed()) == :valid
+}
+
+test "each broken rule is named, with where and by how much" {
+  expect sample().check(lunches(["Cod", "Beans", "Beans", "Tuna"]))
+    == broken("Fish apart", "Tuna on day 4 and Cod on day 1 of the next cycle are 1 day apart")
+  expect sample().check(lunches(["Cod", "Lasagna", "Lasagna", "Beans"]))
+    == broken("Beef", "the cycle has 2.4, but may have at most 2")
+  expect sample().check(lunches(["Cod", "Beans", "Special", "Beans"]))
+    == broken("Nut-free", "day 3 has 0, but needs at least 1")
+  expect sample().check(lunches(["Tuna", "Beans", "Beans", "Beans"]))
+    == broken("Cod is pinned to day 1", "day 1 has 0, but needs at least 1")
+}
+
+test "a menu has to fill every slot exactly" {
+  var menu = lunches(["Cod", "Eel", "Beans", "Beans", "Beans"])
+  menu[3].day = 3
+  expect sample().check(menu) == :misfilled([
+    `day 2 lunch main: there's no dish called "Eel"`,
+    `day 3 lunch main: "Beans" is one dish too many`,
+    `day 5 lunch main: there's no such course to serve "Beans" in`,
+    "day 4 lunch main: a dish is missing",
+  ])
+}
+
+test "a misspelled field or a repeated rule is refused" {
+  expect Plan.from_json(sample_json.replace("at_most", "atmost")) fails Mistake { .. }
+  expect Plan.from_json(sample_json.replace("Fish apart", "Beef")) fails Mistake {
+    message: `the rule "Beef" is there twice`,
+  }
+}
+
+test "a damaged description is read or refused, with no panic" (position: u16, new_byte: u8?) {
+  var text = copy sample_json.bytes
+  at = Int(position) % text.size
+  if new_byte is some(byte) { text[at] = byte } else { _ = text.remove(at) }
+  plan = Plan.from_json(text) catch _ { return }
+  _ = plan.check(lunches(["Cod", "Lasagna", "Tuna", "Special"]))
+}
