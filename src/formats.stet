@@ -1,0 +1,49 @@
+// The files that the command reads, and the text that it prints.
+import csv
+import printf
+import unicode
+import ./menus/menus { AllergenReport, Day, Mistake, Serving, Verdict }
+
+data Row { day: Day, meal: Text, course: Text, dish: Text }
+
+Row is csv.Csv
+
+pub fn read_menu(text: Str) -> List<Serving> {
+  rows = csv.decode<Row>(text, ',', csv.RecordOptions { trim_cells: true }) catch e {
+    fail Mistake { message: "{e}" }
+  }
+
+  rows.map(row => Serving { day: row.day, meal: row.meal, course: row.course, dish: row.dish })
+}
+
+pub fn verdict_text(verdict: Verdict) -> Text {
+  match verdict {
+    :valid => "The menu keeps every rule.\n"
+    :misfilled(faults) =>
+      listing("The menu doesn't fill the meals properly, so its rules weren't checked:", faults)
+    :broken(violations) => listing(
+      "The menu breaks these rules:",
+      violations.map(violation => "{violation.rule}: {violation.detail}"),
+    )
+  }
+}
+
+fn listing(heading: Str, items: [Text]) -> Text {
+  "{heading}\n" + items.map(item => "- {printf.replace_control_chars(item)}\n").join("")
+}
+
+pub fn allergen_table(reports: [AllergenReport]) -> Text {
+  var rows: List<List<Text>> = [["Dish", "Allergens"]]
+  for report in reports { rows.push([report.dish, allergen_cell(report)]) }
+  unicode.format_table(rows, [])
+}
+
+fn allergen_cell(report: AllergenReport) -> Text {
+  known = report.contains.join(", ")
+  if report.unlabeled.is_empty() {
+    return if known.is_empty() { "none" } else { known }
+  }
+
+  warning = "UNKNOWN: no information for {report.unlabeled.join(", ")}"
+  if known.is_empty() { warning } else { "{known}, and {warning}" }
+}
