@@ -3,8 +3,8 @@
 // A menu that keeps a rule is proved to stay under the rule's caps. So if no menu can stay under
 // them, none can keep the rule.
 import ./problem {
-  Amounts, Requirement, Rule, Slot, Spacing, Total, amount_at, is_spaced, is_within, keeps, meets,
-  serves, sum_over,
+  Amounts, Choices, fills, Requirement, Rule, Slot, Spacing, Total, amount_at, is_spaced, is_within,
+  keeps, meets, serves, sum_over,
 }
 
 // The amounts of the dishes in these slots may add up to `most`. An amount may be negative.
@@ -16,6 +16,19 @@ pub spec fn is_under(cap: Cap, menu: [Int]) -> Bool {
 
 pub spec fn is_under_all(caps: [Cap], menu: [Int]) -> Bool {
   every cap in caps { is_under(cap, menu) }
+}
+
+// The menu is made from these choices, and is under every cap.
+pub spec fn is_candidate(choices: [Choices], caps: [Cap], menu: [Int]) -> Bool {
+  fills(choices, menu) and is_under_all(caps, menu)
+}
+
+pub fn least_amount(dishes: Choices, amounts: [Int]) -> Int {
+  claim every dish in dishes.value { 0 <= dish < amounts.size and result <= amounts[dish] }
+
+  var least = amounts[dishes.value[0]]
+  for dish in dishes.value { least = min(least, amounts[dish]) }
+  least
 }
 
 pub fn caps_of(rule: Rule) -> List<Cap> {

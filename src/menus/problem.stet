@@ -9,7 +9,8 @@ pub type Days = Int where it >= 1
 pub data Slot { index: Int, day: Int }
 
 // The dishes that one slot may hold.
-pub type Choices = Frozen<List<Int>>
+pub type Choices = Frozen<Dishes>
+pub type Dishes = List<Int> where not it.is_empty()
 
 // A number for each dish. It's shared, since a daily rule uses the same one on every day.
 pub type Amounts = Frozen<List<Int>>

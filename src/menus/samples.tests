@@ -1,0 +1,52 @@
+// Small problems, and a brute-force answer to them, for the tests of the solver's parts.
+import random
+import ./caps { Cap }
+import ./problem { Choices }
+
+pub fn any_of(dish_count: Size, slot_count: Size) -> List<Choices> {
+  List.filled(slot_count, Frozen.of(List.filled_by(dish_count, dish => dish)))
+}
+
+// Each dish may be served only once in these slots.
+pub fn once_each(dish_count: Size, slot_count: Size) -> List<Cap> {
+  List.filled_by(dish_count, dish => Cap {
+    slots: List.filled_by(slot_count, slot => slot),
+    amounts: Frozen.of(List.filled_by(dish_count, other => Int(other == dish))),
+    most: 1,
+  })
+}
+
+// Five slots and three dishes, with caps that can be met about half of the time.
+pub fn random_caps(seed: u64) -> (List<Choices>, List<Cap>) {
+  var rng = random.new(seed)
+  choices: List<Choices> =
+    List.filled_by(5, _ => Frozen.of(rng.sample([0, 1, 2], Size(rng.between(2, 3)))))
+  caps = List.filled_by(5, _ => Cap {
+    slots: rng.sample([0, 1, 2, 3, 4], Size(rng.between(2, 5))),
+    amounts: Frozen.of(List.filled_by(3, _ => rng.between(-3, 3))),
+    most: rng.between(-1, 4),
+  })
+
+  (choices, caps)
+}
+
+pub fn fits(choices: [Choices], caps: [Cap], menu: [Int]) -> Bool {
+  for slot, dishes in choices {
+    if not dishes.value.has(menu[slot]) { return false }
+  }
+
+  caps.all(cap => cap.slots.sum(slot => cap.amounts.value[menu[slot]]) <= cap.most)
+}
+
+pub fn every_menu(choices: [Choices]) -> List<List<Int>> {
+  var menus: List<List<Int>> = [[]]
+  for dishes in choices {
+    menus = menus.flat_map(start => dishes.value.map(dish => start + [dish]))
+  }
+
+  menus
+}
+
+pub fn can_fit(choices: [Choices], caps: [Cap]) -> Bool {
+  every_menu(choices).any(menu => fits(choices, caps, menu))
+}
