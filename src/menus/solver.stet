@@ -1,0 +1,128 @@
+// Solves a problem, or names the rules that make it impossible.
+import random { Rng }
+import ./caps { Cap, caps_of, is_under_all }
+import ./checker { is_solution }
+import ./guide { Guide }
+import ./problem { Problem, fills, keeps, solves }
+import ./search { Finding, explore }
+
+pub type Outcome = solved(List<Int>) | impossible(Clash) | out_of_time
+
+// Positions in a problem's rules. It's minimal if leaving out any one of them allows a menu.
+pub data Clash { rules: List<Int>, is_minimal: Bool }
+
+// The work of the first round, in steps of a few nanoseconds. Rounds are measured in work and not
+// in time, so that a seed gives the same answer on any machine that's given long enough.
+const first_round_work = 100_000
+
+// No menu keeps all of these rules, even if the problem's other rules are dropped.
+pub spec fn cannot_all_be_kept(problem: Problem, rules: [Int]) -> Bool {
+  (every index in rules { 0 <= index < problem.rules.size }) and every menu: [Int] {
+    not (fills(problem.choices, menu)
+      and every index in rules { keeps(problem.rules[index], menu) })
+  }
+}
+
+pub fn solve(problem: Problem, seed: u64, should_stop: fn() -> Bool) -> Outcome {
+  claim if result is :solved(menu) { solves(problem, menu) }
+  claim if result is :impossible(clash) { cannot_all_be_kept(problem, clash.rules) }
+
+  var rng = random.new(seed)
+  (finding, rounds) = decide(problem, none, edit rng, should_stop)
+  match finding {
+    :menu(menu) => :solved(menu)
+    :no_menu => :impossible(find_clash(problem, rounds + 1, edit rng, should_stop))
+    :undecided => :out_of_time
+  }
+}
+
+// Works in rounds that double in length, and returns its finding and how many rounds that took.
+fn decide(
+  problem: Problem,
+  max_rounds: Int?,
+  edit rng: Rng,
+  should_stop: fn() -> Bool,
+) -> (Finding, Int) {
+  claim if result.0 is :menu(menu) { solves(problem, menu) }
+  claim if result.0 is :no_menu {
+    every menu: [Int] { not solves(problem, menu) }
+  }
+
+  caps = all_caps(problem)
+  var choices = copy problem.choices, guide = Guide(choices, caps, rng.next())
+  var rounds = 0, work = first_round_work
+  while rounds != max_rounds and not should_stop() {
+    invariant every menu: [Int] {
+      if solves(problem, menu) { fills(choices, menu) }
+    }
+
+    rounds += 1
+    guide.work_left = work
+    finding = explore(edit choices, caps, edit guide, should_stop)
+    if finding is :menu(menu) and not is_solution(problem, menu) {
+      panic("a menu that's under every cap keeps every rule")
+    }
+
+    if finding is not :undecided { return (finding, rounds) }
+    work *= 2
+  }
+
+  (:undecided, rounds)
+}
+
+fn all_caps(problem: Problem) -> List<Cap> {
+  claim every menu: [Int] {
+    if solves(problem, menu) { is_under_all(result, menu) }
+  }
+
+  var caps = List<Cap>()
+  for rule in problem.rules {
+    invariant every menu: [Int] {
+      if solves(problem, menu) { is_under_all(caps, menu) }
+    }
+
+    caps.append(caps_of(rule))
+  }
+
+  caps
+}
+
+// Drops rules from an impossible problem for as long as it's still proved impossible, first in
+// large groups and then one at a time. A rule that's hard to settle is tried again with more work.
+fn find_clash(
+  problem: Problem,
+  first_rounds: Int,
+  edit rng: Rng,
+  should_stop: fn() -> Bool,
+) -> Clash {
+  proved require every menu: [Int] { not solves(problem, menu) }
+  claim cannot_all_be_kept(problem, result.rules)
+
+  var rules = List.filled_by(problem.rules.size, index => index), needed = Set<Int>()
+  var group_size = max(rules.size / 2, 1), rounds = first_rounds
+  while needed.size < rules.size {
+    invariant cannot_all_be_kept(problem, rules)
+
+    doubtful = rules.filter(index => not needed.has(index))
+    for group in doubtful.chunks(group_size) {
+      invariant cannot_all_be_kept(problem, rules)
+
+      if should_stop() { return Clash { rules, is_minimal: false } }
+      rest = rules.filter(index => not group.has(index))
+      smaller = Problem {
+        choices: copy problem.choices,
+        rules: rest.map(index => problem.rules[index]),
+      }
+
+      match decide(smaller, rounds, edit rng, should_stop).0 {
+        :no_menu => rules = rest
+        :menu(_) => if group.size == 1 { needed.add(group[0]) }
+        :undecided => {}
+      }
+    }
+
+    if group_size > 1 { group_size /= 2 } else { rounds += 1 }
+  }
+
+  Clash { rules, is_minimal: true }
+}

@@ -1,0 +1,83 @@
+import ./problem { Rule, Slot, Spacing, Total }
+import ./samples { any_of, every_menu, random_caps }
+
+// A week with one slot a day, and the dishes beans, beef and fish.
+const fish: List<Int> = [0, 0, 1]
+const beef: List<Int> = [0, 1, 0]
+const week: List<Int> = [0, 1, 2, 3, 4, 5, 6]
+
+fn at_least(count: Int, amounts: [Int], days: [Int]) -> Rule {
+  Rule {
+    requirements: [
+      :total(Total { slots: days, amounts: Frozen.of(copy amounts), at_least: count }),
+    ],
+  }
+}
+
+fn apart(amounts: [Int], days_apart: Int) -> Rule {
+  slots = week.map(day => Slot { index: day, day })
+  Rule {
+    requirements: [
+      :spacing(Spacing { slots, group: Frozen.of(copy amounts), days_apart, cycle_days: 7 }),
+    ],
+  }
+}
+
+fn week_with(rules: [Rule]) -> Problem { Problem { choices: any_of(3, 7), rules } }
+
+test "pins on the last day and the first clash with spacing, and other rules aren't blamed" {
+  problem = week_with([
+    at_least(1, fish, [0]),
+    at_least(2, beef, week),
+    apart(fish, 2),
+    apart(beef, 3),
+    at_least(1, fish, [6]),
+  ])
+
+  expect solve(problem, 1, () => false) == :impossible(Clash { rules: [0, 2, 4], is_minimal: true })
+}
+
+test "a week has room for fish twice at three days apart, but not three times" {
+  expect solve(week_with([apart(fish, 3), at_least(2, fish, week)]), 1, () => false) is :solved(_)
+  expect solve(week_with([apart(fish, 3), at_least(3, fish, week)]), 1, () => false)
+    == :impossible(Clash { rules: [0, 1], is_minimal: true })
+}
+
+fn random_problem(seed: u64) -> Problem {
+  (choices, caps) = random_caps(seed)
+  rules = caps.map(cap => Rule {
+    requirements: [:total(Total { slots: cap.slots, amounts: cap.amounts, at_most: cap.most })],
+  })
+
+  Problem { choices, rules }
+}
+
+fn can_keep(problem: Problem, rules: [Int]) -> Bool {
+  smaller = Problem { choices: problem.choices, rules: rules.map(index => problem.rules[index]) }
+  every_menu(problem.choices).any(menu => is_solution(smaller, menu))
+}
+
+test "wherever time runs out, the solver says so or gives a true answer" {
+  problem = random_problem(u64(each(0..40)))
+  patience = each(0, 1, 2, 3, 5, 8, 13, 21, 1 << 40)
+  var asked = 0
+  outcome = solve(problem, 1, () => {
+    asked += 1
+    asked > patience
+  })
+
+  was_stopped = asked > patience
+  match outcome {
+    :solved(menu) => expect is_solution(problem, menu)
+    :out_of_time => expect was_stopped
+    :impossible(clash) => {
+      expect not can_keep(problem, clash.rules)
+      expect clash.is_minimal or was_stopped
+      if clash.is_minimal {
+        expect clash.rules.all(
+          left_out => can_keep(problem, clash.rules.filter(rule => rule != left_out))
+        )
+      }
+    }
+  }
+}
