@@ -2,18 +2,47 @@
 import csv
 import printf
 import unicode
-import ./menus/menus { AllergenReport, Day, Mistake, Serving, Verdict }
+import ./menus/menus { AllergenReport, Clash, Day, Mistake, Serving, Verdict }
 
 data Row { day: Day, meal: Text, course: Text, dish: Text }
 
 Row is csv.Csv
 
 pub fn read_menu(text: Str) -> List<Serving> {
-  rows = csv.decode<Row>(text, ',', csv.RecordOptions { trim_cells: true }) catch e {
-    fail Mistake { message: "{e}" }
-  }
+  rows = csv.decode<Row>(text, ',') catch e { fail Mistake { message: "{e}" } }
 
   rows.map(row => Serving { day: row.day, meal: row.meal, course: row.course, dish: row.dish })
+}
+
+pub fn menu_csv(menu: [Serving]) -> Text {
+  var writer = csv.Writer.for_programs(',', :lf)
+  writer.write_row(["day", "meal", "course", "dish"])
+  for serving in menu {
+    writer.write_row(["{serving.day}", serving.meal, serving.course, serving.dish])
+  }
+
+  writer.take_text()
+}
+
+// One line for each meal.
+pub fn menu_table(menu: [Serving]) -> Text {
+  var lines = Map<(Int, Text), List<Text>>()
+  for serving in menu {
+    lines.get_or_insert((serving.day, serving.meal), ["Day {serving.day}", serving.meal])
+      .push(serving.dish)
+  }
+
+  unicode.format_table(lines.values(), [])
+}
+
+pub fn clash_text(clash: Clash) -> Text {
+  text =
+    listing("No menu is possible. With these dishes, these rules can't all be kept:", clash.rules)
+  if clash.is_minimal {
+    text
+  } else {
+    text + "Time ran out while narrowing the list, so some of them may play no part.\n"
+  }
 }
 
 pub fn verdict_text(verdict: Verdict) -> Text {

@@ -9,19 +9,29 @@ import ./menus/menus { Plan }
 data Options { command: Command }
 
 type Command =
+  | solve(plan: cli.File, Solve)           // build a menu
   | check(plan: cli.File, menu: cli.File)  // check a menu of your own against the plan's rules
   | allergens(plan: cli.File)              // list what each dish carries
 
+data Solve {
+  csv: Bool,                   // print the menu in the form that check reads
+  time_limit: Duration = 30s,  // give up after this long
+  seed: u64 = 1,               // another number gives another menu
+}
+
 Options is cli.Cli { command as "COMMAND" }
+Solve is cli.Cli
 
 table Exit    | code: u8 {
   success     | 0
   refuted     | 1
   bad_input   | 2
+  out_of_time | 3
   lost_output | 4
 }
 
-data Answer { text: Text, exit: Exit = :success }
+// A complaint goes to standard error, so that it can't end up in a menu's file.
+data Answer { text: Text = "", complaint: Text? = none, exit: Exit = :success }
 data BadInput { message: Text }
 
 fn read_plan(file: cli.File) -> Plan {
@@ -34,8 +44,22 @@ fn read_menu(file: cli.File) -> List<menus.Serving> {
   formats.read_menu(text) catch e { fail BadInput { message: "{file.text()}: {e.message}" } }
 }
 
+fn solve(plan: Plan, options: Solve) -> Answer {
+  match plan.solve(options.time_limit, options.seed) {
+    :solved(menu) => Answer {
+      text: if options.csv { formats.menu_csv(menu) } else { formats.menu_table(menu) },
+    }
+    :impossible(clash) => Answer { complaint: formats.clash_text(clash), exit: :refuted }
+    :out_of_time => Answer {
+      complaint: "Time ran out after {options.time_limit}. A menu may still exist, so try a longer --time-limit.",
+      exit: :out_of_time,
+    }
+  }
+}
+
 fn run(command: Command) -> Answer {
   match command {
+    :solve(plan, options) => solve(read_plan(plan), options)
     :check(plan, menu) => {
       verdict = read_plan(plan).check(read_menu(menu))
       Answer {
@@ -54,6 +78,7 @@ fn report(exit: Exit, message: Str) -> u8 {
 fn main() -> u8 {
   options = cli.read<Options>("menus") catch e { return cli.report(e) }
   answer = run(options.command) catch e { return report(:bad_input, e.message) }
+  if answer.complaint is some(complaint) { io.print_error(complaint.trim_end()) }
   io.write_stdout(answer.text) catch e { return report(:lost_output, "the output was lost: {e}") }
   answer.exit.code
 }

@@ -53,6 +53,36 @@ test "check passes a good menu, and says what's wrong with a bad one" with scena
   })
 }
 
+test "solve prints a table, or a file that check reads" with scenarios {
+  with_tool(() => {
+    solved = run_command("solve plan.json")
+    expect solved.exit_code == 0 and solved.stdout.lines().size == 3
+    expect solved.stdout.starts_with("Day 1  lunch  Cod, fried\nDay 2  lunch  ")
+    write_file("menu.csv", run_command("solve plan.json --csv --seed 7").stdout)
+    expect run_command("check plan.json menu.csv").exit_code == 0
+  })
+}
+
+test "impossible and out of time are different answers" with scenarios {
+  with_tool(() => {
+    write_file("clash.json", plan_json.replace(`"days_apart": 2`, `"days_apart": 4`))
+    expect run_command("solve clash.json") == CommandResult {
+      exit_code: 1,
+      stderr: """
+        No menu is possible. With these dishes, these rules can't all be kept:
+        - Fish apart
+        - Cod, fried is pinned to day 1
+
+        """,
+    }
+
+    expect run_command("solve clash.json --time-limit 0s") == CommandResult {
+      exit_code: 3,
+      stderr: "Time ran out after 0s. A menu may still exist, so try a longer --time-limit.\n",
+    }
+  })
+}
+
 test "allergens doesn't let missing information look like none" with scenarios {
   with_tool(() => {
     expect run_command("allergens plan.json").stdout == """

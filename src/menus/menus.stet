@@ -9,8 +9,9 @@ import ./checker { Breach }
 import ./kitchen { Kitchen, Vocabulary }
 import ./mistake
 import ./pantry
-import ./problem { meets }
+import ./problem { Problem, meets }
 import ./rules { Layout, NamedRule }
+import ./solver
 
 pub type AllergenReport = kitchen.AllergenReport
 pub type Amount = pantry.Amount
@@ -54,6 +55,15 @@ pub type Verdict =
   | misfilled(List<Text>)  // Its gaps and misplaced dishes. The rules weren't checked.
   | broken(List<Violation>)
 
+pub type Outcome =
+  | solved(List<Serving>)
+  | impossible(Clash)
+  | out_of_time  // There may or may not be a menu.
+
+// The names of rules that no menu can keep together. If the clash is minimal, a menu can keep all
+// but any one of them. Otherwise time ran out while it was being narrowed down.
+pub data Clash { rules: List<Text>, is_minimal: Bool }
+
 // A description whose names and numbers all make sense. Its rules may still clash.
 pub type Plan { layout: Layout, rules: List<NamedRule> }
 
@@ -94,6 +104,33 @@ pub fn Plan.new(description: Description) -> Plan fails Mistake {
 }
 
 pub fn Plan.allergen_reports(self) -> List<AllergenReport> { @layout.kitchen.allergen_reports() }
+
+// Builds a menu. Another seed usually gives another one.
+pub fn Plan.solve(self, time_limit: Duration, seed: u64 = 1) -> Outcome uses Clock {
+  start = Clock.monotonic()
+  @solve_until(() => Clock.monotonic() - start >= time_limit, seed)
+}
+
+// Solves with no clock. It asks `should_stop` often, so that the caller can cancel it.
+pub fn Plan.solve_until(self, should_stop: fn() -> Bool, seed: u64 = 1) -> Outcome {
+  whole = Problem { choices: @layout.choices, rules: @rules.map(named => named.rule) }
+  match solver.solve(whole, seed, should_stop) {
+    :solved(menu) => :solved(@servings(menu))
+    :impossible(clash) => :impossible(Clash {
+      rules: clash.rules.map(index => @rules[index].name),
+      is_minimal: clash.is_minimal,
+    })
+    :out_of_time => :out_of_time
+  }
+}
+
+fn Plan.servings(self, menu: [Int]) -> List<Serving> {
+  List.filled_by(menu.size, slot => {
+    place = @layout.calendar.places[slot]
+    dish = @layout.kitchen.entries[menu[slot]].name
+    Serving { day: place.day, meal: place.meal, course: place.course, dish }
+  })
+}
 
 // Checks a menu, whose servings may be in any order.
 pub fn Plan.check(self, servings: [Serving]) -> Verdict {

@@ -76,3 +76,16 @@ test "a damaged description is read or refused, with no panic" (position: u16, n
   plan = Plan.from_json(text) catch _ { return }
   _ = plan.check(lunches(["Cod", "Lasagna", "Tuna", "Special"]))
 }
+
+test "a solved menu passes the check" {
+  :solved(menu) = sample().solve(1s, u64(each(0..5))) else panic("there's a menu")
+  expect menu[0] == Serving { day: 1, meal: "lunch", course: "main", dish: "Cod" }
+  expect sample().check(menu) == :valid
+}
+
+test "a clash is reported by its rules' names" {
+  plan = Plan.from_json(sample_json.replace(`"day": 1}`, `"day": 1}, {"dish": "Tuna", "day": 4}`))
+  rules: List<Text> = ["Fish apart", "Cod is pinned to day 1", "Tuna is pinned to day 4"]
+  expect plan.solve(1s) == :impossible(Clash { rules, is_minimal: true })
+  expect plan.solve(0s) == :out_of_time
+}
