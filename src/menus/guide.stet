@@ -1,15 +1,12 @@
 // The guesswork of the exhaustive search: which cap to look at next, and which dish to try. It
 // affects only how soon the search ends, so the search's proof assumes nothing about it.
 import random { Rng }
-import ./caps { Cap, least_amount }
-import ./problem { Amounts, Choices }
-
-// Caps on one slot that share their amounts. They needn't be looked at again while the slot still
-// has a choice as light as its lightest was.
-type Watch { amounts: Amounts, lightest: Int, caps: List<Int> }
+import ./caps { Cap }
+import ./matrix { Bundle, bundles_by_slot }
+import ./problem { Choices }
 
 pub type Guide {
-  watches: List<List<Watch>>,  // by slot
+  bundles: List<List<Bundle>>,  // by slot
   pending: Deque<Int>,
   is_pending: List<Bool>,  // by cap
   blame: List<F64>,        // For each slot, its share in the dead ends so far.
@@ -18,24 +15,10 @@ pub type Guide {
 }
 
 pub fn Guide.new(choices: [Choices], caps: [Cap], seed: u64) -> Guide {
-  var watches = List.filled(choices.size, List<Watch>())
-  var first_alike = 0  // The caps from this one on have the same amounts.
-  for index, cap in caps {
-    if cap.amounts != caps[first_alike].amounts { first_alike = index }
-    for slot in cap.slots {
-      if edit watches[slot].last() is some(watch) and watch.caps[0] >= first_alike {
-        watch.caps.push(index)
-      } else {
-        lightest = least_amount(choices[slot], cap.amounts.value)
-        watches[slot].push(Watch { amounts: cap.amounts, lightest, caps: [index] })
-      }
-    }
-  }
-
   var pending = Deque<Int>()
   for index in 0..caps.size { pending.push_back(index) }
   Guide {
-    watches,
+    bundles: bundles_by_slot(choices, caps),
     pending,
     is_pending: List.filled(caps.size, true),
     blame: List.filled(choices.size, 1.0),
@@ -49,12 +32,13 @@ pub fn Guide.next_cap(edit self) -> Int? {
   index
 }
 
-// Queues the caps that may be tighter now that the slot has only these dishes left.
+// Queues the caps that may be tighter now that the slot has only these dishes left. A cap
+// isn't, if the slot still has a choice as light as its lightest was.
 pub fn Guide.note_narrowed(edit self, slot: Int, dishes: [Int]) {
-  @work_left -= 4 * @watches[slot].size + dishes.size
-  for watch in @watches[slot] {
-    if dishes.any(dish => watch.amounts.value[dish] == watch.lightest) { continue }
-    for index in watch.caps {
+  @work_left -= 4 * @bundles[slot].size + dishes.size
+  for bundle in @bundles[slot] {
+    if dishes.any(dish => bundle.amounts.value[dish] == bundle.lightest) { continue }
+    for index in bundle.caps {
       if not @is_pending[index] {
         @is_pending[index] = true
         @pending.push_back(index)

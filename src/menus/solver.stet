@@ -3,8 +3,10 @@ import random { Rng }
 import ./caps { Cap, caps_of, is_under_all }
 import ./checker { is_solution }
 import ./guide { Guide }
+import ./matrix { Matrix }
+import ./repair { Repair }
 import ./problem { Problem, fills, keeps, solves }
-import ./search { Finding, explore }
+import ./search { Finding, explore, propagate }
 
 pub type Outcome = solved(List<Int>) | impossible(Clash) | out_of_time
 
@@ -48,8 +50,12 @@ fn decide(
     every menu: [Int] { not solves(problem, menu) }
   }
 
+  if should_stop() { return (:undecided, 0) }
   caps = all_caps(problem)
   var choices = copy problem.choices, guide = Guide(choices, caps, rng.next())
+  if not propagate(edit choices, caps, edit guide) { return (:no_menu, 0) }
+  matrix = Matrix(choices, caps)
+  var repair = Repair(matrix, caps, rng.next())
   var rounds = 0, work = first_round_work
   while rounds != max_rounds and not should_stop() {
     invariant every menu: [Int] {
@@ -58,7 +64,11 @@ fn decide(
 
     rounds += 1
     guide.work_left = work
-    finding = explore(edit choices, caps, edit guide, should_stop)
+    finding = match repair.run(matrix, caps, work, should_stop) {
+      some(menu) => Finding.menu(menu)
+      none => explore(edit choices, caps, edit guide, should_stop)
+    }
+
     if finding is :menu(menu) and not is_solution(problem, menu) {
       panic("a menu that's under every cap keeps every rule")
     }
