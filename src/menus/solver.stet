@@ -4,8 +4,9 @@ import ./caps { Cap, caps_of, is_under_all }
 import ./checker { is_solution }
 import ./guide { Guide }
 import ./matrix { Matrix }
-import ./repair { Repair }
 import ./problem { Problem, fills, keeps, solves }
+import ./relaxation { Relaxation }
+import ./repair { Repair }
 import ./search { Finding, explore, propagate }
 
 pub type Outcome = solved(List<Int>) | impossible(Clash) | out_of_time
@@ -55,7 +56,7 @@ fn decide(
   var choices = copy problem.choices, guide = Guide(choices, caps, rng.next())
   if not propagate(edit choices, caps, edit guide) { return (:no_menu, 0) }
   matrix = Matrix(choices, caps)
-  var repair = Repair(matrix, caps, rng.next())
+  var repair = Repair(matrix, caps, rng.next()), relaxation = Relaxation(matrix, caps)
   var rounds = 0, work = first_round_work
   while rounds != max_rounds and not should_stop() {
     invariant every menu: [Int] {
@@ -64,9 +65,12 @@ fn decide(
 
     rounds += 1
     guide.work_left = work
-    finding = match repair.run(matrix, caps, work, should_stop) {
-      some(menu) => Finding.menu(menu)
-      none => explore(edit choices, caps, edit guide, should_stop)
+    finding: Finding = if repair.run(matrix, caps, work, should_stop) is some(menu) {
+      :menu(menu)
+    } else if relaxation.run(matrix, choices, caps, work, should_stop) {
+      :no_menu
+    } else {
+      explore(edit choices, caps, edit guide, should_stop)
     }
 
     if finding is :menu(menu) and not is_solution(problem, menu) {

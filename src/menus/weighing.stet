@@ -1,0 +1,135 @@
+// Proves a problem impossible by counting, as in "28 lunches, but only 24 servings to go round".
+//
+// Multiply each cap by a weight and add them all up, and the result is one more cap that any menu
+// has to stay under. If the lightest dish in every slot already passes it, there's no menu. The
+// weights are only a guess, and the sum is worked out here in exact arithmetic.
+import ./caps { Cap, is_candidate, is_under }
+import ./problem { Choices, amount_at, fills, sum_over }
+
+pub type Weight = i128 where it >= 0
+
+// For each slot, what each of its choices adds to the weighted sum.
+type Loads = List<List<i128>>
+
+pub fn rules_out_every_menu(weights: [Weight], choices: [Choices], caps: [Cap]) -> Bool {
+  claim if result {
+    every menu: [Int] { not is_candidate(choices, caps, menu) }
+  }
+
+  var loads: Loads = choices.map(dishes => dishes.value.map(_ => i128(0))), most = i128(0)
+  prove every menu: [Int] { total_load(loads, choices, menu, choices.size) == 0 }
+  for index, cap in caps {
+    invariant has_shape(loads, choices)
+    invariant every menu: [Int] {
+      if is_candidate(choices, caps, menu) {
+        total_load(loads, choices, menu, choices.size) <= most
+      }
+    }
+
+    weight = weights[index]
+    if weight == 0 { continue }
+    add_cap(edit loads, choices, cap, weight)
+    most += weight * cap.most
+  }
+
+  least_load(loads, choices) > most
+}
+
+fn add_cap(edit loads: Loads, choices: [Choices], cap: Cap, weight: Weight) {
+  proved require has_shape(loads, choices)
+  claim has_shape(loads, choices)
+  claim every menu: [Int] {
+    if fills(choices, menu) {
+      total_load(loads, choices, menu, choices.size)
+        == total_load(old loads, choices, menu, choices.size)
+          + weight * sum_over(cap.slots, cap.amounts.value, menu)
+    }
+  }
+
+  for at, slot in cap.slots {
+    invariant has_shape(loads, choices)
+    invariant every menu: [Int] {
+      if fills(choices, menu) {
+        total_load(loads, choices, menu, choices.size)
+          == total_load(old loads, choices, menu, choices.size)
+            + weight * sum_over(cap.slots[..at], cap.amounts.value, menu)
+      }
+    }
+
+    spec before = loads
+    add_to_slot(edit loads[slot], choices[slot].value, cap.amounts.value, weight)
+    prove every menu: [Int] {
+      if fills(choices, menu) {
+        total_load(loads, choices, menu, choices.size)
+          == total_load(before, choices, menu, choices.size)
+            + weight * amount_at(cap.amounts.value, menu, slot)
+      }
+    } by {
+      one_slot_changed(before, loads, choices, menu, slot, choices.size)
+    }
+  }
+}
+
+fn add_to_slot(edit loads: List<i128>, dishes: [Int], amounts: [Int], weight: Weight) {
+  claim loads.size == (old loads).size
+  claim every at, dish in dishes {
+    0 <= dish < amounts.size
+      and at < loads.size
+      and loads[at] == (old loads)[at] + weight * amounts[dish]
+  }
+
+  for at, dish in dishes { loads[at] += weight * amounts[dish] }
+}
+
+fn least_load(loads: Loads, choices: [Choices]) -> i128 {
+  proved require has_shape(loads, choices)
+  claim every menu: [Int] {
+    if fills(choices, menu) { result <= total_load(loads, choices, menu, choices.size) }
+  }
+
+  var least = i128(0)
+  for slot, slot_loads in loads {
+    invariant every menu: [Int] {
+      if fills(choices, menu) { least <= total_load(loads, choices, menu, slot) }
+    }
+
+    least += slot_loads.min() else panic("a slot has a choice")
+  }
+
+  least
+}
+
+spec fn has_shape(loads: Loads, choices: [Choices]) -> Bool {
+  loads.size == choices.size
+    and every slot in 0..loads.size { loads[slot].size == choices[slot].value.size }
+}
+
+// What the menu's dishes add to the weighted sum, in the slots before `end`.
+spec fn total_load(loads: Loads, choices: [Choices], menu: [Int], end: Int) -> Int {
+  if end <= 0 { return 0 }
+  total_load(loads, choices, menu, end - 1) + load_at(loads, choices, menu, end - 1)
+}
+
+spec fn load_at(loads: Loads, choices: [Choices], menu: [Int], slot: Int) -> Int {
+  if not (0 <= slot < loads.size and slot < choices.size and slot < menu.size) { return 0 }
+  at = choices[slot].value.find(menu[slot]) else return 0
+  if at < loads[slot].size { Int(loads[slot][at]) } else { 0 }
+}
+
+proof fn one_slot_changed(
+  before: Loads,
+  after: Loads,
+  choices: [Choices],
+  menu: [Int],
+  slot: Int,
+  end: Int,
+) {
+  require before.size == after.size
+  require every other in 0..before.size { other == slot or before[other] == after[other] }
+  claim total_load(after, choices, menu, end) - total_load(before, choices, menu, end)
+    == if 0 <= slot < end {
+      load_at(after, choices, menu, slot) - load_at(before, choices, menu, slot)
+    } else {
+      0
+    }
+}
