@@ -7,6 +7,7 @@ import ./matrix { Matrix }
 import ./problem { Problem, fills, keeps, solves }
 import ./relaxation { Relaxation }
 import ./repair { Repair }
+import ./rounding { rounded_caps }
 import ./search { Finding, explore, propagate }
 
 pub type Outcome = solved(List<Int>) | impossible(Clash) | out_of_time
@@ -98,7 +99,16 @@ fn all_caps(problem: Problem) -> List<Cap> {
     caps.append(caps_of(rule))
   }
 
-  caps
+  var rounded = List<Cap>()
+  for cap in caps {
+    invariant every menu: [Int] {
+      if solves(problem, menu) { is_under_all(rounded, menu) }
+    }
+
+    rounded.append(rounded_caps(cap))
+  }
+
+  caps + rounded
 }
 
 // Drops rules from an impossible problem for as long as it's still proved impossible, first in

@@ -81,3 +81,10 @@ test "wherever time runs out, the solver says so or gives a true answer" {
     }
   }
 }
+
+test "a clash that comes from serving whole dishes is proved without a long search" {
+  month = List.filled_by(28, day => day)
+  total = Total { slots: month, amounts: Frozen.of([0, 0, 4, 4]), at_least: 41, at_most: 43 }
+  problem = Problem { choices: any_of(4, 28), rules: [Rule { requirements: [:total(total)] }] }
+  expect solve(problem, 1, () => false) == :impossible(Clash { rules: [0], is_minimal: true })
+}
