@@ -23,20 +23,20 @@ pub fn explore(
     }
 
     if not propagate(edit choices, caps, edit guide) { return :no_menu }
-    (slot, dish) = guide.pick(choices) else return :menu(choices.map(dishes => dishes.value[0]))
+    (slot, first) = guide.pick(choices) else return :menu(choices.map(dishes => dishes.value[0]))
     if guide.work_left <= 0 or should_stop() { return :undecided }
 
     var trial = copy choices
-    trial[slot] = Frozen.of([dish])
-    guide.note_narrowed(slot, [dish])
+    trial[slot] = Frozen.of(copy first)
+    guide.note_narrowed(slot, first)
     prove every menu: [Int] {
-      if fills(choices, menu) and menu[slot] == dish { fills(trial, menu) }
+      if fills(choices, menu) and first.has(menu[slot]) { fills(trial, menu) }
     }
 
     finding = explore(edit trial, caps, edit guide, should_stop)
     if finding is not :no_menu { return finding }
 
-    choices[slot] = Frozen.of(choices[slot].value.filter(other => other != dish))
+    choices[slot] = Frozen.of(choices[slot].value.filter(dish => not first.has(dish)))
     guide.note_narrowed(slot, choices[slot].value)
   }
 }
@@ -53,7 +53,7 @@ pub fn propagate(edit choices: List<Choices>, caps: [Cap], edit guide: Guide) ->
     }
 
     if not narrow(edit choices, caps[index], edit guide) {
-      guide.note_dead_end(caps[index])
+      guide.note_dead_end(index, caps[index])
       return false
     }
   }

@@ -88,3 +88,20 @@ test "a clash that comes from serving whole dishes is proved without a long sear
   problem = Problem { choices: any_of(4, 28), rules: [Rule { requirements: [:total(total)] }] }
   expect solve(problem, 1, () => false) == :impossible(Clash { rules: [0], is_minimal: true })
 }
+
+// Fish would have to come exactly every 3 days and beef every 4, so they'd meet. Counting can't
+// show that, and a search that tried each recipe in turn would never finish.
+test "a clash between two kinds of dish doesn't depend on how many recipes each has" {
+  days = List.filled_by(12, day => day)
+  slots = days.map(day => Slot { index: day, day })
+  var rules = List<Rule>()
+  for (kind, days_apart) in [(0, 3), (1, 4)] {
+    group = List.filled_by(30, dish => Int(dish % 3 == kind))
+    spacing = Spacing { slots, group: Frozen.of(group), days_apart, cycle_days: 12 }
+    rules.push(Rule { requirements: [:spacing(spacing)] })
+    rules.push(at_least(12 / days_apart, group, days))
+  }
+
+  expect solve(Problem { choices: any_of(30, 12), rules }, 1, () => false)
+    == :impossible(Clash { rules: [0, 1, 2, 3], is_minimal: true })
+}
