@@ -12,6 +12,7 @@ import ./pantry
 import ./problem { Problem, meets }
 import ./rules { Layout, NamedRule }
 import ./solver
+import ./variety { Cycle, vary }
 
 pub type AllergenReport = kitchen.AllergenReport
 pub type Amount = pantry.Amount
@@ -115,7 +116,12 @@ pub fn Plan.solve(self, time_limit: Duration, seed: u64 = 1) -> Outcome uses Clo
 pub fn Plan.solve_until(self, should_stop: fn() -> Bool, seed: u64 = 1) -> Outcome {
   whole = Problem { choices: @layout.choices, rules: @rules.map(named => named.rule) }
   match solver.solve(whole, seed, should_stop) {
-    :solved(menu) => :solved(@servings(menu))
+    :solved(menu) => {
+      days = @layout.calendar.places.map(place => place.day)
+      :solved(
+        @servings(vary(whole, Cycle { days, length: @layout.calendar.days }, menu, should_stop))
+      )
+    }
     :impossible(clash) => :impossible(Clash {
       rules: clash.rules.map(index => @rules[index].name),
       is_minimal: clash.is_minimal,
