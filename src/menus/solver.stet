@@ -4,7 +4,7 @@ import ./caps { Cap, caps_of, is_under_all }
 import ./checker { is_solution }
 import ./guide { Guide }
 import ./matrix { Matrix }
-import ./problem { Problem, fills, keeps, solves }
+import ./problem { Problem, Rule, fills, keeps, solves }
 import ./relaxation { Relaxation }
 import ./repair { Repair }
 import ./rounding { rounded_caps }
@@ -111,8 +111,9 @@ fn all_caps(problem: Problem) -> List<Cap> {
   caps + rounded
 }
 
-// Drops rules from an impossible problem for as long as it's still proved impossible, first in
-// large groups and then one at a time. A rule that's hard to settle is tried again with more work.
+// Drops rules from an impossible problem for as long as it's still proved impossible. The largest
+// go first, since the later tries are quicker without them, and the groups grow while they succeed.
+// A rule that's hard to settle is tried again at the end, with more work.
 fn find_clash(
   problem: Problem,
   first_rounds: Int,
@@ -122,31 +123,44 @@ fn find_clash(
   proved require every menu: [Int] { not solves(problem, menu) }
   claim cannot_all_be_kept(problem, result.rules)
 
-  var rules = List.filled_by(problem.rules.size, index => index), needed = Set<Int>()
-  var group_size = max(rules.size / 2, 1), rounds = first_rounds
-  while needed.size < rules.size {
+  var rules = List.filled_by(problem.rules.size, index => index), rounds = first_rounds
+  var untried = rules.sorted_by(index => -size_of(problem.rules[index])), unsettled = List<Int>()
+  var group_size = 1
+  while not untried.is_empty() {
     invariant cannot_all_be_kept(problem, rules)
 
-    doubtful = rules.filter(index => not needed.has(index))
-    for group in doubtful.chunks(group_size) {
-      invariant cannot_all_be_kept(problem, rules)
-
-      if should_stop() { return Clash { rules, is_minimal: false } }
-      rest = rules.filter(index => not group.has(index))
-      smaller = Problem {
-        choices: copy problem.choices,
-        rules: rest.map(index => problem.rules[index]),
-      }
-
-      match decide(smaller, rounds, edit rng, should_stop).0 {
-        :no_menu => rules = rest
-        :menu(_) => if group.size == 1 { needed.add(group[0]) }
-        :undecided => {}
-      }
+    if should_stop() { return Clash { rules, is_minimal: false } }
+    group = copy untried.first_items(group_size)
+    rest = rules.filter(index => not group.has(index))
+    smaller = Problem {
+      choices: copy problem.choices,
+      rules: rest.map(index => problem.rules[index]),
     }
 
-    if group_size > 1 { group_size /= 2 } else { rounds += 1 }
+    (finding, _) = decide(smaller, rounds, edit rng, should_stop)
+    if finding is :no_menu {
+      rules = rest
+      untried.remove_range(0, group.size)
+      group_size = group.size * 2
+    } else if group.size > 1 {
+      group_size = group.size / 2
+    } else {
+      if finding is :undecided { unsettled.push(group[0]) }
+      untried.remove_range(0, 1)
+    }
+
+    if untried.is_empty() {
+      untried = replace(edit unsettled, [])
+      rounds += 1
+    }
   }
 
   Clash { rules, is_minimal: true }
+}
+
+fn size_of(rule: Rule) -> Int {
+  rule.requirements.sum(requirement => match requirement {
+    :total(total) => total.slots.size
+    :spacing(spacing) => spacing.slots.size
+  })
 }
