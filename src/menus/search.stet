@@ -22,7 +22,7 @@ pub fn explore(
       if is_candidate(old choices, caps, menu) { fills(choices, menu) }
     }
 
-    if not propagate(edit choices, caps, edit guide) { return :no_menu }
+    if propagate(edit choices, caps, edit guide, should_stop) is some(finding) { return finding }
     (slot, first) = guide.pick(choices) else return :menu(choices.map(dishes => dishes.value[0]))
     if guide.work_left <= 0 or should_stop() { return :undecided }
 
@@ -41,10 +41,19 @@ pub fn explore(
   }
 }
 
-// Narrows the choices by each cap that the guide has queued. Returns false at a dead end.
-pub fn propagate(edit choices: List<Choices>, caps: [Cap], edit guide: Guide) -> Bool {
+// Narrows the choices by each cap that the guide has queued. Returns none if the search can go on,
+// and its finding at a dead end or when it's told to stop.
+pub fn propagate(
+  edit choices: List<Choices>,
+  caps: [Cap],
+  edit guide: Guide,
+  should_stop: fn() -> Bool,
+) -> Finding? {
+  claim result is not some(:menu(_))
   claim every menu: [Int] {
-    if is_candidate(old choices, caps, menu) { result and fills(choices, menu) }
+    if is_candidate(old choices, caps, menu) {
+      result is not some(:no_menu) and fills(choices, menu)
+    }
   }
 
   while guide.next_cap() is some(index) {
@@ -54,11 +63,13 @@ pub fn propagate(edit choices: List<Choices>, caps: [Cap], edit guide: Guide) ->
 
     if not narrow(edit choices, caps[index], edit guide) {
       guide.note_dead_end(index, caps[index])
-      return false
+      return :no_menu
     }
+
+    if should_stop() { return :undecided }
   }
 
-  true
+  none
 }
 
 // Drops each dish that would pass the cap even if the other slots had their lightest dishes.

@@ -40,7 +40,9 @@ pub fn solve(problem: Problem, seed: u64, should_stop: fn() -> Bool) -> Outcome 
   }
 }
 
-// Works in rounds that double in length, and returns its finding and how many rounds that took.
+// Three methods take turns: repair finds most menus, counting refutes most impossible problems, and
+// the exhaustive search settles the rest. Each round is twice as long as the last. Returns the
+// finding, and how many rounds it took.
 fn decide(
   problem: Problem,
   max_rounds: Int?,
@@ -52,10 +54,10 @@ fn decide(
     every menu: [Int] { not solves(problem, menu) }
   }
 
-  if should_stop() { return (:undecided, 0) }
   caps = all_caps(problem)
+  if should_stop() { return (:undecided, 0) }
   var choices = copy problem.choices, guide = Guide(choices, caps, rng.next())
-  if not propagate(edit choices, caps, edit guide) { return (:no_menu, 0) }
+  if propagate(edit choices, caps, edit guide, should_stop) is some(early) { return (early, 0) }
   matrix = Matrix(choices, caps)
   var repair = Repair(matrix, caps, rng.next()), relaxation = Relaxation(matrix, caps)
   var rounds = 0, work = first_round_work

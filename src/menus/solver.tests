@@ -59,7 +59,7 @@ fn can_keep(problem: Problem, rules: [Int]) -> Bool {
 
 test "wherever time runs out, the solver says so or gives a true answer" {
   problem = random_problem(u64(each(0..40)))
-  patience = each(0, 1, 2, 3, 5, 8, 13, 21, 1 << 40)
+  patience = each(0, 1, 2, 3, 5, 8, 13, 21, 34, 55, 89, 1 << 40)
   var asked = 0
   outcome = solve(problem, 1, () => {
     asked += 1

@@ -18,6 +18,7 @@ pub fn vary(problem: Problem, cycle: Cycle, menu: [Int], should_stop: fn() -> Bo
   proved require solves(problem, menu)
   claim solves(problem, result)
 
+  if should_stop() { return copy menu }
   caps = problem.rules.flat_map(rule => caps_of(rule))
   bundles = bundles_by_slot(problem.choices, caps)
   var draft = Draft(menu, caps), has_improved = true
