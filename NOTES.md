@@ -19,3 +19,24 @@
    rule that it keeps.
 
 ## Other rules that a user would notice
+- A meal never offers the same dish twice. This rule is always there, and can be named in a clash.
+- Two servings on the same day are 0 days apart, so even `days_apart: 1` allows only one a day.
+- A dish comes round again after a whole cycle, so a spacing longer than the cycle bans its dishes.
+- A limit skips any meal, day or week in which none of its meals and courses is served. A rule or a
+  pin that covers nothing at all is refused.
+- A weekly limit needs a cycle of whole weeks. Its weeks start on day 1, and don't slide.
+- A limit on an ingredient counts only what recipes list, so a dish with no recipe adds nothing.
+- An ingredient that's listed with an amount of 0 still passes on its allergens.
+- A label is taken to cover every declared allergen, so review the labels when you declare another.
+- Names have to match exactly, in case and spaces too. No two rules or pins may be the same by name.
+- An amount has at most 6 decimal places, and is never rounded. A limit whose total could need more
+  than 18 digits is refused.
+- A course that no dish can fill, or a limit whose `at_least` is above its `at_most`, is a mistake in
+  the description (exit code 2), and not a clash.
+- A menu with a gap, an extra dish or a misplaced one is reported for those alone. Its rules are
+  checked once it's whole.
+- Only one clash is named, and there may be others. If time runs out while it's being narrowed, the
+  longer list is given, with a line that says so.
+- If time runs out while a valid menu is being improved, that menu is given. Otherwise the same
+  description and seed give the same answer.
+- The time limit starts once the description has been read.
