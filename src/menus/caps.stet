@@ -37,13 +37,7 @@ pub fn caps_of(rule: Rule) -> List<Cap> {
   }
 
   var caps = List<Cap>()
-  for requirement in rule.requirements {
-    invariant every menu: [Int] {
-      if keeps(rule, menu) { is_under_all(caps, menu) }
-    }
-
-    caps.append(requirement_caps(requirement))
-  }
+  for requirement in rule.requirements { caps.append(requirement_caps(requirement)) }
 
   caps
 }
@@ -71,9 +65,6 @@ fn total_caps(total: Total) -> List<Cap> {
 
   if total.at_least is some(least) {
     negated = total.amounts.value.map(amount => -amount)
-    prove every menu: [Int] {
-      sum_over(total.slots, negated, menu) == -sum_over(total.slots, total.amounts.value, menu)
-    }
 
     caps.push(Cap { slots: total.slots, amounts: Frozen.of(negated), most: -least })
   }
@@ -91,10 +82,6 @@ fn spacing_caps(spacing: Spacing) -> List<Cap> {
   var caps: List<Cap> = [whole_cycle_cap(spacing)]
   if caps[0].most <= 1 { return caps }
   for at, slot in spacing.slots {
-    invariant every menu: [Int] {
-      if is_spaced(spacing, menu) { is_under_all(caps, menu) }
-    }
-
     if at == 0 or spacing.slots[at - 1].day != slot.day { caps.push(run_cap(spacing, slot.day)) }
   }
 

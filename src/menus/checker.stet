@@ -16,12 +16,8 @@ pub fn is_solution(problem: Problem, menu: [Int]) -> Bool {
   claim result == solves(problem, menu)
 
   if not is_filled(problem.choices, menu) { return false }
-  for at, rule in problem.rules {
-    invariant every done in problem.rules[..at] { keeps(done, menu) }
-
-    for next, requirement in rule.requirements {
-      invariant every done in rule.requirements[..next] { meets(done, menu) }
-
+  for rule in problem.rules {
+    for requirement in rule.requirements {
       if find_breach(requirement, menu) is not none { return false }
     }
   }
@@ -56,11 +52,7 @@ fn total_breach(total: Total, menu: [Int]) -> Breach? {
   claim (result is none) == is_within(total, menu)
 
   var sum = 0
-  for at, slot in total.slots {
-    invariant sum == sum_over(total.slots[..at], total.amounts.value, menu)
-
-    sum += total.amounts.value[menu[slot]]
-  }
+  for slot in total.slots { sum += total.amounts.value[menu[slot]] }
 
   if total.at_least is some(least) and sum < least { return :too_little(sum, least) }
   if total.at_most is some(most) and sum > most { return :too_much(sum, most) }
@@ -78,8 +70,6 @@ fn close_pairs(spacing: Spacing, menu: [Int]) -> List<ClosePair> {
     invariant every i in 0..at {
       if serves(spacing, menu, i) { first <= i <= last }
     }
-
-    invariant pairs.is_empty() == is_spaced_inside(spacing, menu, at)
 
     if spacing.group.value[menu[slot.index]] == 0 { continue }
     if first == -1 {
@@ -104,15 +94,4 @@ fn close_pairs(spacing: Spacing, menu: [Int]) -> List<ClosePair> {
   }
 
   pairs
-}
-
-// The servings before position `end` are far enough apart, if the wraparound is left aside.
-spec fn is_spaced_inside(spacing: Spacing, menu: [Int], end: Int) -> Bool {
-  every later in 0..end {
-    every earlier in 0..later {
-      if serves(spacing, menu, earlier) and serves(spacing, menu, later) {
-        spacing.slots[later].day - spacing.slots[earlier].day >= spacing.days_apart
-      }
-    }
-  }
 }

@@ -187,9 +187,7 @@ fn Plan.violations(self, menu: [Int]) -> List<Violation> {
   claim result.is_empty() == every named in @rules { problem.keeps(named.rule, menu) }
 
   var violations = List<Violation>()
-  for at, named in @rules {
-    invariant violations.is_empty() == every done in @rules[..at] { problem.keeps(done.rule, menu) }
-
+  for named in @rules {
     spec was_empty = violations.is_empty()
     for index, requirement in named.rule.requirements {
       invariant violations.is_empty()

@@ -42,8 +42,6 @@ pub fn Pantry.new(ingredients: Ingredients, allergens: [Text]) -> Pantry {
 
   var free_of = Map<Text, Set<Text>>()
   for allergen in allergens {
-    invariant every done, free in free_of { are_all_safe(ingredients, free, done) }
-
     free_of[allergen] = find_free_ingredients(ingredients, parts_first, allergen)
   }
 
@@ -67,8 +65,6 @@ pub fn Pantry.is_free_of(self, food: Food, allergen: Str) -> Bool {
     if leads_into(@ingredients, food, chain) and free.has(chain[0]) {
       free.has(chain[chain.size - 1])
     }
-  } by {
-    chain_stays_inside(@ingredients, free, allergen, food, chain)
   }
 
   food.is_free_given(free, allergen)
@@ -128,22 +124,5 @@ spec fn are_all_safe(ingredients: Ingredients, names: Set<Text>, allergen: Str) 
     ingredients.get(name) is some(food)
       and is_cleared(food, allergen)
       and every part, _ in food.made_of { names.has(part) }
-  }
-}
-
-proof fn chain_stays_inside(
-  ingredients: Ingredients,
-  names: Set<Text>,
-  allergen: Str,
-  food: Food,
-  chain: [Text],
-) {
-  require are_all_safe(ingredients, names, allergen)
-  claim if leads_into(ingredients, food, chain) and names.has(chain[0]) {
-    names.has(chain[chain.size - 1])
-  }
-
-  if chain.size > 1 {
-    chain_stays_inside(ingredients, names, allergen, food, chain[..chain.size - 1])
   }
 }

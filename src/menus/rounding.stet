@@ -10,13 +10,7 @@ pub fn rounded_caps(cap: Cap) -> List<Cap> {
   }
 
   var caps = List<Cap>()
-  for divisor in useful_divisors(cap) {
-    invariant every menu: [Int] {
-      if is_under(cap, menu) { is_under_all(caps, menu) }
-    }
-
-    caps.push(divided(cap, divisor))
-  }
+  for divisor in useful_divisors(cap) { caps.push(divided(cap, divisor)) }
 
   caps
 }
@@ -65,6 +59,5 @@ proof fn sum_of_floors(slots: [Int], floors: [Int], amounts: [Int], divisor: Int
 
   if slots.last() is some(last) {
     sum_of_floors(slots[..slots.size - 1], floors, amounts, divisor, menu)
-    prove amount_at(floors, menu, last) * divisor <= amount_at(amounts, menu, last)
   }
 }

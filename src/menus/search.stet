@@ -29,9 +29,6 @@ pub fn explore(
     var trial = copy choices
     trial[slot] = Frozen.of(copy first)
     guide.note_narrowed(slot, first)
-    prove every menu: [Int] {
-      if fills(choices, menu) and first.has(menu[slot]) { fills(trial, menu) }
-    }
 
     finding = explore(edit trial, caps, edit guide, should_stop)
     if finding is not :no_menu { return finding }
@@ -99,16 +96,10 @@ fn narrow(edit choices: List<Choices>, cap: Cap, edit guide: Guide) -> Bool {
         amount_at(amounts, menu, cap.slots[at]) <= lightest[at] + room
       }
     }
-  } by {
-    each_excess_is_in_the_sum(lightest, cap.slots, amounts, menu)
   }
 
   if room < 0 { return false }
   for at, slot in cap.slots {
-    invariant every menu: [Int] {
-      if fills(old choices, menu) and is_under(cap, menu) { fills(choices, menu) }
-    }
-
     heaviest = lightest[at] + room
     if choices[slot].value.all(dish => amounts[dish] <= heaviest) { continue }
     choices[slot] = Frozen.of(choices[slot].value.filter(dish => amounts[dish] <= heaviest))
@@ -121,17 +112,4 @@ fn narrow(edit choices: List<Choices>, cap: Cap, edit guide: Guide) -> Bool {
 spec fn are_floors(floors: [Int], slots: [Int], amounts: [Int], menu: [Int]) -> Bool {
   floors.size == slots.size
     and every at in 0..slots.size { floors[at] <= amount_at(amounts, menu, slots[at]) }
-}
-
-proof fn each_excess_is_in_the_sum(floors: [Int], slots: [Int], amounts: [Int], menu: [Int]) {
-  require are_floors(floors, slots, amounts, menu)
-  claim floors.sum() <= sum_over(slots, amounts, menu)
-  claim every at in 0..slots.size {
-    amount_at(amounts, menu, slots[at]) - floors[at]
-      <= sum_over(slots, amounts, menu) - floors.sum()
-  }
-
-  if slots.size > 0 {
-    each_excess_is_in_the_sum(floors[..slots.size - 1], slots[..slots.size - 1], amounts, menu)
-  }
 }

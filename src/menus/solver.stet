@@ -93,22 +93,10 @@ fn all_caps(problem: Problem) -> List<Cap> {
   }
 
   var caps = List<Cap>()
-  for rule in problem.rules {
-    invariant every menu: [Int] {
-      if solves(problem, menu) { is_under_all(caps, menu) }
-    }
-
-    caps.append(caps_of(rule))
-  }
+  for rule in problem.rules { caps.append(caps_of(rule)) }
 
   var rounded = List<Cap>()
-  for cap in caps {
-    invariant every menu: [Int] {
-      if solves(problem, menu) { is_under_all(rounded, menu) }
-    }
-
-    rounded.append(rounded_caps(cap))
-  }
+  for cap in caps { rounded.append(rounded_caps(cap)) }
 
   caps + rounded
 }

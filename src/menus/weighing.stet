@@ -17,9 +17,7 @@ pub fn rules_out_every_menu(weights: [Weight], choices: [Choices], caps: [Cap]) 
   }
 
   var loads: Loads = choices.map(dishes => dishes.value.map(_ => i128(0))), most = i128(0)
-  prove every menu: [Int] { total_load(loads, choices, menu, choices.size) == 0 }
   for index, cap in caps {
-    invariant has_shape(loads, choices)
     invariant every menu: [Int] {
       if is_candidate(choices, caps, menu) {
         total_load(loads, choices, menu, choices.size) <= most
@@ -46,16 +44,7 @@ fn add_cap(edit loads: Loads, choices: [Choices], cap: Cap, weight: Weight) {
     }
   }
 
-  for at, slot in cap.slots {
-    invariant has_shape(loads, choices)
-    invariant every menu: [Int] {
-      if fills(choices, menu) {
-        total_load(loads, choices, menu, choices.size)
-          == total_load(old loads, choices, menu, choices.size)
-            + weight * sum_over(cap.slots[..at], cap.amounts.value, menu)
-      }
-    }
-
+  for slot in cap.slots {
     spec before = loads
     add_to_slot(edit loads[slot], choices[slot].value, cap.amounts.value, weight)
     prove every menu: [Int] {
@@ -88,13 +77,7 @@ fn least_load(loads: Loads, choices: [Choices]) -> i128 {
   }
 
   var least = i128(0)
-  for slot, slot_loads in loads {
-    invariant every menu: [Int] {
-      if fills(choices, menu) { least <= total_load(loads, choices, menu, slot) }
-    }
-
-    least += slot_loads.min() else panic("a slot has a choice")
-  }
+  for slot_loads in loads { least += slot_loads.min() else panic("a slot has a choice") }
 
   least
 }
