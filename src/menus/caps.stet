@@ -82,20 +82,24 @@ fn spacing_caps(spacing: Spacing) -> List<Cap> {
   var caps: List<Cap> = [whole_cycle_cap(spacing)]
   if caps[0].most <= 1 { return caps }
   for at, slot in spacing.slots {
-    if at == 0 or spacing.slots[at - 1].day != slot.day { caps.push(run_cap(spacing, slot.day)) }
+    if at == 0 or spacing.slots[at - 1].day != slot.day { caps.push(run_cap(spacing, at)) }
   }
 
   caps
 }
 
-fn run_cap(spacing: Spacing, start: Int) -> Cap {
-  require 0 <= start < spacing.cycle_days
+// The run that starts at this position in the spacing's slots. It visits only the run's own slots,
+// or a long cycle's caps would take time in the square of its length.
+fn run_cap(spacing: Spacing, first: Int) -> Cap {
+  require 0 <= first < spacing.slots.size
   claim every menu: [Int] {
     if is_spaced(spacing, menu) { is_under(result, menu) }
   }
 
-  var slots = List<Int>()
-  for at, slot in spacing.slots {
+  start = spacing.slots[first].day
+  var slots = List<Int>(), at = 0
+  while at < spacing.slots.size {
+    invariant 0 <= at <= spacing.slots.size
     invariant every menu: [Int] {
       if is_spaced(spacing, menu) {
         sum = sum_over(slots, spacing.group.value, menu)
@@ -106,7 +110,14 @@ fn run_cap(spacing: Spacing, start: Int) -> Cap {
       }
     }
 
-    if is_in_run(spacing, start, slot.day) { slots.push(slot.index) }
+    if is_in_run(spacing, start, spacing.slots[at].day) {
+      slots.push(spacing.slots[at].index)
+      at += 1
+    } else if at < first {
+      at = first  // The part that wrapped around has ended.
+    } else {
+      break
+    }
   }
 
   Cap { slots, amounts: spacing.group, most: 1 }

@@ -21,3 +21,12 @@ test "the caps of a total allow exactly the sums between its bounds" {
   menu = [each(0..3), each(0..3)]
   expect is_under_caps(total_caps(total), menu) == (2 <= menu.sum() <= 3)
 }
+
+// Looking at every slot for every run would take 10^10 steps here.
+test "a long cycle's runs are found without searching the whole cycle for each" {
+  slots = List.filled_by(100_000, day => Slot { index: day, day })
+  spacing = Spacing { slots, group: Frozen.of([0, 1]), days_apart: 3, cycle_days: slots.size }
+  caps = requirement_caps(:spacing(spacing))
+  expect caps.size == 1 + slots.size
+  expect caps[1].slots == [0, 1, 2] and caps[slots.size].slots == [0, 1, 99_999]
+}
