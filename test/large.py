@@ -1,10 +1,13 @@
 #!/usr/bin/env python3
-"""Runs the built program on a hospital's cycle: 280 dishes and 12 slots a day."""
+"""Runs the built program on a hospital's cycle: 280 dishes and 12 slots a day.
+
+It also times how soon a solve stops, on that and on the demo stretched to 100,000 days.
+"""
 import json
 import os
 import random
+import resource
 import subprocess
-import time
 
 
 def hospital(days):
@@ -64,7 +67,8 @@ def hospital(days):
 
 
 def run(expected_code, *arguments):
-    done = subprocess.run([os.environ["PROGRAM"], *arguments], capture_output=True, text=True)
+    command = [os.environ["PROGRAM"], *arguments]
+    done = subprocess.run(command, capture_output=True, text=True, timeout=150)
     assert done.returncode == expected_code, (arguments, done.returncode, done.stderr)
     return done
 
@@ -88,7 +92,40 @@ plan = hospital(28)
 plan["spacings"][0]["days_apart"] = 4
 assert solve(1, plan).stderr.splitlines()[1:] == ["- Fish weekly", "- Fish apart"]
 
-# The real clock stops a solve that can't finish in time.
-start = time.monotonic()
-assert solve(3, hospital(364), "20ms").stderr.startswith("Time ran out")
-assert time.monotonic() - start < 10
+
+def seconds_to_run(expected_code, *arguments):
+    """Returns the processor time that it took, which a busy machine doesn't add to."""
+    before = resource.getrusage(resource.RUSAGE_CHILDREN)
+    done = run(expected_code, *arguments)
+    after = resource.getrusage(resource.RUSAGE_CHILDREN)
+    assert done.stderr.startswith("Time ran out") == (expected_code == 3), done.stderr
+    return after.ru_utime + after.ru_stime - before.ru_utime - before.ru_stime
+
+
+def expect_on_time(plan, limit_ms, expected_code):
+    with open("plan.json", "w") as file:
+        json.dump(plan, file)
+
+    # The limit starts once the plan has been read, so that's timed apart. Allowing as much again
+    # covers freeing the solver's memory, on a slow machine too.
+    reading = seconds_to_run(0, "allergens", "plan.json")
+    seconds = seconds_to_run(expected_code, "solve", "plan.json", "--time-limit", f"{limit_ms}ms")
+    assert seconds < limit_ms / 1000 + 2 * reading + 0.2, (plan["days"], limit_ms, reading, seconds)
+
+
+def long_demo(days):
+    with open(os.path.join(os.path.dirname(__file__), "../demo/school.json")) as file:
+        plan = json.load(file)
+    plan["days"] = days
+    plan["limits"] = [limit for limit in plan["limits"] if limit["name"] != "Beef budget"]
+    return plan
+
+
+# Time runs out at various points of setting a problem up.
+for limit_ms in [20, 100]:
+    expect_on_time(hospital(364), limit_ms, 3)
+for limit_ms in [20, 300, 1000]:
+    expect_on_time(long_demo(100_000), limit_ms, 3)
+
+# Time runs out while a menu is being improved, so that menu is given.
+expect_on_time(long_demo(10_000), 5000, 0)

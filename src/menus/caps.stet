@@ -6,6 +6,7 @@ import ./problem {
   Amounts, Choices, fills, Requirement, Rule, Slot, Spacing, Total, amount_at, is_spaced, is_within,
   keeps, meets, serves, sum_over,
 }
+import ./stopping { stop_if }
 
 // The amounts of the dishes in these slots may add up to `most`. An amount may be negative.
 pub data Cap { slots: List<Int>, amounts: Amounts, most: Int }
@@ -31,25 +32,28 @@ pub fn least_amount(dishes: Choices, amounts: [Int]) -> Int {
   least
 }
 
-pub fn caps_of(rule: Rule) -> List<Cap> {
+pub fn caps_of(rule: Rule, should_stop: fn() -> Bool) -> List<Cap> {
   claim every menu: [Int] {
-    if keeps(rule, menu) { is_under_all(result, menu) }
+    if succeeds and keeps(rule, menu) { is_under_all(result, menu) }
   }
 
   var caps = List<Cap>()
-  for requirement in rule.requirements { caps.append(requirement_caps(requirement)) }
+  for requirement in rule.requirements {
+    stop_if(should_stop)
+    caps.append(requirement_caps(requirement, should_stop))
+  }
 
   caps
 }
 
-fn requirement_caps(requirement: Requirement) -> List<Cap> {
+fn requirement_caps(requirement: Requirement, should_stop: fn() -> Bool) -> List<Cap> {
   claim every menu: [Int] {
-    if meets(requirement, menu) { is_under_all(result, menu) }
+    if succeeds and meets(requirement, menu) { is_under_all(result, menu) }
   }
 
   match requirement {
     :total(total) => total_caps(total)
-    :spacing(spacing) => spacing_caps(spacing)
+    :spacing(spacing) => spacing_caps(spacing, should_stop)
   }
 }
 
@@ -74,15 +78,17 @@ fn total_caps(total: Total) -> List<Cap> {
 
 // Each run of `days_apart` days has at most one serving, and so the cycle has room for only so
 // many. The second cap follows from the first, but the solver would need a long search to see that.
-fn spacing_caps(spacing: Spacing) -> List<Cap> {
+fn spacing_caps(spacing: Spacing, should_stop: fn() -> Bool) -> List<Cap> {
   claim every menu: [Int] {
-    if is_spaced(spacing, menu) { is_under_all(result, menu) }
+    if succeeds and is_spaced(spacing, menu) { is_under_all(result, menu) }
   }
 
   var caps: List<Cap> = [whole_cycle_cap(spacing)]
   if caps[0].most <= 1 { return caps }
   for at, slot in spacing.slots {
-    if at == 0 or spacing.slots[at - 1].day != slot.day { caps.push(run_cap(spacing, at)) }
+    if at > 0 and spacing.slots[at - 1].day == slot.day { continue }
+    stop_if(should_stop)
+    caps.push(run_cap(spacing, at))
   }
 
   caps

@@ -17,11 +17,11 @@ pub type Guide {
   pub work_left: Int = 0,
 }
 
-pub fn Guide.new(choices: [Choices], caps: [Cap], seed: u64) -> Guide {
+pub fn Guide.new(choices: [Choices], caps: [Cap], seed: u64, should_stop: fn() -> Bool) -> Guide {
   var pending = Deque<Int>()
   for index in 0..caps.size { pending.push_back(index) }
   Guide {
-    bundles: bundles_by_slot(choices, caps),
+    bundles: bundles_by_slot(choices, caps, should_stop),
     pending,
     is_pending: List.filled(caps.size, true),
     blames: List.filled(choices.size, List<Blame>()),

@@ -1,14 +1,20 @@
 // The caps turned around, so that the caps on a slot or on a dish in it are quick to find.
 import ./caps { Cap, least_amount }
 import ./problem { Amounts, Choices }
+import ./stopping { stop_if }
 
 // Caps on one slot that share their amounts, as the overlapping runs of a spacing do.
 pub data Bundle { amounts: Amounts, lightest: Int, caps: List<Int> }
 
-pub fn bundles_by_slot(choices: [Choices], caps: [Cap]) -> List<List<Bundle>> {
+pub fn bundles_by_slot(
+  choices: [Choices],
+  caps: [Cap],
+  should_stop: fn() -> Bool,
+) -> List<List<Bundle>> {
   var bundles = List.filled(choices.size, List<Bundle>())
   var first_alike = 0  // The caps from this one on have the same amounts.
   for index, cap in caps {
+    stop_if(should_stop)
     if cap.amounts != caps[first_alike].amounts { first_alike = index }
     for slot in cap.slots {
       if edit bundles[slot].last() is some(bundle) and bundle.caps[0] >= first_alike {
@@ -34,9 +40,10 @@ pub data Matrix {
   scales: List<Int>,        // For each cap, the size of its largest load, and at least 1.
 }
 
-pub fn Matrix.new(choices: [Choices], caps: [Cap]) -> Matrix {
+pub fn Matrix.new(choices: [Choices], caps: [Cap], should_stop: fn() -> Bool) -> Matrix {
   var matrix = Matrix { cells: [], scales: List.filled(caps.size, 1) }
-  for slot, bundles in bundles_by_slot(choices, caps) {
+  for slot, bundles in bundles_by_slot(choices, caps, should_stop) {
+    stop_if(should_stop)
     var cells = List<Cell>()
     for dish in choices[slot].value {
       var loads = List<Load>()

@@ -7,6 +7,7 @@
 import ./caps { Cap, is_candidate }
 import ./matrix { Matrix }
 import ./problem { Choices }
+import ./stopping { stop_if }
 import ./weighing { Weight, rules_out_every_menu }
 
 // Below this error, the blends are taken to fit, and so counting can prove nothing.
@@ -24,10 +25,11 @@ pub type Relaxation {
   load_count: Int,
 }
 
-pub fn Relaxation.new(matrix: Matrix, caps: [Cap]) -> Relaxation {
+pub fn Relaxation.new(matrix: Matrix, caps: [Cap], should_stop: fn() -> Bool) -> Relaxation {
   // Each cap is scaled by its length, so that units and the number of slots don't matter.
   var squares = List.filled(caps.size, 0.0), load_count = 0
   for cells in matrix.cells {
+    stop_if(should_stop)
     for cell in cells {
       load_count += cell.loads.size + 10
       for load in cell.loads { squares[load.cap] += F64(load.amount) * F64(load.amount) }
@@ -38,6 +40,7 @@ pub fn Relaxation.new(matrix: Matrix, caps: [Cap]) -> Relaxation {
     matrix.cells.map(cells => List.filled(cells.size, 1.0 / F64(cells.size))),
     matrix,
     caps,
+    should_stop,
   )
   Relaxation {
     stiffness: squares.map(sum => 1.0 / max(sum, 1.0)),
@@ -56,33 +59,43 @@ pub fn Relaxation.run(
   work: Int,
   should_stop: fn() -> Bool,
 ) -> Bool {
-  claim if result {
+  claim if succeeds and result {
     every menu: [Int] { not is_candidate(choices, caps, menu) }
   }
 
   for _ in 0..work / max(@load_count, 1) {
-    if should_stop() or @error(@current) < negligible_error { break }
+    if @error(@current) < negligible_error { break }
     ahead = @current.extended(@previous, F64(@streak) / F64(@streak + 3))
     forces = List.filled_by(caps.size, cap => @stiffness[cap] * max(ahead.excesses[cap], 0.0))
-    slopes = matrix.cells.map(cells => cells.map(cell => {
-      var slope = 0.0
-      for load in cell.loads { slope += forces[load.cap] * F64(load.amount) }
-      slope
-    }))
+    slopes = matrix.cells.map(cells => {
+      stop_if(should_stop)
+      cells.map(cell => {
+        var slope = 0.0
+        for load in cell.loads { slope += forces[load.cap] * F64(load.amount) }
+        slope
+      })
+    })
 
     if seems_conclusive(forces, slopes, caps)
         and rules_out_every_menu(whole_weights(forces, matrix.scales), choices, caps) {
       return true
     }
 
-    @step(ahead, slopes, matrix, caps)
+    @step(ahead, slopes, matrix, caps, should_stop)
   }
 
   false
 }
 
 // Steps downhill from `start`, or else halves the step size if that overshoots.
-fn Relaxation.step(edit self, start: Point, slopes: [List<F64>], matrix: Matrix, caps: [Cap]) {
+fn Relaxation.step(
+  edit self,
+  start: Point,
+  slopes: [List<F64>],
+  matrix: Matrix,
+  caps: [Cap],
+  should_stop: fn() -> Bool,
+) {
   var shares = copy start.shares, expected_error = @error(start)
   for slot, edit blend in shares {
     for at, edit share in blend { share -= @step_size * slopes[slot][at] }
@@ -93,7 +106,7 @@ fn Relaxation.step(edit self, start: Point, slopes: [List<F64>], matrix: Matrix,
     }
   }
 
-  next = point_at(shares, matrix, caps)
+  next = point_at(shares, matrix, caps, should_stop)
   error = @error(next)
   if error > expected_error * (1.0 + 1e-9) {
     @step_size /= 2.0
@@ -114,9 +127,15 @@ fn Relaxation.error(self, point: Point) -> F64 {
   sum / 2.0
 }
 
-fn point_at(take shares: List<List<F64>>, matrix: Matrix, caps: [Cap]) -> Point {
+fn point_at(
+  take shares: List<List<F64>>,
+  matrix: Matrix,
+  caps: [Cap],
+  should_stop: fn() -> Bool,
+) -> Point {
   var excesses = caps.map(cap => -F64(cap.most))
   for slot, cells in matrix.cells {
+    stop_if(should_stop)
     for at, share in shares[slot] {
       if share == 0.0 { continue }
       for load in cells[at].loads { excesses[load.cap] += share * F64(load.amount) }

@@ -1,8 +1,8 @@
 import ./samples { any_of, once_each }
 
 fn is_ruled_out(choices: [Choices], caps: [Cap]) -> Bool {
-  matrix = Matrix(choices, caps)
-  var relaxation = Relaxation(matrix, caps)
+  matrix = Matrix(choices, caps, () => false)
+  var relaxation = Relaxation(matrix, caps, () => false)
   relaxation.run(matrix, choices, caps, 5_000_000, () => false)
 }
 

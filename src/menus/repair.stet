@@ -4,6 +4,7 @@
 import random { Rng }
 import ./caps { Cap }
 import ./matrix { Cell, Matrix }
+import ./stopping { stop_if }
 
 // How many of a cap's slots one step considers.
 const slots_per_step = 3
@@ -24,7 +25,7 @@ pub type Repair {
   work_left: Int = 0,
 }
 
-pub fn Repair.new(matrix: Matrix, caps: [Cap], seed: u64) -> Repair {
+pub fn Repair.new(matrix: Matrix, caps: [Cap], seed: u64, should_stop: fn() -> Bool) -> Repair {
   tallies = List.filled_by(caps.size, cap => Tally {
     excess: -caps[cap].most,
     unit: 1.0 / F64(matrix.scales[cap]),
@@ -36,6 +37,7 @@ pub fn Repair.new(matrix: Matrix, caps: [Cap], seed: u64) -> Repair {
   }
 
   for cells in matrix.cells {
+    stop_if(should_stop)
     pick = repair.rng.below(cells.size)
     repair.picks.push(pick)
     repair.add(cells[pick], 1)

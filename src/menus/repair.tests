@@ -2,8 +2,8 @@ import ./problem { Choices }
 import ./samples { any_of, can_fit, fits, once_each, random_caps }
 
 fn repaired(choices: [Choices], caps: [Cap], work: Int) -> List<Int>? {
-  matrix = Matrix(choices, caps)
-  var repair = Repair(matrix, caps, 1)
+  matrix = Matrix(choices, caps, () => false)
+  var repair = Repair(matrix, caps, 1, () => false)
   repair.run(matrix, caps, work, () => false)
 }
 
@@ -22,7 +22,7 @@ test "repair fills 40 slots with 40 dishes, each served once" {
 
 test "repair stops when it's told to" {
   caps = once_each(5, 6)
-  matrix = Matrix(any_of(5, 6), caps)
-  var repair = Repair(matrix, caps, 1)
+  matrix = Matrix(any_of(5, 6), caps, () => false)
+  var repair = Repair(matrix, caps, 1, () => false)
   expect repair.run(matrix, caps, 1 << 60, () => true) is none
 }

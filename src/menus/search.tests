@@ -2,7 +2,7 @@ import ./samples { any_of, can_fit, fits, once_each, random_caps }
 
 // Searches in slices of growing work, as the solver does.
 fn search_fully(choices: [Choices], caps: [Cap]) -> Finding {
-  var open = copy choices, guide = Guide(choices, caps, 1), work = 10
+  var open = copy choices, guide = Guide(choices, caps, 1, () => false), work = 10
   loop {
     guide.work_left = work
     finding = explore(edit open, caps, edit guide, () => false)
@@ -25,7 +25,7 @@ test "five dishes fill five slots, but not six" {
 }
 
 test "a search that's told to stop is undecided" {
-  var choices = any_of(5, 6), guide = Guide(choices, once_each(5, 6), 1)
+  var choices = any_of(5, 6), guide = Guide(choices, once_each(5, 6), 1, () => false)
   guide.work_left = 1 << 40
   expect explore(edit choices, once_each(5, 6), edit guide, () => true) == :undecided
 }

@@ -9,6 +9,7 @@ import ./relaxation { Relaxation }
 import ./repair { Repair }
 import ./rounding { rounded_caps }
 import ./search { Finding, explore, propagate }
+import ./stopping { stop_if }
 
 pub type Outcome = solved(List<Int>) | impossible(Clash) | out_of_time
 
@@ -32,7 +33,7 @@ pub fn solve(problem: Problem, seed: u64, should_stop: fn() -> Bool) -> Outcome 
   claim if result is :impossible(clash) { cannot_all_be_kept(problem, clash.rules) }
 
   var rng = random.new(seed)
-  (finding, rounds) = decide(problem, none, edit rng, should_stop)
+  (finding, rounds) = decide(problem, none, edit rng, should_stop) catch _ { return :out_of_time }
   match finding {
     :menu(menu) => :solved(menu)
     :no_menu => :impossible(find_clash(problem, rounds + 1, edit rng, should_stop))
@@ -42,24 +43,25 @@ pub fn solve(problem: Problem, seed: u64, should_stop: fn() -> Bool) -> Outcome 
 
 // Three methods take turns: repair finds most menus, counting refutes most impossible problems, and
 // the exhaustive search settles the rest. Each round is twice as long as the last. Returns the
-// finding, and how many rounds it took.
+// finding, and how many rounds it took. If it's stopped, it either fails or is undecided.
 fn decide(
   problem: Problem,
   max_rounds: Int?,
   edit rng: Rng,
   should_stop: fn() -> Bool,
 ) -> (Finding, Int) {
-  claim if result.0 is :menu(menu) { solves(problem, menu) }
-  claim if result.0 is :no_menu {
+  claim if succeeds and result.0 is :menu(menu) { solves(problem, menu) }
+  claim if succeeds and result.0 is :no_menu {
     every menu: [Int] { not solves(problem, menu) }
   }
 
-  caps = all_caps(problem)
-  if should_stop() { return (:undecided, 0) }
-  var choices = copy problem.choices, guide = Guide(choices, caps, rng.next())
+  caps = all_caps(problem, should_stop)
+  stop_if(should_stop)
+  var choices = copy problem.choices, guide = Guide(choices, caps, rng.next(), should_stop)
   if propagate(edit choices, caps, edit guide, should_stop) is some(early) { return (early, 0) }
-  matrix = Matrix(choices, caps)
-  var repair = Repair(matrix, caps, rng.next()), relaxation = Relaxation(matrix, caps)
+  matrix = Matrix(choices, caps, should_stop)
+  var repair = Repair(matrix, caps, rng.next(), should_stop)
+  var relaxation = Relaxation(matrix, caps, should_stop)
   var rounds = 0, work = first_round_work
   while rounds != max_rounds and not should_stop() {
     invariant every menu: [Int] {
@@ -87,16 +89,19 @@ fn decide(
   (:undecided, rounds)
 }
 
-fn all_caps(problem: Problem) -> List<Cap> {
+fn all_caps(problem: Problem, should_stop: fn() -> Bool) -> List<Cap> {
   claim every menu: [Int] {
-    if solves(problem, menu) { is_under_all(result, menu) }
+    if succeeds and solves(problem, menu) { is_under_all(result, menu) }
   }
 
   var caps = List<Cap>()
-  for rule in problem.rules { caps.append(caps_of(rule)) }
+  for rule in problem.rules { caps.append(caps_of(rule, should_stop)) }
 
   var rounded = List<Cap>()
-  for cap in caps { rounded.append(rounded_caps(cap)) }
+  for cap in caps {
+    stop_if(should_stop)
+    rounded.append(rounded_caps(cap))
+  }
 
   caps + rounded
 }
@@ -127,7 +132,10 @@ fn find_clash(
       rules: rest.map(index => problem.rules[index]),
     }
 
-    (finding, _) = decide(smaller, rounds, edit rng, should_stop)
+    (finding, _) = decide(smaller, rounds, edit rng, should_stop) catch _ {
+      return Clash { rules, is_minimal: false }
+    }
+
     if finding is :no_menu {
       rules = rest
       untried.remove_range(0, group.size)

@@ -57,9 +57,8 @@ fn can_keep(problem: Problem, rules: [Int]) -> Bool {
   every_menu(problem.choices).any(menu => is_solution(smaller, menu))
 }
 
-test "wherever time runs out, the solver says so or gives a true answer" {
-  problem = random_problem(u64(each(0..40)))
-  patience = each(0, 1, 2, 3, 5, 8, 13, 21, 34, 55, 89, 1 << 40)
+// Returns true if it was told to stop, which it is from the question after `patience` on.
+fn answers_truly(problem: Problem, patience: Int) -> Bool {
   var asked = 0
   outcome = solve(problem, 1, () => {
     asked += 1
@@ -80,6 +79,16 @@ test "wherever time runs out, the solver says so or gives a true answer" {
       }
     }
   }
+
+  // Once it's told, it only asks again on its way out.
+  expect asked <= patience + 5
+  was_stopped
+}
+
+test "wherever time runs out, the solver says so or gives a true answer" {
+  problem = random_problem(u64(each(0..40)))
+  var patience = 0
+  while answers_truly(problem, patience) { patience += 1 + patience / 8 }
 }
 
 test "a clash that comes from serving whole dishes is proved without a long search" {

@@ -19,8 +19,8 @@ pub fn vary(problem: Problem, cycle: Cycle, menu: [Int], should_stop: fn() -> Bo
   claim solves(problem, result)
 
   if should_stop() { return copy menu }
-  caps = problem.rules.flat_map(rule => caps_of(rule))
-  bundles = bundles_by_slot(problem.choices, caps)
+  caps = problem.rules.flat_map(rule => caps_of(rule, should_stop)) catch _ { return copy menu }
+  bundles = bundles_by_slot(problem.choices, caps, should_stop) catch _ { return copy menu }
   var draft = Draft(menu, caps), has_improved = true
   while has_improved {
     has_improved = false
