@@ -7,6 +7,9 @@
   `days`.
 - **Is a sauce's allergen information missing if only its parts have any?** Here it isn't. A sauce's
   `made_of` is taken to be its whole recipe, as a dish's `ingredients` are.
+- **Is a dish `containing` an ingredient that it lists with an amount of 0?** Here it is, since a 0
+  may stand for a trace, and a rule against pork shouldn't let one through. It also counts toward a
+  rule that asks for such dishes.
 
 ## Rules that must always hold
 1. A menu that I'm given fills every meal and keeps every one of my rules and pins.

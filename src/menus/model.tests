@@ -2,7 +2,7 @@
 // The model works on names, as the spec does, and calls none of the library's code.
 import random { Rng }
 import ./menus {
-  Amount, Description, Dish, Food, LimitRule, Meal, Measure, Names, Per, Pin, Plan, Selection,
+  Amount, Day, Description, Dish, Food, LimitRule, Meal, Measure, Names, Per, Pin, Plan, Selection,
   Serving, SpacingRule,
 }
 
@@ -18,22 +18,30 @@ fn is_known_free(description: Description, food: Food, allergen: Str) -> Bool {
     )
 }
 
-// The random amounts are all halves, so floats are exact here.
-fn number(amount: Amount) -> F64 { F64(amount.units) / 1e6 }
+// The model counts in units of 10^-18, which is exact for a sauce in a sauce in a dish.
+const one: i128 = 1_000_000_000_000_000_000
 
-fn amount_in(description: Description, recipe: Map<Text, Amount>, wanted: Str) -> F64 {
-  var total = 0.0
+fn number(amount: Amount) -> i128 { i128(amount.units) * (one / 1_000_000) }
+
+fn amount_in(description: Description, recipe: Map<Text, Amount>, wanted: Str) -> i128 {
+  var total = i128(0)
   for part, amount in recipe {
     share = if part == wanted {
-      1.0
+      one
     } else {
       amount_in(description, ingredient(description, part).made_of, wanted)
     }
 
-    total += number(amount) * share
+    total += share * amount.units / 1_000_000
   }
 
   total
+}
+
+// The names of all that's listed in a recipe, at any depth and in any amount.
+fn listed_in(description: Description, recipe: Map<Text, Amount>) -> List<Text> {
+  recipe.keys()
+    .flat_map(part => listed_in(description, ingredient(description, part).made_of) + [part])
 }
 
 fn allows(names: Names?, name: Str) -> Bool { names?.has(name) else true }
@@ -43,15 +51,15 @@ fn is_selected(description: Description, selection: Selection, name: Str) -> Boo
   food = Food { allergens: dish.allergens, made_of: dish.ingredients }
   allows(selection.named, name)
     and (selection.tagged?.any(tag => dish.tags.has(tag)) else true)
-    and (selection.containing?.any(part => amount_in(description, dish.ingredients, part) > 0.0)
+    and (selection.containing?.any(part => listed_in(description, dish.ingredients).has(part))
       else true)
     and (selection.free_of?.all(allergen => is_known_free(description, food, allergen)) else true)
     and (selection.may_contain?.any(allergen => not is_known_free(description, food, allergen))
       else true)
 }
 
-fn keeps_limit(description: Description, limit: LimitRule, menu: [Serving]) -> Bool {
-  var totals = Map<(Int, Text), F64>()
+fn period_totals(description: Description, limit: LimitRule, menu: [Serving]) -> List<i128> {
+  var totals = Map<(Int, Text), i128>()
   for serving in menu {
     if not (allows(limit.meals, serving.meal) and allows(limit.courses, serving.course)) {
       continue
@@ -67,19 +75,23 @@ fn keeps_limit(description: Description, limit: LimitRule, menu: [Serving]) -> B
 
     dish = description.dishes.get(serving.dish) else panic("it's declared")
     amount = match limit.of {
-      :servings => 1.0
+      :servings => one
       :equipment(name) => number(dish.equipment.get(name) else Amount(0))
       :ingredient(name) => amount_in(description, dish.ingredients, name)
     }
 
-    totals.get_or_insert(period, 0.0) += if is_selected(description, limit.dishes, serving.dish) {
+    totals.get_or_insert(period, 0) += if is_selected(description, limit.dishes, serving.dish) {
       amount
     } else {
-      0.0
+      0
     }
   }
 
-  totals.all((_, total) => {
+  totals.values()
+}
+
+fn keeps_limit(description: Description, limit: LimitRule, menu: [Serving]) -> Bool {
+  period_totals(description, limit, menu).all(total => {
     (limit.at_least.map(least => number(least) <= total) else true)
       and (limit.at_most.map(most => total <= number(most)) else true)
   })
@@ -124,53 +136,90 @@ fn broken_rules(description: Description, menu: [Serving]) -> Set<Text> {
   }
 
   for pin in description.pins {
-    is_served = menu.any(serving => {
-      serving.day == pin.day
-        and serving.dish == pin.dish
-        and serving.meal == (pin.meal else serving.meal)
-    })
-
-    if not is_served {
-      broken.add("{pin.dish} is pinned to day {pin.day} {pin.meal else ""}".trim())
+    if not menu.any(serving => is_at(pin, serving) and serving.dish == pin.dish) {
+      broken.add(name_of(pin))
     }
   }
 
   broken
 }
 
-fn every_menu(description: Description) -> List<List<Serving>> {
-  var all: List<List<Serving>> = [[]]
+fn is_at(pin: Pin, serving: Serving) -> Bool {
+  serving.day == pin.day
+    and serving.meal == (pin.meal else serving.meal)
+    and serving.course == (pin.course else serving.course)
+}
+
+fn name_of(pin: Pin) -> Text {
+  "{pin.dish} is pinned to day {pin.day} {pin.meal else ""} {pin.course else ""}".words()
+    .list()
+    .join(" ")
+}
+
+// A menu whose dishes have yet to be chosen.
+fn blank_menu(description: Description) -> List<Serving> {
+  var blanks = List<Serving>()
   for day in 1..=description.days {
     for meal in description.meals.filter(each => each.days?.has(day) else true) {
       for course in meal.courses {
-        dishes = description.dishes.filter(
-          (_, dish) => dish.courses.has(course) and allows(dish.meals, meal.name)
-        )
-        servings = dishes.keys().map(dish => Serving { day, meal: meal.name, course, dish })
-        all = all.flat_map(start => servings.map(serving => start + [serving]))
+        blanks.push(Serving { day, meal: meal.name, course, dish: "" })
       }
     }
+  }
+
+  blanks
+}
+
+fn every_menu(description: Description) -> List<List<Serving>> {
+  var all: List<List<Serving>> = [[]]
+  for blank in blank_menu(description) {
+    dishes = description.dishes.filter(
+      (_, dish) => dish.courses.has(blank.course) and allows(dish.meals, blank.meal)
+    )
+    servings = dishes.keys().map(dish => Serving { ..blank, dish })
+    all = all.flat_map(start => servings.map(serving => start + [serving]))
   }
 
   all
 }
 
-fn halves(edit rng: Rng, low: Int, high: Int) -> Amount {
-  Amount.units(rng.between(low, high) * 500_000)
+// Of the mistakes that NOTES.md lists, these are the ones that a random description can have.
+fn has_mistake(description: Description) -> Bool {
+  menu = every_menu(description).first() else return true
+  is_whole_weeks = description.days % description.days_per_week == 0
+  description.limits.any(limit => {
+    period_totals(description, limit, menu).is_empty()
+      or (limit.per == :week and not is_whole_weeks)
+      or (limit.at_least is some(least) and limit.at_most is some(most) and least > most)
+  })
+    or description.spacings.any(spacing => {
+      not menu.any(
+        serving => allows(spacing.meals, serving.meal) and allows(spacing.courses, serving.course)
+      )
+    })
+    or description.pins.any(pin => not menu.any(serving => is_at(pin, serving)))
+    or Set.of(description.pins.map(name_of)).size < description.pins.size
+}
+
+// It's 0, or else up to `most`, in halves or with as many as this many decimal places.
+fn random_amount(edit rng: Rng, most: Int, places: Size) -> Amount {
+  if rng.chance(0.15) { return Amount(0) }
+  step = if rng.chance(0.4) { 500_000 } else { 10.pow(Size(6 - rng.between(0, places))) }
+  Amount.units(step * rng.between(1, most * 1_000_000 / step))
 }
 
 fn sometimes(edit rng: Rng, names: [Text]) -> Names? {
   if rng.chance(0.2) { rng.sample(names, Size(rng.between(1, min(names.size, 2)))) } else { none }
 }
 
-fn random_food(edit rng: Rng, parts: [Text]) -> Food {
+fn random_food(edit rng: Rng, parts: [Text], places: Size) -> Food {
   var food = Food {}
   if rng.chance(0.8) {
     food.allergens = rng.sample(["nut", "egg"], Size(Int(rng.chance(0.2))))
   }
 
   for part in parts {
-    if rng.chance(0.4) { food.made_of[part] = halves(edit rng, 1, 3) }
+    if rng.chance(0.4) { food.made_of[part] = random_amount(edit rng, 2, places) }
   }
 
   food
@@ -186,120 +235,245 @@ fn random_selection(edit rng: Rng) -> Selection {
   }
 }
 
-fn random_limit(edit rng: Rng, name: Str) -> LimitRule {
-  measures: List<Measure> = [:servings, :equipment("oven"), :ingredient("beef")]
-  at_least: Amount? = if rng.chance(0.3) { halves(edit rng, 1, 2) } else { none }
-  LimitRule {
+// Some of these days, in any order.
+fn some_days(edit rng: Rng, days: Int) -> List<Day> {
+  rng.sample(List.filled_by(days, day => Day(day + 1)), Size(rng.between(1, days)))
+}
+
+// A bound that's on a total that this menu has, or a millionth to either side of it.
+fn bound_near(edit rng: Rng, total: i128) -> Amount {
+  offset = if rng.chance(0.5) { 0 } else { rng.between(-1, 1) }
+  Amount.units(max(Int(total / (one / 1_000_000)) + offset, 0))
+}
+
+fn random_limit(edit rng: Rng, description: Description, name: Str) -> LimitRule {
+  measures: List<Measure> = [
+    :servings,
+    :equipment("oven"),
+    :ingredient("beef"),
+    :ingredient("ragu"),
+  ]
+  var limit = LimitRule {
     name,
-    of: measures[rng.below(3)],
+    of: measures[rng.below(4)],
     dishes: random_selection(edit rng),
     per: Per.all[rng.below(4)],
-    at_least,
-    at_most: if at_least is none or rng.chance(0.5) { halves(edit rng, 2, 8) } else { none },
-    days: if rng.chance(0.2) { [2, 3] } else { none },
-    meals: sometimes(edit rng, ["lunch", "supper"]),
-    courses: sometimes(edit rng, ["main"]),
+    days: if rng.chance(0.2) { some_days(edit rng, description.days) } else { none },
+    meals: sometimes(edit rng, description.meals.map(meal => meal.name)),
+    courses: sometimes(edit rng, description.meals.flat_map(meal => meal.courses)),
+  }
+
+  menu = rng.choice(every_menu(description)) else []
+  totals = period_totals(description, limit, menu)
+  if rng.chance(0.4) {
+    limit.at_least = bound_near(edit rng, rng.choice(totals) else 0)
+  }
+
+  if limit.at_least is none or rng.chance(0.5) {
+    limit.at_most = bound_near(edit rng, totals.max() else 0)
+  }
+
+  limit
+}
+
+fn random_spacing(edit rng: Rng, description: Description, name: Str) -> SpacingRule {
+  SpacingRule {
+    name,
+    dishes: random_selection(edit rng),
+    days_apart: rng.between(1, if rng.chance(0.3) { description.days + 1 } else { 2 }),
+    each_dish: rng.chance(0.5),
+    meals: sometimes(edit rng, description.meals.map(meal => meal.name)),
+    courses: sometimes(edit rng, description.meals.flat_map(meal => meal.courses)),
   }
 }
 
-// Four days with six slots between them, so that every menu can be tried.
+fn random_pin(edit rng: Rng, description: Description) -> Pin {
+  blank = rng.choice(blank_menu(description)) else panic("something is served")
+  Pin {
+    dish: rng.choice(description.dishes.keys()) else panic("there are dishes"),
+    day: if rng.chance(0.9) { blank.day } else { rng.between(1, description.days) },
+    meal: if rng.chance(0.5) { blank.meal } else { none },
+    course: if rng.chance(0.5) { blank.course } else { none },
+  }
+}
+
+// Up to eight days, with at most six slots between them so that every menu can be tried. A meal may
+// be served every day, or be listed twice with other courses for other days.
+fn random_calendar(edit rng: Rng) -> Description {
+  days = rng.between(1, 8)
+  loop {
+    meals = List.filled_by(rng.between(1, 3), _ => Meal {
+      name: rng.choice(["lunch", "supper", "snack"]) else panic("there are names"),
+      courses: List.filled_by(rng.between(1, 3), _ => if rng.chance(0.6) {
+        "main"
+      } else {
+        "side"
+      }),
+      days: if rng.chance(0.3) { none } else { some_days(edit rng, days) },
+    })
+
+    servings = meals.flat_map(
+      meal => List
+        .filled_by(days, day => (day + 1, meal.name))
+        .filter(((day, _)) => meal.days?.has(day) else true)
+    )
+    calendar = Description { days, days_per_week: rng.between(1, 3), meals, dishes: Map() }
+    if Set.of(servings).size == servings.size and blank_menu(calendar).size <= 6 { return calendar }
+  }
+}
+
 fn random_description(seed: u64) -> Description {
-  var rng = random.new(seed), ingredients = Map<Text, Food>(), dishes = Map<Text, Dish>()
-  for name in ["beef", "ragu", "sauce"] {
-    ingredients[name] = random_food(edit rng, ingredients.keys())
-  }
-
-  for (name, course) in [("A", "main"), ("B", "main"), ("C", "main"), ("D", "side")] {
-    food = random_food(edit rng, ingredients.keys())
-    dishes[name] = Dish {
-      courses: if name == "B" { ["main", "side"] } else { [course] },
-      meals: if name == "C" { sometimes(edit rng, ["lunch"]) } else { none },
-      tags: if rng.chance(0.4) { ["fish"] } else { [] },
-      ingredients: food.made_of,
-      allergens: food.allergens,
-      equipment: Map.of_pairs([("oven", halves(edit rng, 0, 4))]),
-    }
-  }
-
-  Description {
-    days: 4,
-    days_per_week: 2,
-    meals: [
-      Meal { name: "lunch", courses: ["main"], days: [1, rng.between(2, 3), 4] },
-      Meal {
-        name: "supper",
-        courses: ["main", if rng.chance(0.5) { "side" } else { "main" }],
-        days: [2],
-      },
-      Meal { name: "snack", courses: ["side"], days: [3] },
-    ],
+  var rng = random.new(seed)
+  var description = Description {
+    ..random_calendar(edit rng),
     allergens: ["nut", "egg"],
     tags: ["fish"],
     equipment: ["oven"],
-    ingredients,
-    dishes,
-    limits: [random_limit(edit rng, "first limit"), random_limit(edit rng, "second limit")],
-    spacings: [
-      SpacingRule {
-        name: "spacing",
-        dishes: random_selection(edit rng),
-        days_apart: rng.between(1, 5),
-        each_dish: rng.chance(0.5),
-        meals: sometimes(edit rng, ["lunch", "supper"]),
-        courses: sometimes(edit rng, ["main"]),
-      },
-    ],
-    pins: [
-      Pin { dish: "A", day: rng.between(1, 4) },
-      Pin { dish: "C", day: 2, meal: "supper" },
-    ].filter(_ => rng.chance(0.4)),
   }
-}
 
-test "checking and solving agree with the model" {
-  set_time_limit(120s)
-  var solved_count = 0, impossible_count = 0
-  for seed in 0..150 {
-    description = random_description(u64(seed))
-    plan = Plan(description)
-    var outcomes = List<Set<Text>>()
-    for menu in every_menu(description) {
-      broken = broken_rules(description, menu)
-      match plan.check(menu) {
-        :valid => expect broken.is_empty()
-        :broken(violations) => expect Set.of(violations.map(violation => violation.rule)) == broken
-        :misfilled(faults) => panic("every menu fills its meals: {faults}")
-      }
+  // A sauce's amounts have three places, which keeps every total within the 18 digits allowed.
+  var foods = List<(Text, Food)>()
+  for name in ["beef", "ragu", "sauce"] {
+    foods.push((name, random_food(edit rng, foods.map(((part, _)) => part), 3)))
+  }
 
-      outcomes.push(broken)
-    }
+  rng.shuffle(edit foods)
+  description.ingredients = Map.of_pairs(foods)
 
-    match plan.solve_until(() => false) {
-      :solved(menu) => {
-        expect every_menu(description).has(menu) and broken_rules(description, menu).is_empty()
-        solved_count += 1
-      }
-      :impossible(clash) => {
-        expect clash.is_minimal and outcomes.all(broken => broken.has_any(Set.of(clash.rules)))
-        for left_out in clash.rules {
-          expect outcomes.any(
-            broken => clash.rules.all(rule => rule == left_out or not broken.has(rule))
-          )
-        }
-
-        impossible_count += 1
-      }
-      :out_of_time => panic("there's no time limit")
+  courses = Set.of(description.meals.flat_map(meal => meal.courses)).keys()
+  for name in ["A", "B", "C", "D"] {
+    food = random_food(edit rng, description.ingredients.keys(), 6)
+    description.dishes[name] = Dish {
+      courses: rng.sample(courses, Size(rng.between(1, courses.size))),
+      meals: sometimes(edit rng, description.meals.map(meal => meal.name)),
+      tags: if rng.chance(0.4) { ["fish"] } else { [] },
+      ingredients: food.made_of,
+      allergens: food.allergens,
+      equipment: Map.of_pairs(
+        if rng.chance(0.8) { [("oven", random_amount(edit rng, 2, 6))] } else { [] }
+      ),
     }
   }
 
-  // Both answers have to be common, or the comparison would show little.
-  expect solved_count >= 30 and impossible_count >= 30
+  limits = List.filled_by(rng.between(0, 3), n => random_limit(edit rng, description, "limit {n}"))
+  spacings =
+    List.filled_by(rng.between(0, 2), n => random_spacing(edit rng, description, "spacing {n}"))
+  pins = List.filled_by(rng.between(0, 2), _ => random_pin(edit rng, description))
+  Description { ..description, limits, spacings, pins }
 }
 
-test "the allergen report calls a dish clear exactly when the model does" (seed: u64) {
+// Checks every menu, shuffled, and returns the rules that each one breaks.
+fn check_every_menu(description: Description, plan: Plan, edit rng: Rng) -> List<Set<Text>> {
+  var outcomes = List<Set<Text>>()
+  for in_order in every_menu(description) {
+    var menu = copy in_order
+    rng.shuffle(edit menu)
+    broken = broken_rules(description, menu)
+    match plan.check(menu) {
+      :valid => expect broken.is_empty()
+      :broken(violations) => {
+        expect Set.of(violations.map(violation => violation.rule)) == broken
+          and not broken.is_empty()
+      }
+      :misfilled(faults) => panic("every menu fills its meals: {faults}")
+    }
+
+    outcomes.push(broken)
+  }
+
+  outcomes
+}
+
+type Ending = refused | solved | impossible
+
+fn compare_with_model(seed: u64) -> Ending {
   description = random_description(seed)
-  for report in Plan(description).allergen_reports() {
+  plan = Plan(description) catch _ {
+    expect has_mistake(description)
+    return :refused
+  }
+
+  expect not has_mistake(description)
+  var rng = random.new(seed)
+  outcomes = check_every_menu(description, plan, edit rng)
+  match plan.solve_until(() => false) {
+    :solved(menu) => {
+      expect every_menu(description).has(menu) and broken_rules(description, menu).is_empty()
+      :solved
+    }
+    :impossible(clash) => {
+      expect clash.is_minimal and outcomes.all(broken => broken.has_any(Set.of(clash.rules)))
+      for left_out in clash.rules {
+        expect outcomes.any(
+          broken => clash.rules.all(rule => rule == left_out or not broken.has(rule))
+        )
+      }
+
+      :impossible
+    }
+    :out_of_time => panic("there's no time limit")
+  }
+}
+
+test "reading, checking and solving agree with the model" {
+  set_time_limit(120s)
+  endings = List.filled_by(400, seed => compare_with_model(u64(seed)))
+
+  // Each ending has to be common, or the comparison would show little.
+  for ending in Ending.all { expect endings.count(each => each == ending) >= 50 }
+}
+
+test "they agree on new descriptions too" (seed: u64) {
+  set_time_limit(120s)
+  _ = compare_with_model(seed)
+}
+
+test "a menu with a serving added, dropped or changed is misfilled exactly when the model says" (
+  seed: u64,
+) {
+  set_time_limit(120s)
+  description = Description { ..random_description(seed), limits: [], spacings: [], pins: [] }
+  menus = every_menu(description)
+  var rng = random.new(seed)
+  whole = rng.choice(menus) else return
+  plan = Plan(description)
+  for _ in 0..20 {
+    var menu = copy whole
+    at = rng.below(menu.size)
+    match rng.below(6) {
+      0 => menu.push(whole[at])
+      1 => _ = menu.remove(at)
+      2 => menu[at].day = rng.between(1, description.days + 1)
+      3 => menu[at].meal = whole[rng.below(whole.size)].meal
+      4 => menu[at].course = whole[rng.below(whole.size)].course
+      else => menu[at].dish = rng.choice(["A", "B", "C", "D", "E"]) else panic("there are names")
+    }
+
+    is_whole = menus.any(other => {
+      other.size == menu.size
+        and menu.all(serving => menu.count(s => s == serving) == other.count(s => s == serving))
+    })
+
+    expect (plan.check(menu) is not :misfilled(_)) == is_whole
+  }
+}
+
+test "the allergen report lists what the model finds in each dish" (seed: u64) {
+  description = Description { ..random_description(seed), limits: [], spacings: [], pins: [] }
+  if has_mistake(description) { return }
+  reports = Plan(description).allergen_reports()
+  expect reports.map(report => report.dish) == description.dishes.keys()
+  for report in reports {
+    dish = description.dishes.get(report.dish) else panic("it's declared")
+    var foods = Map.of(
+      listed_in(description, dish.ingredients),
+      part => (part, ingredient(description, part)),
+    )
+    foods[report.dish] = Food { allergens: dish.allergens, made_of: dish.ingredients }
+    unlabeled = foods.filter((_, food) => food.allergens is none and food.made_of.is_empty())
+    expect report.unlabeled.sorted() == unlabeled.keys().sorted()
+    expect Set.of(report.contains)
+      == Set.of(foods.values().flat_map(food => food.allergens else []))
     for allergen in description.allergens {
       is_clear = report.unlabeled.is_empty() and not report.contains.has(allergen)
       expect is_clear == is_selected(description, Selection { free_of: [allergen] }, report.dish)
