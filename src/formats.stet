@@ -68,11 +68,16 @@ pub fn allergen_table(reports: [AllergenReport]) -> Text {
 }
 
 fn allergen_cell(report: AllergenReport) -> Text {
+  claim if result == "none" { report.unlabeled.is_empty() }
+  claim if report.unlabeled.is_empty() and not report.contains.is_empty() {
+    result == report.contains.join(", ")
+  }
+
   known = report.contains.join(", ")
   if report.unlabeled.is_empty() {
-    return if known.is_empty() { "none" } else { known }
+    return if report.contains.is_empty() { "none" } else { known }
   }
 
   warning = "UNKNOWN: no information for {report.unlabeled.join(", ")}"
-  if known.is_empty() { warning } else { "{known}, and {warning}" }
+  if report.contains.is_empty() { warning } else { "{known}, and {warning}" }
 }

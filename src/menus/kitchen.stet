@@ -1,8 +1,10 @@
 // The dishes that a cafeteria can cook, what's in them, and how a rule picks some out.
 import json { Json }
 import ./mistake { Mistake, check_declared }
-import ./pantry { Amount, Food, Ingredients, Pantry, Recipe, check_food_names, is_safe }
-import ./quantity { Quantity }
+import ./pantry {
+  AllergenReport, Amount, Contents, Food, Ingredients, Pantry, Recipe, are_contents_of,
+  check_food_names, is_in, is_labeled_from, is_report_of, is_safe,
+}
 
 // An empty list is refused, since it could as well mean "any" as "none".
 pub type Names = List<Text> where not it.is_empty(), "can't be empty"
@@ -26,14 +28,8 @@ pub data Selection is Json {
   may_contain: Names? = none,  // isn't known to be free of all of these
 }
 
-// What's known of a dish's allergens. It may have any allergen unless `unlabeled` is empty.
-pub data AllergenReport { dish: Text, contains: List<Text>, unlabeled: List<Text> }
-
 // The words that a description declares before it uses them.
 pub data Vocabulary { allergens: List<Text>, tags: List<Text>, equipment: List<Text> }
-
-// How much of each ingredient is in something, counting both a sauce and its parts.
-type Contents = Map<Text, Quantity>
 
 pub data Entry { name: Text, dish: Dish, contents: Contents }
 
@@ -42,49 +38,50 @@ pub type Kitchen {
   pub readonly pantry: Pantry,
   pub readonly entries: List<Entry>,
 }
+  claim every entry in @entries {
+    are_contents_of(@pantry.ingredients, entry.dish.ingredients, entry.contents)
+      and is_labeled_from(@pantry.allergens, food_of(entry.dish))
+  }
 
 pub fn Kitchen.new(
   vocabulary: Vocabulary,
   ingredients: Ingredients,
   dishes: Map<Text, Dish>,
 ) -> Kitchen {
-  pantry = Pantry(ingredients, vocabulary.allergens)
-  var per_unit = Map<Text, Contents>()
-  for name in pantry.parts_first {
-    food = ingredients.get(name) else panic("the order lists only ingredients")
-    per_unit[name] = contents_of(food.made_of, per_unit)
+  claim if succeeds {
+    identical(result.pantry.ingredients, ingredients) and are_entries_of(dishes, result.entries)
   }
 
+  pantry = Pantry(ingredients, vocabulary.allergens)
+  names = ingredients.keys()
   var entries = List<Entry>()
-  for name, dish in dishes {
+  for at, listed in dishes.entry_list() {
+    invariant entries.size == at and every i, entry in entries {
+      entry.name == dishes.entry_list()[i].key
+        and identical(entry.dish, dishes.entry_list()[i].value)
+    }
+
+    (name, dish) = (listed.key, listed.value)
     user = "the dish \"{name}\""
-    check_food_names(dish.food(), pantry.parts_first, vocabulary.allergens, user)
+    check_food_names(dish.food(), names, vocabulary.allergens, user)
     check_declared(dish.tags, vocabulary.tags, "tag", user)
     check_declared(dish.equipment.keys(), vocabulary.equipment, "equipment", user)
-    entries.push(Entry { name, dish, contents: contents_of(dish.ingredients, per_unit) })
+    entries.push(Entry { name, dish, contents: pantry.contents_of(dish.ingredients) })
   }
 
   Kitchen { vocabulary, pantry, entries }
 }
 
-fn Dish.food(self) -> Food { Food { allergens: @allergens, made_of: @ingredients } }
-
-fn contents_of(recipe: Recipe, per_unit: Map<Text, Contents>) -> Contents {
-  var contents = Contents()
-  for part, amount in recipe {
-    quantity = Quantity.from_amount(amount)
-    add_to(edit contents, part, quantity)
-    for inner, share in per_unit.get(part) else panic("a part is worked out before its whole") {
-      add_to(edit contents, inner, share.times(quantity))
-    }
+pub spec fn are_entries_of(dishes: Map<Text, Dish>, entries: [Entry]) -> Bool {
+  entries.size == dishes.size and every i, listed in dishes.entry_list() {
+    entries[i].name == listed.key and identical(entries[i].dish, listed.value)
   }
-
-  contents
 }
 
-fn add_to(edit contents: Contents, ingredient: Str, quantity: Quantity) {
-  edit total = contents.get_or_insert(ingredient, Quantity.whole(0))
-  total = total.plus(quantity)
+fn Dish.food(self) -> Food { Food { allergens: @allergens, made_of: @ingredients } }
+
+pub spec fn food_of(dish: Dish) -> Food {
+  Food { allergens: dish.allergens, made_of: dish.ingredients }
 }
 
 pub fn Kitchen.find_dish(self, name: Str) -> Int? {
@@ -93,16 +90,33 @@ pub fn Kitchen.find_dish(self, name: Str) -> Int? {
 
 // Says of each dish whether it's picked. `user` names the rule, for a mistake's message.
 pub fn Kitchen.select(self, selection: Selection, user: Str) -> List<Bool> {
+  claim if succeeds {
+    result.size == @entries.size and every at, entry in @entries {
+      result[at] == is_selected(@pantry.ingredients, selection, entry.name, entry.dish)
+    }
+  }
+
   check_declared(selection.named else [], @entries.map(entry => entry.name), "dish", user)
   check_declared(selection.tagged else [], @vocabulary.tags, "tag", user)
-  check_declared(selection.containing else [], @pantry.parts_first, "ingredient", user)
-  check_declared(selection.free_of else [], @vocabulary.allergens, "allergen", user)
-  check_declared(selection.may_contain else [], @vocabulary.allergens, "allergen", user)
+  check_declared(selection.containing else [], @pantry.ingredients.keys(), "ingredient", user)
+  check_declared(selection.free_of else [], @pantry.allergens, "allergen", user)
+  check_declared(selection.may_contain else [], @pantry.allergens, "allergen", user)
   @entries.map(entry => @picks(selection, entry))
 }
 
 fn Kitchen.picks(self, selection: Selection, entry: Entry) -> Bool {
-  spec food = Food { allergens: entry.dish.allergens, made_of: entry.dish.ingredients }
+  spec food = food_of(entry.dish)
+
+  proved require are_contents_of(@pantry.ingredients, entry.dish.ingredients, entry.contents)
+  proved require if selection.free_of is some(allergens) {
+    allergens.all(allergen => @pantry.allergens.has(allergen))
+  }
+
+  proved require if selection.may_contain is some(allergens) {
+    allergens.all(allergen => @pantry.allergens.has(allergen))
+  }
+
+  claim result == is_selected(@pantry.ingredients, selection, entry.name, entry.dish)
 
   // A rule that asks for a safe dish can't be met by an unsafe one.
   claim if result and selection.free_of is some(allergens) {
@@ -142,6 +156,10 @@ fn Kitchen.picks(self, selection: Selection, entry: Entry) -> Bool {
 }
 
 fn Kitchen.is_free_of_all(self, dish: Dish, allergens: [Text]) -> Bool {
+  claim result == every allergen in allergens {
+    @pantry.allergens.has(allergen) and is_safe(@pantry.ingredients, food_of(dish), allergen)
+  }
+
   food = dish.food()
   for allergen in allergens {
     if not @pantry.is_free_of(food, allergen) { return false }
@@ -150,19 +168,41 @@ fn Kitchen.is_free_of_all(self, dish: Dish, allergens: [Text]) -> Bool {
   true
 }
 
-pub fn Kitchen.allergen_reports(self) -> List<AllergenReport> {
-  @entries.map(entry => {
-    var foods: List<(Text, Food)> = [(entry.name, entry.dish.food())]
-    for name, _ in entry.contents {
-      foods.push((name, @pantry.ingredients.get(name) else panic("contents are ingredients")))
-    }
+// The dish passes each test that the selection has.
+pub spec fn is_selected(
+  ingredients: Ingredients,
+  selection: Selection,
+  name: Str,
+  dish: Dish,
+) -> Bool {
+  opaque
+  (if selection.named is some(names) { names.has(name) } else { true })
+    and (if selection.tagged is some(tags) {
+      any tag in tags { dish.tags.has(tag) }
+    } else {
+      true
+    })
+    and (if selection.containing is some(parts) {
+      any part in parts { is_in(ingredients, dish.ingredients, part) }
+    } else {
+      true
+    })
+    and (if selection.free_of is some(allergens) {
+      every allergen in allergens { is_safe(ingredients, food_of(dish), allergen) }
+    } else {
+      true
+    })
+    and (if selection.may_contain is some(allergens) {
+      any allergen in allergens { not is_safe(ingredients, food_of(dish), allergen) }
+    } else {
+      true
+    })
+}
 
-    AllergenReport {
-      dish: entry.name,
-      contains: @vocabulary.allergens.filter(allergen => {
-        foods.any(((_, food)) => food.allergens is some(label) and label.has(allergen))
-      }),
-      unlabeled: foods.filter(((_, food)) => food.lacks_information()).map(((name, _)) => name),
-    }
-  })
+pub fn Kitchen.allergen_reports(self) -> List<AllergenReport> {
+  claim result.size == @entries.size and every at, entry in @entries {
+    is_report_of(@pantry.ingredients, entry.name, food_of(entry.dish), result[at])
+  }
+
+  @entries.map(entry => @pantry.report(entry.name, entry.dish.food(), entry.contents))
 }

@@ -1,3 +1,5 @@
+import ./quantity { Quantity }
+
 const sample_ingredients = `
   {
     "beef": {"allergens": []},

@@ -14,7 +14,7 @@ import ./rules { Layout, NamedRule }
 import ./solver
 import ./variety { Cycle, vary }
 
-pub type AllergenReport = kitchen.AllergenReport
+pub type AllergenReport = pantry.AllergenReport
 pub type Amount = pantry.Amount
 pub type Day = calendar.Day
 pub type DayList = calendar.DayList

@@ -124,7 +124,8 @@ fn Layout.quantities(self, measure: Measure, selection: Selection, user: Str) ->
   match measure {
     :servings => {}
     :equipment(name) => check_declared([name], @kitchen.vocabulary.equipment, "equipment", user)
-    :ingredient(name) => check_declared([name], @kitchen.pantry.parts_first, "ingredient", user)
+    :ingredient(name) =>
+      check_declared([name], @kitchen.pantry.ingredients.keys(), "ingredient", user)
   }
 
   is_picked = @kitchen.select(selection, user)

@@ -1,0 +1,9 @@
+test "a dish's line has each of its allergens and unknowns, and says none only if it has neither" {
+  contains: List<Text> = each([], ["milk"], ["milk", "tree nut"], [""])
+  unlabeled: List<Text> = each([], ["stock"], ["stock", "Pie"])
+  [_, line] = allergen_table([AllergenReport { dish: "Soup", contains, unlabeled }]).lines()
+    else panic("there's a heading and a line")
+  expect line.starts_with("Soup") and (contains + unlabeled).all(name => line.contains(name))
+  expect line.contains("UNKNOWN") == not unlabeled.is_empty()
+  expect line.contains("none") == (contains + unlabeled).is_empty()
+}
