@@ -3,7 +3,7 @@ import json { Json }
 import ./mistake { Mistake, check_declared }
 import ./pantry {
   AllergenReport, Amount, Contents, Food, Ingredients, Pantry, Recipe, are_contents_of,
-  check_food_names, is_in, is_labeled_from, is_report_of, is_safe,
+  check_food_names, deepest, has_amounts, is_in, is_labeled_from, is_report_of, is_safe,
 }
 
 // An empty list is refused, since it could as well mean "any" as "none".
@@ -40,6 +40,12 @@ pub type Kitchen {
 }
   claim every entry in @entries {
     are_contents_of(@pantry.ingredients, entry.dish.ingredients, entry.contents)
+      and has_amounts(
+        @pantry.ingredients,
+        entry.dish.ingredients,
+        entry.contents,
+        deepest(@pantry.ingredients),
+      )
       and is_labeled_from(@pantry.allergens, food_of(entry.dish))
   }
 

@@ -4,7 +4,7 @@ part lemmas/pantry
 import graph
 import json { Json }
 import ./mistake { Mistake, check_declared }
-import ./quantity { Quantity }
+import ./quantity { Quantity, in_finer_units, product_in_units }
 
 // A weight, a time or a count, in whatever unit the description uses for that thing throughout.
 pub type Amount = Decimal(6) where it >= 0, "can't be negative"
@@ -36,6 +36,7 @@ pub type Pantry {
     @per_unit.has(name) and is_labeled_from(@allergens, food)
   }
   claim are_worked_out(@ingredients, @per_unit)
+    and are_added_up(@ingredients, @per_unit, @ingredients.size)
 
 pub fn Pantry.new(ingredients: Ingredients, allergens: [Text]) -> Pantry {
   claim if succeeds {
@@ -54,12 +55,13 @@ pub fn Pantry.new(ingredients: Ingredients, allergens: [Text]) -> Pantry {
     :cycle(ring) => fail Mistake { message: "the ingredient \"{ring[0]}\" is made of itself" }
   }
 
+  if parts_first.size != ingredients.size { panic("the order lists each ingredient once") }
   var per_unit = Map<Text, Contents>()
-  for name in parts_first {
-    invariant are_worked_out(ingredients, per_unit)
+  for depth, name in parts_first {
+    invariant are_worked_out(ingredients, per_unit) and are_added_up(ingredients, per_unit, depth)
 
     food = ingredients.get(name) else panic("the order lists only ingredients")
-    per_unit[name] = add_up(proof_only(ingredients), food.made_of, per_unit)
+    per_unit[name] = add_up(food.made_of, per_unit, proof_only(ingredients), proof_only(depth))
   }
 
   if not names.all(name => per_unit.has(name)) { panic("the order lists every ingredient") }
@@ -75,28 +77,45 @@ pub fn check_food_names(food: Food, ingredients: [Text], allergens: [Text], user
 
 pub fn Pantry.contents_of(self, recipe: Recipe) -> Contents {
   claim are_contents_of(@ingredients, recipe, result)
+  claim has_amounts(@ingredients, recipe, result, deepest(@ingredients))
 
-  add_up(proof_only(@ingredients), recipe, @per_unit)
+  add_up(recipe, @per_unit, proof_only(@ingredients), proof_only(@ingredients.size))
 }
 
+// `depth` is how many levels the ingredients in `per_unit` can have.
 fn add_up(
-  ingredients: ProofOnly<Ingredients>,
   recipe: Recipe,
   per_unit: Map<Text, Contents>,
+  ingredients: ProofOnly<Ingredients>,
+  depth: ProofOnly<Int>,
 ) -> Contents {
-  proved require are_worked_out(ingredients, per_unit)
+  proved require depth >= 0,
+    are_worked_out(ingredients, per_unit),
+    are_added_up(ingredients, per_unit, depth)
   claim are_contents_of(ingredients, recipe, result)
+  claim every deeper in depth + 1..=deepest(ingredients) {
+    has_amounts(ingredients, recipe, result, deeper)
+  }
 
   var contents = Contents()
-  for at, part in recipe.entry_list() {
+  parts = recipe.entry_list()
+  for at, part in parts {
     invariant every name: Text {
-      contents.has(name) == any i in 0..at { brings(ingredients, recipe.entry_list()[i].key, name) }
+      contents.has(name) == any i in 0..at { brings(ingredients, parts[i].key, name) }
     }
 
-    quantity = Quantity.from_amount(part.value)
+    invariant every deeper in depth + 1..=deepest(ingredients) {
+      has_amounts_of(ingredients, parts[..at], contents, deeper)
+    }
+
     inside = per_unit.get(part.key) else panic("a part is worked out before its whole")
-    add_to(edit contents, part.key, quantity)
-    add_all(edit contents, inside, quantity)
+    spec before = contents
+    add_part(edit contents, part.key, part.value, inside)
+    prove every deeper in depth + 1..=deepest(ingredients) {
+      has_amounts_of(ingredients, parts[..at + 1], contents, deeper)
+    } by {
+      one_more_part(ingredients, parts, at, inside, before, contents, deeper)
+    }
   }
 
   prove every name: Text { contents.has(name) == is_in(ingredients, recipe, name) } by {
@@ -106,15 +125,84 @@ fn add_up(
   contents
 }
 
+fn add_part(edit contents: Contents, part: Str, amount: Amount, inside: Contents) {
+  claim every name: Text {
+    contents.has(name) == ((old contents).has(name) or name == part or inside.has(name))
+  }
+
+  claim every places: Int {
+    adds_part(old contents, contents, part, amount, inside, places)
+  }
+
+  quantity = Quantity.from_amount(amount)
+  spec start = contents
+  add_to(edit contents, part, quantity)
+  spec middle = contents
+  add_all(edit contents, inside, quantity)
+  prove every places: Int { adds_part(start, contents, part, amount, inside, places) } by {
+    if places >= 6 { in_finer_units(quantity, 6, places) }
+  }
+}
+
 fn add_all(edit contents: Contents, inside: Contents, quantity: Quantity) {
+  proved require quantity.places <= 6
   claim every name: Text {
     contents.has(name) == ((old contents).has(name) or inside.has(name))
   }
 
-  for name, share in inside { add_to(edit contents, name, share.times(quantity)) }
+  claim every places: Int {
+    if places >= 6 and fits(old contents, places) and fits(inside, places - 6) {
+      fits(contents, places) and every name: Text {
+        units_of(contents, name, places)
+          == units_of(old contents, name, places)
+            + quantity.in_units(6) * units_of(inside, name, places - 6)
+      }
+    }
+  }
+
+  for name, share in inside {
+    invariant every places: Int {
+      if places >= 6 and fits(old contents, places) and fits(inside, places - 6) {
+        fits(contents, places) and every other: Text {
+          units_of(contents, other, places)
+            == units_of(old contents, other, places)
+              + if _rest.has(other) {
+                0
+              } else {
+                quantity.in_units(6) * units_of(inside, other, places - 6)
+              }
+        }
+      }
+    }
+
+    product = share.times(quantity)
+    prove every places: Int {
+      if places - 6 >= share.places {
+        product.in_units(places) == quantity.in_units(6) * share.in_units(places - 6)
+      }
+    } by {
+      product_in_units(product, share, quantity, places - 6, 6)
+    }
+
+    add_to(edit contents, name, product)
+  }
 }
 
 fn add_to(edit contents: Contents, ingredient: Str, quantity: Quantity) {
+  claim every name: Text {
+    contents.has(name) == ((old contents).has(name) or name == ingredient)
+  }
+
+  claim every places: Int {
+    if fits(old contents, places) and quantity.places <= places {
+      fits(contents, places) and every name: Text {
+        units_of(contents, name, places)
+          == units_of(old contents, name, places)
+            + if name == ingredient { quantity.in_units(places) } else { 0 }
+      }
+    }
+  }
+
   edit total = contents.get_or_insert(ingredient, Quantity.whole(0))
   total = total.plus(quantity)
 }
@@ -273,4 +361,48 @@ spec fn leads_to(ingredients: Ingredients, recipe: Recipe, chain: [Text], name: 
 
 pub spec fn are_contents_of(ingredients: Ingredients, recipe: Recipe, contents: Contents) -> Bool {
   every name: Text { contents.has(name) == is_in(ingredients, recipe, name) }
+}
+
+// A dish and its sauces have fewer levels than this, since no ingredient is made of itself.
+pub spec fn deepest(ingredients: Ingredients) -> Int { ingredients.size + 1 }
+
+// How much of an ingredient a recipe has, looking `depth` levels into it. Each level has six
+// decimal places, so this counts units of 10^-(6 * depth), and nothing is rounded.
+pub spec fn amount_in(ingredients: Ingredients, recipe: Recipe, name: Str, depth: Int) -> Int {
+  decreases (max(depth, 0), 0)
+
+  if depth <= 0 { return 0 }
+  recipe.entry_list()
+    .sum(part => part.value.units * share_in(ingredients, part.key, name, depth - 1))
+}
+
+// The same for one unit of a part, which may be that ingredient itself.
+spec fn share_in(ingredients: Ingredients, part: Str, name: Str, depth: Int) -> Int {
+  decreases (max(depth, 0), 1)
+
+  (if part == name { pow10(6 * depth) } else { 0 })
+    + if ingredients.get(part) is some(sauce) {
+      amount_in(ingredients, sauce.made_of, name, depth)
+    } else {
+      0
+    }
+}
+
+pub spec fn has_amounts(
+  ingredients: Ingredients,
+  recipe: Recipe,
+  contents: Contents,
+  depth: Int,
+) -> Bool {
+  fits(contents, 6 * depth) and every name: Text {
+    units_of(contents, name, 6 * depth) == amount_in(ingredients, recipe, name, depth)
+  }
+}
+
+spec fn fits(contents: Contents, places: Int) -> Bool {
+  every _, quantity in contents { quantity.places <= places }
+}
+
+spec fn units_of(contents: Contents, name: Str, places: Int) -> Int {
+  if contents.get(name) is some(quantity) { quantity.in_units(places) } else { 0 }
 }

@@ -47,3 +47,63 @@ proof fn chain_shows(ingredients: Ingredients, recipe: Recipe, chain: Chain, nam
   require leads_to(ingredients, recipe, chain.links, name)
   claim is_in(ingredients, recipe, name)
 }
+
+// The amounts are right for every depth from this one on.
+spec fn are_added_up(ingredients: Ingredients, per_unit: Map<Text, Contents>, depth: Int) -> Bool {
+  every name, contents in per_unit {
+    ingredients.get(name) is some(food) and every deeper in depth..=deepest(ingredients) {
+      has_amounts(ingredients, food.made_of, contents, deeper)
+    }
+  }
+}
+
+spec fn has_amounts_of(
+  ingredients: Ingredients,
+  parts: [MapEntry<Text, Amount>],
+  contents: Contents,
+  depth: Int,
+) -> Bool {
+  fits(contents, 6 * depth) and every name: Text {
+    units_of(contents, name, 6 * depth)
+      == parts.sum(part => part.value.units * share_in(ingredients, part.key, name, depth - 1))
+  }
+}
+
+// Counted in these units, `after` is `before` with this much more of a part and of what's inside
+// it.
+spec fn adds_part(
+  before: Contents,
+  after: Contents,
+  part: Str,
+  amount: Amount,
+  inside: Contents,
+  places: Int,
+) -> Bool {
+  if places >= 6 and fits(before, places) and fits(inside, places - 6) {
+    fits(after, places) and every name: Text {
+      units_of(after, name, places)
+        == units_of(before, name, places) + amount.units * (
+          (if name == part { pow10(places - 6) } else { 0 }) + units_of(inside, name, places - 6)
+        )
+    }
+  } else {
+    true
+  }
+}
+
+proof fn one_more_part(
+  ingredients: Ingredients,
+  parts: [MapEntry<Text, Amount>],
+  at: Int,
+  inside: Contents,
+  before: Contents,
+  after: Contents,
+  depth: Int,
+) {
+  require 0 <= at < parts.size, depth >= 1
+  require ingredients.get(parts[at].key) is some(sauce)
+    and has_amounts(ingredients, sauce.made_of, inside, depth - 1)
+  require has_amounts_of(ingredients, parts[..at], before, depth)
+  require adds_part(before, after, parts[at].key, parts[at].value, inside, 6 * depth)
+  claim has_amounts_of(ingredients, parts[..at + 1], after, depth)
+}
