@@ -29,32 +29,44 @@ pub type Per = meal | day | week | cycle
 
 pub data Period { name: Text, slots: List<Int> }
 
+type PeriodId = meal(Day, Text) | day(Day) | week(Int) | cycle
+
+PeriodId is Shown {
+  fn text(self) -> Text {
+    match self {
+      :meal(day, meal) => "day {day} {meal}"
+      :day(day) => "day {day}"
+      :week(week) => "week {week}"
+      :cycle => "the cycle"
+    }
+  }
+}
+
 pub type Calendar {
   pub readonly days: Days,
-  days_per_week: Days,
+  pub readonly days_per_week: Days,
   pub readonly places: List<Place>,  // One for each slot, in the order that they're served.
   meal_names: List<Text>,
   course_names: List<Text>,
 }
 
 pub fn Calendar.new(days: Days, days_per_week: Days, meals: [Meal]) -> Calendar {
+  claim if succeeds {
+    result.days == days
+      and result.days_per_week == days_per_week
+      and are_places_of(days, meals, result.places)
+  }
+
   if meals.is_empty() { fail Mistake { message: "there are no meals" } }
   for meal in meals {
     check_days(meal.days else [], days, "the meal \"{meal.name}\"")
   }
 
   var places = List<Place>()
-  for day in 1..=days {
-    var served = Set<Text>()
-    for meal in meals {
-      if meal.days is some(listed) and not listed.has(day) { continue }
-      if served.has(meal.name) {
-        fail Mistake { message: "day {day} has \"{meal.name}\" twice" }
-      }
+  for before in 0..days {
+    invariant are_places_of(before, meals, places)
 
-      served.add(meal.name)
-      for course in meal.courses { places.push(Place { day, meal: meal.name, course }) }
-    }
+    places.append(places_on(before + 1, meals))
   }
 
   meal_names = meals.map(meal => meal.name)
@@ -65,6 +77,44 @@ pub fn Calendar.new(days: Days, days_per_week: Days, meals: [Meal]) -> Calendar 
     meal_names,
     course_names: meals.flat_map(meal => meal.courses),
   }
+}
+
+fn places_on(day: Day, meals: [Meal]) -> List<Place> {
+  claim every place: Place {
+    if succeeds {
+      result.count_of(place) == if place.day == day { dishes_due(meals, place) } else { 0 }
+    }
+  }
+
+  var places = List<Place>(), served = Set<Text>()
+  for at, meal in meals {
+    invariant every place: Place {
+      places.count_of(place) == if place.day == day { dishes_due(meals[..at], place) } else { 0 }
+    }
+
+    if meal.days is some(listed) and not listed.has(day) { continue }
+    if served.has(meal.name) {
+      fail Mistake { message: "day {day} has \"{meal.name}\" twice" }
+    }
+
+    served.add(meal.name)
+    places.append(places_in(day, meal))
+  }
+
+  places
+}
+
+fn places_in(day: Day, meal: Meal) -> List<Place> {
+  claim every place: Place {
+    result.count_of(place)
+      == if place.day == day and place.meal == meal.name {
+        meal.courses.count_of(place.course)
+      } else {
+        0
+      }
+  }
+
+  meal.courses.map(course => Place { day, meal: meal.name, course })
 }
 
 fn check_days(listed: [Day], days: Days, user: Str) {
@@ -82,6 +132,8 @@ pub fn Calendar.check_scope(self, scope: Scope, user: Str) {
 }
 
 pub fn Scope.covers(self, place: Place) -> Bool {
+  claim result == is_covered(self, place)
+
   if @days is some(days) and not days.has(place.day) { return false }
   if @meals is some(meals) and not meals.has(place.meal) { return false }
   if @courses is some(courses) and not courses.has(place.course) { return false }
@@ -93,9 +145,13 @@ pub fn Scope.of_dish(dish: Dish) -> Scope { Scope { meals: dish.meals, courses: 
 
 // A rule that covers nothing is refused, since its author would believe that it was being kept.
 pub fn Calendar.slots_in(self, scope: Scope, user: Str) -> List<Int> {
+  claim if succeeds { result == slots_covered(scope, @places) }
+
   @check_scope(scope, user)
   var slots = List<Int>()
   for slot, place in @places {
+    invariant slots == range_list(0, slot).filter(done => is_covered(scope, @places[done]))
+
     if scope.covers(place) { slots.push(slot) }
   }
 
@@ -108,6 +164,8 @@ pub fn Calendar.slots_in(self, scope: Scope, user: Str) -> List<Int> {
 
 // Splits slots into periods. A period that has none of them, such as a closed day, is left out.
 pub fn Calendar.periods(self, slots: [Int], per: Per, user: Str) -> List<Period> {
+  claim if succeeds { @are_periods_of(slots, per, result) }
+
   if per == :week and @days % @days_per_week != 0 {
     fail Mistake {
       message: "{user} is weekly, but {@days} days aren't whole weeks of {@days_per_week} (see days_per_week)",
@@ -118,22 +176,121 @@ pub fn Calendar.periods(self, slots: [Int], per: Per, user: Str) -> List<Period>
 }
 
 pub fn Calendar.meals(self) -> List<Period> {
+  claim @are_periods_of(range_list(0, @places.size), :meal, result)
+
   @split(List.filled_by(@places.size, slot => slot), :meal)
 }
 
 fn Calendar.split(self, slots: [Int], per: Per) -> List<Period> {
-  var by_name = Map<Text, List<Int>>()
-  for slot in slots {
-    place = @places[slot]
-    name = match per {
-      :meal => "day {place.day} {place.meal}"
-      :day => "day {place.day}"
-      :week => "week {(place.day - 1) / @days_per_week + 1}"
-      :cycle => "the cycle"
+  claim @are_periods_of(slots, per, result)
+
+  var members = Map<PeriodId, List<Int>>()
+  for at, slot in slots {
+    invariant every done in slots[..at] {
+      0 <= done < @places.size and members.has(period_of(per, @days_per_week, @places[done]))
     }
 
-    by_name.get_or_insert(name, []).push(slot)
+    invariant every id, listed in members {
+      listed.size > 0
+        and listed
+          == slots[..at].filter(done => period_of(per, @days_per_week, @places[done]) == id)
+    }
+
+    members.get_or_insert(period_of(per, @days_per_week, @places[slot]), []).push(slot)
   }
 
-  by_name.map((name, members) => Period { name, slots: members })
+  prove every id, listed in members { @is_period_of(slots, per, listed) } by {
+    same_id_same_period(self, slots, per, id, listed)
+  }
+
+  members.map((id, listed) => Period { name: "{id}", slots: listed })
+}
+
+fn period_of(per: Per, days_per_week: Days, place: Place) -> PeriodId {
+  match per {
+    :meal => :meal(place.day, place.meal)
+    :day => :day(place.day)
+    :week => :week((place.day - 1) / days_per_week + 1)
+    :cycle => :cycle
+  }
+}
+
+proof fn same_id_same_period(
+  calendar: Calendar,
+  slots: [Int],
+  per: Per,
+  id: PeriodId,
+  listed: [Int],
+) {
+  require every slot in slots { 0 <= slot < calendar.places.size }
+  require listed.size > 0,
+    listed
+      == slots.filter(slot => period_of(per, calendar.days_per_week, calendar.places[slot]) == id)
+  claim calendar.is_period_of(slots, per, listed)
+
+  prove slots.has(listed[0])
+    and period_of(per, calendar.days_per_week, calendar.places[listed[0]]) == id
+  prove every slot in slots {
+    (period_of(per, calendar.days_per_week, calendar.places[slot]) == id)
+      == calendar.are_together(per, listed[0], slot)
+  } by {
+    cases per
+  }
+
+  filter_same(
+    slots,
+    slot => period_of(per, calendar.days_per_week, calendar.places[slot]) == id,
+    slot => calendar.are_together(per, listed[0], slot),
+  )
+}
+
+// The list has each place as many times as it's due a dish in a cycle of this length.
+pub spec fn are_places_of(days: Int, meals: [Meal], places: [Place]) -> Bool {
+  every place: Place {
+    places.count_of(place) == if place.day <= days { dishes_due(meals, place) } else { 0 }
+  }
+}
+
+spec fn dishes_due(meals: [Meal], place: Place) -> Int {
+  meals.sum(meal => {
+    is_served = meal.name == place.meal
+      and if meal.days is some(days) { days.has(place.day) } else { true }
+    if is_served { meal.courses.count_of(place.course) } else { 0 }
+  })
+}
+
+pub spec fn is_covered(scope: Scope, place: Place) -> Bool {
+  (if scope.days is some(days) { days.has(place.day) } else { true })
+    and (if scope.meals is some(meals) { meals.has(place.meal) } else { true })
+    and (if scope.courses is some(courses) { courses.has(place.course) } else { true })
+}
+
+pub spec fn slots_covered(scope: Scope, places: [Place]) -> [Int] {
+  range_list(0, places.size).filter(slot => is_covered(scope, places[slot]))
+}
+
+pub spec fn share_a_period(per: Per, days_per_week: Days, a: Place, b: Place) -> Bool {
+  match per {
+    :meal => a.day == b.day and a.meal == b.meal
+    :day => a.day == b.day
+    :week => a.day.ceil_div(days_per_week) == b.day.ceil_div(days_per_week)
+    :cycle => true
+  }
+}
+
+pub spec fn Calendar.are_together(self, per: Per, a: Int, b: Int) -> Bool {
+  0 <= a < @places.size
+    and 0 <= b < @places.size
+    and share_a_period(per, @days_per_week, @places[a], @places[b])
+}
+
+// The members are one of these slots, with all of the others in its period.
+pub spec fn Calendar.is_period_of(self, slots: [Int], per: Per, members: [Int]) -> Bool {
+  members.size > 0 and members == slots.filter(slot => @are_together(per, members[0], slot))
+}
+
+pub spec fn Calendar.are_periods_of(self, slots: [Int], per: Per, periods: [Period]) -> Bool {
+  (every period in periods { @is_period_of(slots, per, period.slots) }) and every slot in slots {
+    any period in periods { period.slots.has(slot) }
+  }
 }
