@@ -37,7 +37,9 @@ pub type Kitchen {
   pub readonly vocabulary: Vocabulary,
   pub readonly pantry: Pantry,
   pub readonly entries: List<Entry>,
+  pub readonly dishes: ProofOnly<Map<Text, Dish>>,  // as they were described
 }
+  claim are_entries_of(@dishes, @entries)
   claim every entry in @entries {
     are_contents_of(@pantry.ingredients, entry.dish.ingredients, entry.contents)
       and has_amounts(
@@ -55,7 +57,7 @@ pub fn Kitchen.new(
   dishes: Map<Text, Dish>,
 ) -> Kitchen {
   claim if succeeds {
-    identical(result.pantry.ingredients, ingredients) and are_entries_of(dishes, result.entries)
+    identical(result.pantry.ingredients, ingredients) and identical(result.dishes, dishes)
   }
 
   pantry = Pantry(ingredients, vocabulary.allergens)
@@ -75,7 +77,7 @@ pub fn Kitchen.new(
     entries.push(Entry { name, dish, contents: pantry.contents_of(dish.ingredients) })
   }
 
-  Kitchen { vocabulary, pantry, entries }
+  Kitchen { vocabulary, pantry, entries, dishes: proof_only(dishes) }
 }
 
 pub spec fn are_entries_of(dishes: Map<Text, Dish>, entries: [Entry]) -> Bool {
@@ -91,6 +93,9 @@ pub spec fn food_of(dish: Dish) -> Food {
 }
 
 pub fn Kitchen.find_dish(self, name: Str) -> Int? {
+  claim (result is not none) == @dishes.has(name)
+  claim if result is some(dish) { 0 <= dish < @entries.size and @entries[dish].name == name }
+
   @entries.find_where(entry => entry.name == name)
 }
 

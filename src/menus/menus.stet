@@ -7,6 +7,7 @@ import json { Json }
 import ./calendar { Calendar }
 import ./checker { Breach }
 import ./kitchen { Kitchen, Vocabulary }
+import ./meaning
 import ./mistake
 import ./pantry
 import ./problem { Problem, meets }
@@ -29,6 +30,7 @@ pub type Names = kitchen.Names
 pub type Per = calendar.Per
 pub type Pin = rules.Pin
 pub type Selection = kitchen.Selection
+pub type Serving = meaning.Serving
 pub type SpacingRule = rules.SpacingRule
 
 // All that a dietitian says about her kitchen and her cycle.
@@ -45,9 +47,6 @@ pub data Description is Json {
   spacings: List<SpacingRule> = [],
   pins: List<Pin> = [],
 }
-
-// A menu is a list of these.
-pub data Serving { day: Day, meal: Text, course: Text, dish: Text }
 
 pub data Violation { rule: Text, detail: Text }
 

@@ -1,10 +1,18 @@
 // The rules that a dietitian writes, and their translation into a problem's requirements.
+part lemmas/rules
+
 import json { Json }
-import ./calendar { Calendar, Day, DayList, Per, Scope }
-import ./kitchen { Kitchen, Names, Selection }
+import ./calendar { Calendar, Day, DayList, Per, Period, Place, Scope, is_covered, slots_covered }
+import ./kitchen { Entry, Kitchen, Names, Selection }
+import ./meaning {
+  Serving, has_no_dish_twice, is_pinned, is_repeat, keeps_pin, place_of, repeats, suits,
+}
 import ./mistake { Mistake, check_declared }
 import ./pantry { Amount }
-import ./problem { Amounts, Choices, Days, Requirement, Rule, Slot, Spacing, Total }
+import ./problem {
+  Amounts, Choices, Days, Requirement, Rule, Slot, Spacing, Total, fills, is_within, keeps, meets,
+  sum_over,
+}
 import ./quantity { Quantity }
 
 pub type Measure = servings | equipment(Text) | ingredient(Text)
@@ -55,17 +63,49 @@ pub type Layout {
   pub readonly choices: List<Choices>,
   only: List<Amounts>,  // For each dish, the amounts that count just that one.
 }
+  claim are_choices_of(@kitchen.entries, @calendar.places, @choices)
+  claim @only.size == @kitchen.entries.size
+    and every dish, amounts in @only { counts_only(amounts.value, dish, @only.size) }
+
+// Each slot's choices are just the dishes that suit its place, once each.
+pub spec fn are_choices_of(entries: [Entry], places: [Place], choices: [Choices]) -> Bool {
+  choices.size == places.size
+    and every slot, dishes in choices { are_suited(entries, places[slot], dishes.value) }
+}
+
+spec fn are_suited(entries: [Entry], place: Place, dishes: [Int]) -> Bool {
+  every dish: Int {
+    dishes.count_of(dish) == Int(0 <= dish < entries.size and suits(entries[dish].dish, place))
+  }
+}
+
+// The servings are this menu, written out in names.
+pub spec fn Layout.spells(self, menu: [Int], servings: [Serving]) -> Bool {
+  fills(@choices, menu) and servings.size == menu.size and every slot, serving in servings {
+    place_of(serving) == @calendar.places[slot]
+      and 0 <= menu[slot] < @kitchen.entries.size
+      and serving.dish == @kitchen.entries[menu[slot]].name
+  }
+}
 
 pub fn Layout.new(take kitchen: Kitchen, take calendar: Calendar) -> Layout {
+  claim if succeeds {
+    identical(result.kitchen, old kitchen) and identical(result.calendar, old calendar)
+  }
+
   scopes = kitchen.entries.map(entry => Scope.of_dish(entry.dish))
   for dish, scope in scopes {
     calendar.check_scope(scope, "the dish \"{kitchen.entries[dish].name}\"")
   }
 
   var choices = List<Choices>()
-  for place in calendar.places {
+  for slot, place in calendar.places {
+    invariant are_choices_of(kitchen.entries, calendar.places[..slot], choices)
+
     var dishes = List<Int>()
     for dish, scope in scopes {
+      invariant are_suited(kitchen.entries[..dish], place, dishes)
+
       if scope.covers(place) { dishes.push(dish) }
     }
 
@@ -177,45 +217,163 @@ pub fn Layout.spacing(self, spacing: SpacingRule) -> NamedRule {
 }
 
 pub fn Layout.pin(self, pin: Pin) -> NamedRule {
-  var place = "day {pin.day}", scope = Scope { days: [pin.day] }
-  if pin.meal is some(meal) {
-    place += " {meal}"
-    scope.meals = [meal]
+  claim if succeeds { result.name == pin.name() }
+  claim every menu: [Int] {
+    every servings: [Serving] {
+      if succeeds and @spells(menu, servings) {
+        keeps(result.rule, menu) == keeps_pin(pin, servings)
+      }
+    }
   }
 
-  if pin.course is some(course) {
-    place += " {course}"
-    scope.courses = [course]
-  }
+  var scope = Scope { days: [pin.day] }
+  if pin.meal is some(meal) { scope.meals = [meal] }
+  if pin.course is some(course) { scope.courses = [course] }
 
-  user = "the pin on {place}"
+  user = "the pin on {pin.place()}"
   dish = @kitchen.find_dish(pin.dish)
     else fail Mistake { message: "{user} names the dish \"{pin.dish}\", which isn't declared" }
   total = Total { slots: @calendar.slots_in(scope, user), amounts: @only[dish], at_least: 1 }
+  prove every menu: [Int] {
+    every servings: [Serving] {
+      if @spells(menu, servings) { is_within(total, menu) == keeps_pin(pin, servings) }
+    }
+  } by {
+    pin_is_translated(self, pin, scope, dish, total, menu, servings)
+  }
+
   NamedRule {
-    name: "{pin.dish} is pinned to {place}",
+    name: pin.name(),
     rule: Rule { requirements: [:total(total)] },
-    subjects: [place],
+    subjects: [pin.place()],
   }
 }
 
+pub fn Pin.name(self) -> Text { "{@dish} is pinned to {@place()}" }
+
+fn Pin.place(self) -> Text {
+  var place = "day {@day}"
+  if @meal is some(meal) { place += " {meal}" }
+  if @course is some(course) { place += " {course}" }
+  place
+}
+
+pub const no_dish_twice_name = "No dish twice in one meal"
+
 // Every plan has this rule, since two of the same dish aren't a choice.
 pub fn Layout.no_dish_twice(self) -> NamedRule {
-  var requirements = List<Requirement>(), subjects = List<Text>()
-  for meal in @calendar.meals() {
-    var slots_of = Map<Int, List<Int>>()
-    for slot in meal.slots {
-      for dish in @choices[slot].value { slots_of.get_or_insert(dish, []).push(slot) }
-    }
-
-    for dish, slots in slots_of {
-      if slots.size < 2 { continue }
-      requirements.push(:total(Total { slots, amounts: @only[dish], at_most: 1 }))
-      subjects.push("{meal.name} ({@kitchen.entries[dish].name})")
+  claim result.name == no_dish_twice_name
+  claim every menu: [Int] {
+    every servings: [Serving] {
+      if @spells(menu, servings) { keeps(result.rule, menu) == has_no_dish_twice(servings) }
     }
   }
 
-  NamedRule { name: "No dish twice in one meal", rule: Rule { requirements }, subjects }
+  meals = @calendar.meals()
+  var requirements = List<Requirement>(), subjects = List<Text>()
+  for at, meal in meals {
+    invariant every menu: [Int] {
+      if fills(@choices, menu) {
+        requirements.all(requirement => meets(requirement, menu))
+          == meals[..at].all(done => are_different(done.slots, menu))
+      }
+    }
+
+    (once_each, dishes) = @once_each(meal.slots)
+    requirements.append(once_each)
+    for dish in dishes { subjects.push("{meal.name} ({@kitchen.entries[dish].name})") }
+  }
+
+  prove every menu: [Int] {
+    every servings: [Serving] {
+      if @spells(menu, servings) {
+        has_no_dish_twice(servings) == meals.all(meal => are_different(meal.slots, menu))
+      }
+    }
+  } by {
+    meals_are_different(self, meals, menu, servings)
+  }
+
+  NamedRule { name: no_dish_twice_name, rule: Rule { requirements }, subjects }
+}
+
+// Allows each dish once in these slots. Returns the requirements, and the dish that each is about.
+fn Layout.once_each(self, slots: [Int]) -> (List<Requirement>, List<Int>) {
+  claim every menu: [Int] {
+    if fills(@choices, menu) {
+      result.0.all(requirement => meets(requirement, menu)) == are_different(slots, menu)
+    }
+  }
+
+  slots_of = @slots_by_dish(slots)
+  dishes = slots_of.keys().filter(dish => slots_of[dish].size >= 2)
+  requirements = dishes.map(dish => Requirement.total(Total {
+    slots: slots_of[dish],
+    amounts: @only[dish],
+    at_most: 1,
+  }))
+
+  prove every menu: [Int] {
+    every dish: Int {
+      if fills(@choices, menu) {
+        times_served(slots, dish, menu) == times_served(slots_of.get(dish) else [], dish, menu)
+      }
+    }
+  } by {
+    served_only_where_offered(self, slots, dish, menu)
+  }
+
+  prove every menu: [Int] {
+    every at, dish in dishes {
+      if fills(@choices, menu) {
+        meets(requirements[at], menu) == (times_served(slots, dish, menu) <= 1)
+      }
+    }
+  } by {
+    sum_counts_dish(slots_of[dish], @only[dish].value, dish, menu)
+  }
+
+  prove every menu: [Int] {
+    every dish: Int {
+      if fills(@choices, menu) and not dishes.has(dish) { times_served(slots, dish, menu) <= 1 }
+    }
+  }
+
+  (requirements, dishes)
+}
+
+fn Layout.slots_by_dish(self, slots: [Int]) -> Map<Int, List<Int>> {
+  claim every dish: Int {
+    (result.get(dish) else []) == slots.filter(slot => @offers(slot, dish))
+  }
+
+  var slots_of = Map<Int, List<Int>>()
+  for at, slot in slots {
+    invariant every dish: Int {
+      (slots_of.get(dish) else []) == slots[..at].filter(done => @offers(done, dish))
+    }
+
+    add_slot(edit slots_of, @choices[slot].value, slot)
+  }
+
+  slots_of
+}
+
+fn add_slot(edit slots_of: Map<Int, List<Int>>, dishes: [Int], slot: Int) {
+  proved require every dish: Int { dishes.count_of(dish) <= 1 }
+  claim every dish: Int {
+    (slots_of.get(dish) else [])
+      == ((old slots_of).get(dish) else []) + if dishes.has(dish) { [slot] } else { [] }
+  }
+
+  for at, dish in dishes {
+    invariant every other: Int {
+      (slots_of.get(other) else [])
+        == ((old slots_of).get(other) else []) + if dishes[..at].has(other) { [slot] } else { [] }
+    }
+
+    slots_of.get_or_insert(dish, []).push(slot)
+  }
 }
 
 // Leaves out the slots in which every choice counts for nothing, which only slow the solver down.
