@@ -49,6 +49,7 @@ pub type Calendar {
   meal_names: List<Text>,
   course_names: List<Text>,
 }
+  claim every place in @places { place.day <= @days }
 
 pub fn Calendar.new(days: Days, days_per_week: Days, meals: [Meal]) -> Calendar {
   claim if succeeds {
@@ -69,6 +70,7 @@ pub fn Calendar.new(days: Days, days_per_week: Days, meals: [Meal]) -> Calendar 
     places.append(places_on(before + 1, meals))
   }
 
+  prove every place in places { places.count_of(place) > 0 }
   meal_names = meals.map(meal => meal.name)
   Calendar {
     days,

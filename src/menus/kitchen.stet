@@ -41,6 +41,9 @@ pub type Kitchen {
 }
   claim are_entries_of(@dishes, @entries)
   claim every entry in @entries {
+    @dishes.get(entry.name) is some(dish) and identical(dish, entry.dish)
+  }
+  claim every entry in @entries {
     are_contents_of(@pantry.ingredients, entry.dish.ingredients, entry.contents)
       and has_amounts(
         @pantry.ingredients,

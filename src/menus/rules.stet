@@ -5,13 +5,14 @@ import json { Json }
 import ./calendar { Calendar, Day, DayList, Per, Period, Place, Scope, is_covered, slots_covered }
 import ./kitchen { Entry, Kitchen, Names, Selection }
 import ./meaning {
-  Serving, has_no_dish_twice, is_pinned, is_repeat, keeps_pin, place_of, repeats, suits,
+  Cookbook, Serving, are_similar, is_picked, keeps_spacing, stay_apart, has_no_dish_twice,
+  is_pinned, is_repeat, keeps_pin, place_of, repeats, suits,
 }
 import ./mistake { Mistake, check_declared }
 import ./pantry { Amount }
 import ./problem {
-  Amounts, Choices, Days, Requirement, Rule, Slot, Spacing, Total, fills, is_within, keeps, meets,
-  sum_over,
+  Amounts, Choices, Days, Requirement, Rule, Slot, Spacing, Total, amount_at, fills, is_spaced,
+  is_within, serves, keeps, meets, sum_over,
 }
 import ./quantity { Quantity }
 
@@ -77,6 +78,10 @@ spec fn are_suited(entries: [Entry], place: Place, dishes: [Int]) -> Bool {
   every dish: Int {
     dishes.count_of(dish) == Int(0 <= dish < entries.size and suits(entries[dish].dish, place))
   }
+}
+
+pub spec fn Layout.cookbook(self) -> Cookbook {
+  Cookbook { ingredients: @kitchen.pantry.ingredients, dishes: @kitchen.dishes }
 }
 
 // The servings are this menu, written out in names.
@@ -168,9 +173,9 @@ fn Layout.quantities(self, measure: Measure, selection: Selection, user: Str) ->
       check_declared([name], @kitchen.pantry.ingredients.keys(), "ingredient", user)
   }
 
-  is_picked = @kitchen.select(selection, user)
-  List.filled_by(is_picked.size, dish => {
-    if not is_picked[dish] { return Quantity.whole(0) }
+  picked = @kitchen.select(selection, user)
+  List.filled_by(picked.size, dish => {
+    if not picked[dish] { return Quantity.whole(0) }
     entry = @kitchen.entries[dish]
     match measure {
       :servings => Quantity.whole(1)
@@ -189,31 +194,99 @@ fn units(quantity: Quantity, places: Size, times: Int, user: Str) -> Int {
 }
 
 pub fn Layout.spacing(self, spacing: SpacingRule) -> NamedRule {
-  user = "the rule \"{spacing.name}\""
-  slots = @calendar.slots_in(Scope { meals: spacing.meals, courses: spacing.courses }, user)
-  is_picked = @kitchen.select(spacing.dishes, user)
-  var groups = List<Amounts>()
-  if spacing.each_dish {
-    for dish, group in @only {
-      if is_picked[dish] { groups.push(group) }
+  claim if succeeds { result.name == spacing.name }
+  claim every menu: [Int] {
+    every servings: [Serving] {
+      if succeeds and @spells(menu, servings) {
+        keeps(result.rule, menu) == keeps_spacing(@cookbook(), @calendar.days, spacing, servings)
+      }
     }
-  } else {
-    groups.push(Frozen.of(is_picked.map(is_member => Int(is_member))))
   }
 
-  requirements = groups.map(group => Requirement.spacing(Spacing {
-    slots: @slots_offering(group, slots)
-      .map(index => Slot { index, day: @calendar.places[index].day - 1 }),
-    group,
-    days_apart: spacing.days_apart,
-    cycle_days: @calendar.days,
-  }))
+  user = "the rule \"{spacing.name}\""
+  slots = @calendar.slots_in(Scope { meals: spacing.meals, courses: spacing.courses }, user)
+  picked = @kitchen.select(spacing.dishes, user)
+  groups = @groups(picked, spacing.each_dish)
+  var requirements = List<Requirement>()
+  for at, group in groups {
+    invariant every menu: [Int] {
+      if fills(@choices, menu) {
+        requirements.all(requirement => meets(requirement, menu))
+          == groups[..at].all(done => @is_apart(slots, done.value, spacing.days_apart, menu))
+      }
+    }
+
+    requirements.push(:spacing(@kept_apart(slots, group, spacing.days_apart)))
+  }
+
+  prove every menu: [Int] {
+    every servings: [Serving] {
+      if @spells(menu, servings) {
+        groups.all(group => @is_apart(slots, group.value, spacing.days_apart, menu))
+          == keeps_spacing(@cookbook(), @calendar.days, spacing, servings)
+      }
+    }
+  } by {
+    spacing_is_translated(self, spacing, slots, picked, groups, menu, servings)
+  }
 
   NamedRule {
     name: spacing.name,
     rule: Rule { requirements },
     subjects: groups.map(_ => "the cycle"),
   }
+}
+
+// The picked dishes as one group, or as a group each.
+fn Layout.groups(self, picked: [Bool], each_dish: Bool) -> List<Amounts> {
+  proved require picked.size == @kitchen.entries.size
+  claim are_groups_of(picked, each_dish, result)
+
+  if not each_dish { return [Frozen.of(picked.map(is_member => Int(is_member)))] }
+  var groups = List<Amounts>()
+  for dish, group in @only {
+    invariant every each in groups {
+      any done in 0..dish { picked[done] and counts_only(each.value, done, picked.size) }
+    }
+
+    invariant every done in 0..dish {
+      not picked[done] or any each in groups { counts_only(each.value, done, picked.size) }
+    }
+
+    if picked[dish] { groups.push(group) }
+  }
+
+  groups
+}
+
+fn Layout.kept_apart(self, slots: [Int], group: Amounts, days_apart: Days) -> Spacing {
+  proved require are_ascending(slots), every slot in slots { 0 <= slot < @choices.size }
+  proved require group.value.size == @kitchen.entries.size
+  claim every menu: [Int] {
+    if fills(@choices, menu) {
+      is_spaced(result, menu) == @is_apart(slots, group.value, days_apart, menu)
+    }
+  }
+
+  offering = @slots_offering(group, slots)
+  spacing = Spacing {
+    slots: offering.map(index => Slot { index, day: @calendar.places[index].day - 1 }),
+    group,
+    days_apart,
+    cycle_days: @calendar.days,
+  }
+
+  prove every menu: [Int] {
+    if fills(@choices, menu) {
+      is_spaced(spacing, menu) == @is_apart(slots, group.value, days_apart, menu)
+    }
+  } by {
+    spaced_means_apart(self, offering, spacing, menu)
+    prove @is_apart(offering, group.value, days_apart, menu)
+      == @is_apart(slots, group.value, days_apart, menu)
+  }
+
+  spacing
 }
 
 pub fn Layout.pin(self, pin: Pin) -> NamedRule {
@@ -378,5 +451,8 @@ fn add_slot(edit slots_of: Map<Int, List<Int>>, dishes: [Int], slot: Int) {
 
 // Leaves out the slots in which every choice counts for nothing, which only slow the solver down.
 fn Layout.slots_offering(self, amounts: Amounts, slots: [Int]) -> List<Int> {
+  claim result == slots.filter(slot => @offers_any(slot, amounts.value))
+  claim if are_ascending(slots) { are_ascending(result) }
+
   slots.filter(slot => @choices[slot].value.any(dish => amounts.value[dish] != 0))
 }

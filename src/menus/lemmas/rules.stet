@@ -114,3 +114,214 @@ proof fn count_by_slot(
     count_by_slot(servings[..servings.size - 1], counts, is_listed, slot_counts)
   }
 }
+
+spec fn Layout.offers_any(self, slot: Int, amounts: [Int]) -> Bool {
+  0 <= slot < @choices.size
+    and any dish in @choices[slot].value { 0 <= dish < amounts.size and amounts[dish] != 0 }
+}
+
+spec fn are_ascending(slots: [Int]) -> Bool {
+  every j in 0..slots.size {
+    every i in 0..j { slots[i] < slots[j] }
+  }
+}
+
+spec fn are_groups_of(picked: [Bool], each_dish: Bool, groups: [Amounts]) -> Bool {
+  (every group in groups { group.value.size == picked.size })
+    and if each_dish {
+      (every group in groups {
+        any dish in 0..picked.size { picked[dish] and counts_only(group.value, dish, picked.size) }
+      })
+        and every dish in 0..picked.size {
+          not picked[dish] or any group in groups { counts_only(group.value, dish, picked.size) }
+        }
+    } else {
+      groups.size == 1
+        and every dish, is_member in picked { groups[0].value[dish] == Int(is_member) }
+    }
+}
+
+spec fn Layout.day_of(self, slot: Int) -> Int {
+  if 0 <= slot < @calendar.places.size { @calendar.places[slot].day } else { 0 }
+}
+
+// The two slots are far enough apart, both inside the cycle and across its end.
+spec fn Layout.are_far(self, a: Int, b: Int, days_apart: Int) -> Bool {
+  gap = (@day_of(a) - @day_of(b)).abs()
+  (a == b or gap >= days_apart) and @calendar.days - gap >= days_apart
+}
+
+spec fn Layout.is_apart(self, slots: [Int], group: [Int], days_apart: Int, menu: [Int]) -> Bool {
+  every a in slots {
+    every b in slots {
+      if amount_at(group, menu, a) == 1 and amount_at(group, menu, b) == 1 {
+        @are_far(a, b, days_apart)
+      }
+    }
+  }
+}
+
+proof fn spaced_means_apart(layout: Layout, slots: [Int], spacing: Spacing, menu: [Int]) {
+  require are_ascending(slots),
+    spacing.slots.size == slots.size,
+    spacing.cycle_days == layout.calendar.days
+  require every at, slot in spacing.slots {
+    slot.index == slots[at] and slot.day == layout.day_of(slots[at]) - 1
+  }
+
+  claim is_spaced(spacing, menu)
+    == layout.is_apart(slots, spacing.group.value, spacing.days_apart, menu)
+
+  prove every later in 0..slots.size {
+    every earlier in 0..=later { spacing.slots[earlier].day <= spacing.slots[later].day }
+  }
+}
+
+proof fn far_means_always_apart(layout: Layout, a: Int, b: Int, days_apart: Int) {
+  require 0 <= a < layout.calendar.places.size, 0 <= b < layout.calendar.places.size
+  claim layout.are_far(a, b, days_apart)
+    == stay_apart(layout.day_of(a), layout.day_of(b), a == b, layout.calendar.days, days_apart)
+
+  nearest_repeats(layout.day_of(a), layout.day_of(b), a == b, layout.calendar.days, days_apart)
+}
+
+// Only the cycles on either side can hold the nearest repeat.
+proof fn nearest_repeats(a: Int, b: Int, is_one: Bool, days: Int, days_apart: Int) {
+  require 1 <= a <= days, 1 <= b <= days
+  claim stay_apart(a, b, is_one, days, days_apart)
+    == ((is_one or (a - b).abs() >= days_apart) and days - (a - b).abs() >= days_apart)
+
+  if stay_apart(a, b, is_one, days, days_apart) {
+    apart_in_cycle(a, b, is_one, days, days_apart, -1)
+    apart_in_cycle(a, b, is_one, days, days_apart, 0)
+    apart_in_cycle(a, b, is_one, days, days_apart, 1)
+  }
+}
+
+proof fn apart_in_cycle(
+  a: Int,
+  b: Int,
+  is_one: Bool,
+  days: Int,
+  days_apart: Int,
+  cycles_later: Int,
+) {
+  require stay_apart(a, b, is_one, days, days_apart), -1 <= cycles_later <= 1
+  claim (is_one and cycles_later == 0) or (b + cycles_later * days - a).abs() >= days_apart
+}
+
+// Every two slots that hold similar servings are far enough apart.
+spec fn Layout.are_similar_far(self, spacing: SpacingRule, servings: [Serving]) -> Bool {
+  every a in 0..servings.size {
+    every b in 0..servings.size {
+      if are_similar(@cookbook(), spacing, servings[a], servings[b]) {
+        @are_far(a, b, spacing.days_apart)
+      }
+    }
+  }
+}
+
+proof fn spacing_is_translated(
+  layout: Layout,
+  spacing: SpacingRule,
+  slots: [Int],
+  picked: [Bool],
+  groups: [Amounts],
+  menu: [Int],
+  servings: [Serving],
+) {
+  require layout.spells(menu, servings)
+  require slots == slots_covered(
+    Scope { meals: spacing.meals, courses: spacing.courses },
+    layout.calendar.places,
+  )
+  require picked.size == layout.kitchen.entries.size
+  require every dish, entry in layout.kitchen.entries {
+    picked[dish] == is_picked(layout.cookbook(), spacing.dishes, entry.name)
+  }
+
+  require are_groups_of(picked, spacing.each_dish, groups)
+  claim groups.all(group => layout.is_apart(slots, group.value, spacing.days_apart, menu))
+    == keeps_spacing(layout.cookbook(), layout.calendar.days, spacing, servings)
+
+  prove every slot in slots { 0 <= slot < menu.size }
+  prove every a in 0..menu.size {
+    every b in 0..menu.size {
+      are_similar(layout.cookbook(), spacing, servings[a], servings[b])
+        == (slots.has(a)
+          and slots.has(b)
+          and are_grouped(picked, spacing.each_dish, menu[a], menu[b]))
+    }
+  }
+
+  groups_are_apart(layout, slots, picked, spacing.each_dish, groups, spacing.days_apart, menu)
+  prove groups.all(group => layout.is_apart(slots, group.value, spacing.days_apart, menu))
+    == layout.are_similar_far(spacing, servings)
+  far_slots_keep_spacing(layout, spacing, menu, servings)
+}
+
+spec fn are_grouped(picked: [Bool], each_dish: Bool, a: Int, b: Int) -> Bool {
+  0 <= a < picked.size
+    and 0 <= b < picked.size
+    and picked[a]
+    and picked[b]
+    and (a == b or not each_dish)
+}
+
+proof fn groups_are_apart(
+  layout: Layout,
+  slots: [Int],
+  picked: [Bool],
+  each_dish: Bool,
+  groups: [Amounts],
+  days_apart: Int,
+  menu: [Int],
+) {
+  require are_groups_of(picked, each_dish, groups), every slot in slots { 0 <= slot < menu.size }
+  claim groups.all(group => layout.is_apart(slots, group.value, days_apart, menu))
+    == every a in slots {
+      every b in slots {
+        if are_grouped(picked, each_dish, menu[a], menu[b]) { layout.are_far(a, b, days_apart) }
+      }
+    }
+}
+
+proof fn far_slots_keep_spacing(
+  layout: Layout,
+  spacing: SpacingRule,
+  menu: [Int],
+  servings: [Serving],
+) {
+  require layout.spells(menu, servings)
+  claim layout.are_similar_far(spacing, servings)
+    == keeps_spacing(layout.cookbook(), layout.calendar.days, spacing, servings)
+
+  prove every a in 0..menu.size {
+    every b in 0..menu.size {
+      layout.are_far(a, b, spacing.days_apart) == stay_apart(
+        servings[a].day,
+        servings[b].day,
+        a == b,
+        layout.calendar.days,
+        spacing.days_apart,
+      )
+    }
+  } by {
+    far_means_always_apart(layout, a, b, spacing.days_apart)
+  }
+
+  prove every a in 0..menu.size {
+    (servings.count_of(servings[a]) == 1)
+      == every b in 0..menu.size { b == a or servings[b] != servings[a] }
+  } by {
+    only_one(servings, a)
+  }
+}
+
+proof fn only_one(servings: [Serving], at: Int) {
+  require 0 <= at < servings.size
+  claim (servings.count_of(servings[at]) == 1)
+    == every other in 0..servings.size { other == at or servings[other] != servings[at] }
+
+  prove servings.count_of(servings[at]) == 1 + servings.without(at).count_of(servings[at])
+}
