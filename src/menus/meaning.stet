@@ -2,10 +2,11 @@
 //
 // These are the definitions that the library's claims are about. They're never run, and they know
 // nothing of slots or of how the solver counts.
-import ./calendar { Day, Place, Scope, is_covered }
+import ./calendar { Day, Place, Scope, is_covered, share_a_period }
 import ./kitchen { Dish, Selection, is_selected }
-import ./pantry { Ingredients }
-import ./rules { Pin, SpacingRule }
+import ./pantry { Amount, Ingredients, amount_in, deepest }
+import ./problem { Days }
+import ./rules { LimitRule, Measure, Pin, SpacingRule }
 
 // A menu is a list of these.
 pub data Serving { day: Day, meal: Text, course: Text, dish: Text }
@@ -83,4 +84,75 @@ pub spec fn are_similar(cookbook: Cookbook, spacing: SpacingRule, a: Serving, b:
     and is_covered(scope, place_of(b))
     and is_picked(cookbook, spacing.dishes, b.dish)
     and (a.dish == b.dish or not spacing.each_dish)
+}
+
+// Each meal, day, week or cycle in which the limit covers a serving is within its bounds.
+pub spec fn keeps_limit(
+  cookbook: Cookbook,
+  days_per_week: Days,
+  limit: LimitRule,
+  menu: [Serving],
+) -> Bool {
+  every serving in menu {
+    if is_covered(scope_of(limit), place_of(serving)) {
+      is_in_bounds(
+        cookbook,
+        limit,
+        period_total(cookbook, days_per_week, limit, place_of(serving), menu),
+      )
+    }
+  }
+}
+
+pub spec fn scope_of(limit: LimitRule) -> Scope {
+  Scope { days: limit.days, meals: limit.meals, courses: limit.courses }
+}
+
+pub spec fn is_in_bounds(cookbook: Cookbook, limit: LimitRule, total: Int) -> Bool {
+  (if limit.at_least is some(least) { in_fine_units(cookbook, least) <= total } else { true })
+    and (if limit.at_most is some(most) { total <= in_fine_units(cookbook, most) } else { true })
+}
+
+// What the limit counts in the period that this place is in.
+pub spec fn period_total(
+  cookbook: Cookbook,
+  days_per_week: Days,
+  limit: LimitRule,
+  place: Place,
+  menu: [Serving],
+) -> Int {
+  menu.sum(serving => {
+    counts = is_covered(scope_of(limit), place_of(serving))
+      and share_a_period(limit.per, days_per_week, place, place_of(serving))
+    if counts { amount_of(cookbook, limit.of, limit.dishes, serving.dish) } else { 0 }
+  })
+}
+
+// What one serving of a dish adds to a limit.
+pub spec fn amount_of(
+  cookbook: Cookbook,
+  measure: Measure,
+  selection: Selection,
+  name: Str,
+) -> Int {
+  opaque
+  dish = cookbook.dishes.get(name) else return 0
+  if not is_picked(cookbook, selection, name) { return 0 }
+  match measure {
+    :servings => pow10(finest_places(cookbook))
+    :equipment(used) => if dish.equipment.get(used) is some(time) {
+      in_fine_units(cookbook, time)
+    } else {
+      0
+    }
+    :ingredient(used) =>
+      amount_in(cookbook.ingredients, dish.ingredients, used, deepest(cookbook.ingredients))
+  }
+}
+
+// Limits are added up with this many decimal places, which is enough for the deepest sauce.
+pub spec fn finest_places(cookbook: Cookbook) -> Int { 6 * deepest(cookbook.ingredients) }
+
+pub spec fn in_fine_units(cookbook: Cookbook, amount: Amount) -> Int {
+  amount.units * pow10(finest_places(cookbook) - 6)
 }

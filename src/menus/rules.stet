@@ -2,10 +2,13 @@
 part lemmas/rules
 
 import json { Json }
-import ./calendar { Calendar, Day, DayList, Per, Period, Place, Scope, is_covered, slots_covered }
+import ./calendar {
+  Calendar, Day, DayList, Per, Period, Place, Scope, is_covered, share_a_period, slots_covered,
+}
 import ./kitchen { Entry, Kitchen, Names, Selection }
 import ./meaning {
-  Cookbook, Serving, are_similar, is_picked, keeps_spacing, stay_apart, has_no_dish_twice,
+  Cookbook, Serving, amount_of, finest_places, in_fine_units, is_in_bounds, keeps_limit,
+  period_total, scope_of, are_similar, is_picked, keeps_spacing, stay_apart, has_no_dish_twice,
   is_pinned, is_repeat, keeps_pin, place_of, repeats, suits,
 }
 import ./mistake { Mistake, check_declared }
@@ -14,7 +17,7 @@ import ./problem {
   Amounts, Choices, Days, Requirement, Rule, Slot, Spacing, Total, amount_at, fills, is_spaced,
   is_within, serves, keeps, meets, sum_over,
 }
-import ./quantity { Quantity }
+import ./quantity { Quantity, in_finer_units }
 
 pub type Measure = servings | equipment(Text) | ingredient(Text)
 
@@ -126,6 +129,16 @@ pub fn Layout.new(take kitchen: Kitchen, take calendar: Calendar) -> Layout {
 }
 
 pub fn Layout.limit(self, limit: LimitRule) -> NamedRule {
+  claim if succeeds { result.name == limit.name }
+  claim every menu: [Int] {
+    every servings: [Serving] {
+      if succeeds and @spells(menu, servings) {
+        keeps(result.rule, menu)
+          == keeps_limit(@cookbook(), @calendar.days_per_week, limit, servings)
+      }
+    }
+  }
+
   user = "the rule \"{limit.name}\""
   match (limit.at_least, limit.at_most) {
     (none, none) => fail Mistake { message: "{user} needs at_least or at_most" }
@@ -137,24 +150,23 @@ pub fn Layout.limit(self, limit: LimitRule) -> NamedRule {
 
   slots =
     @calendar.slots_in(Scope { days: limit.days, meals: limit.meals, courses: limit.courses }, user)
-  quantities = @quantities(limit.of, limit.dishes, user)
-  least = limit.at_least.map(amount => Quantity.from_amount(amount))
-  most = limit.at_most.map(amount => Quantity.from_amount(amount))
-  var places = max(least?.places else 0, most?.places else 0)
-  for quantity in quantities { places = max(places, quantity.places) }
-
-  amounts = Frozen.of(quantities.map(quantity => units(quantity, places, slots.size, user)))
-  at_least = least.map(quantity => units(quantity, places, 1, user))
-  at_most = most.map(quantity => units(quantity, places, 1, user))
+  (total, places) = @whole_total(limit, slots, user)
   periods = @calendar.periods(slots, limit.per, user)
-  requirements = periods.map(period => {
-    Requirement.total(Total {
-      slots: @slots_offering(amounts, period.slots),
-      amounts,
-      at_least,
-      at_most,
-    })
-  })
+  requirements = periods.map(period => Requirement.total(@total_over(total, period.slots)))
+  prove every menu: [Int] {
+    every servings: [Serving] {
+      if @spells(menu, servings) {
+        requirements.all(requirement => meets(requirement, menu))
+          == keeps_limit(@cookbook(), @calendar.days_per_week, limit, servings)
+      }
+    }
+  } by {
+    prove every at, period in periods {
+      meets(requirements[at], menu) == is_within_over(total, period.slots, menu)
+    }
+
+    limit_is_translated(self, limit, total, places, periods, menu, servings)
+  }
 
   NamedRule {
     name: limit.name,
@@ -164,8 +176,87 @@ pub fn Layout.limit(self, limit: LimitRule) -> NamedRule {
   }
 }
 
+// The limit as one total, in whole units of 10^-places. Returns it, and those places.
+fn Layout.whole_total(self, limit: LimitRule, slots: [Int], user: Str) -> (Total, Size) {
+  claim if succeeds { @is_scaled(limit, result.0, result.1) }
+
+  spec finest = finest_places(@cookbook())
+  quantities = @quantities(limit.of, limit.dishes, user)
+  least = limit.at_least.map(amount => quantity_of(amount))
+  most = limit.at_most.map(amount => quantity_of(amount))
+  var places = max(least?.places else 0, most?.places else 0)
+  for at, quantity in quantities {
+    invariant max(least?.places else 0, most?.places else 0) <= places <= finest
+    invariant every done in quantities[..at] { done.places <= places }
+
+    places = max(places, quantity.places)
+  }
+
+  var amounts = List<Int>()
+  for at, quantity in quantities {
+    invariant amounts.size == at
+      and every dish, count in amounts { count == quantities[dish].in_units(places) }
+
+    amounts.push(units(quantity, places, slots.size, user))
+  }
+
+  total = Total {
+    slots,
+    amounts: Frozen.of(amounts),
+    at_least: least.map(quantity => units(quantity, places, 1, user)),
+    at_most: most.map(quantity => units(quantity, places, 1, user)),
+  }
+
+  prove every dish, quantity in quantities {
+    total.amounts.value[dish] * pow10(finest - places) == quantity.in_units(finest)
+  } by {
+    in_finer_units(quantity, places, finest)
+  }
+
+  proof {
+    if least is some(quantity) { in_finer_units(quantity, places, finest) }
+    if most is some(quantity) { in_finer_units(quantity, places, finest) }
+  }
+
+  (total, places)
+}
+
+fn quantity_of(amount: Amount) -> Quantity {
+  claim result.places <= 6
+  claim every places: Int {
+    if places >= 6 { result.in_units(places) == amount.units * pow10(places - 6) }
+  } by {
+    in_finer_units(result, 6, places)
+  }
+
+  Quantity.from_amount(amount)
+}
+
+fn Layout.total_over(self, total: Total, slots: [Int]) -> Total {
+  claim every menu: [Int] {
+    if fills(@choices, menu) {
+      is_within(result, menu) == is_within_over(total, slots, menu)
+    }
+  } by {
+    only_offered_slots_add(self, slots, total.amounts.value, menu)
+  }
+
+  Total {
+    slots: @slots_offering(total.amounts, slots),
+    amounts: total.amounts,
+    at_least: total.at_least,
+    at_most: total.at_most,
+  }
+}
+
 // What each dish adds to a limit.
 fn Layout.quantities(self, measure: Measure, selection: Selection, user: Str) -> List<Quantity> {
+  claim if succeeds {
+    result.size == @kitchen.entries.size and every dish, entry in @kitchen.entries {
+      is_fine(@cookbook(), result[dish], amount_of(@cookbook(), measure, selection, entry.name))
+    }
+  }
+
   match measure {
     :servings => {}
     :equipment(name) => check_declared([name], @kitchen.vocabulary.equipment, "equipment", user)
@@ -179,7 +270,7 @@ fn Layout.quantities(self, measure: Measure, selection: Selection, user: Str) ->
     entry = @kitchen.entries[dish]
     match measure {
       :servings => Quantity.whole(1)
-      :equipment(name) => Quantity.from_amount(entry.dish.equipment.get(name) else Amount(0))
+      :equipment(name) => quantity_of(entry.dish.equipment.get(name) else Amount(0))
       :ingredient(name) => entry.contents.get(name) else Quantity.whole(0)
     }
   })
@@ -187,6 +278,8 @@ fn Layout.quantities(self, measure: Measure, selection: Selection, user: Str) ->
 
 // Converts a quantity that may be added up this many times.
 fn units(quantity: Quantity, places: Size, times: Int, user: Str) -> Int {
+  claim if succeeds { result == quantity.in_units(places) }
+
   if quantity.to_units(places) is some(count) and count <= largest_total / times { return count }
   fail Mistake {
     message: "{user} can't be added up exactly in 18 digits, since its amounts reach {quantity} and need {places} decimal places",

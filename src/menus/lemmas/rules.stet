@@ -325,3 +325,181 @@ proof fn only_one(servings: [Serving], at: Int) {
 
   prove servings.count_of(servings[at]) == 1 + servings.without(at).count_of(servings[at])
 }
+
+spec fn is_fine(cookbook: Cookbook, quantity: Quantity, count: Int) -> Bool {
+  quantity.places <= finest_places(cookbook) and quantity.in_units(finest_places(cookbook)) == count
+}
+
+// The total's amounts and bounds are the limit's, counted in units of 10^-places.
+spec fn Layout.is_scaled(self, limit: LimitRule, total: Total, places: Int) -> Bool {
+  scale = pow10(finest_places(@cookbook()) - places)
+  total.amounts.value.size == @kitchen.entries.size
+    and (every dish, entry in @kitchen.entries {
+      total.amounts.value[dish] * scale
+        == amount_of(@cookbook(), limit.of, limit.dishes, entry.name)
+    })
+    and is_scaled_bound(@cookbook(), limit.at_least, total.at_least, scale)
+    and is_scaled_bound(@cookbook(), limit.at_most, total.at_most, scale)
+}
+
+spec fn is_scaled_bound(cookbook: Cookbook, bound: Amount?, count: Int?, scale: Int) -> Bool {
+  match bound {
+    some(amount) => count is some(whole) and whole * scale == in_fine_units(cookbook, amount)
+    none => count is none
+  }
+}
+
+spec fn is_within_over(total: Total, slots: [Int], menu: [Int]) -> Bool {
+  sum = sum_over(slots, total.amounts.value, menu)
+  (if total.at_least is some(least) { least <= sum } else { true })
+    and (if total.at_most is some(most) { sum <= most } else { true })
+}
+
+proof fn only_offered_slots_add(layout: Layout, slots: [Int], amounts: [Int], menu: [Int]) {
+  require fills(layout.choices, menu)
+  claim sum_over(slots.filter(slot => layout.offers_any(slot, amounts)), amounts, menu)
+    == sum_over(slots, amounts, menu)
+}
+
+proof fn limit_is_translated(
+  layout: Layout,
+  limit: LimitRule,
+  total: Total,
+  places: Int,
+  periods: [Period],
+  menu: [Int],
+  servings: [Serving],
+) {
+  require layout.spells(menu, servings), layout.is_scaled(limit, total, places)
+  require layout.calendar.are_periods_of(
+    slots_covered(scope_of(limit), layout.calendar.places),
+    limit.per,
+    periods,
+  )
+  claim periods.all(period => is_within_over(total, period.slots, menu))
+    == keeps_limit(layout.cookbook(), layout.calendar.days_per_week, limit, servings)
+
+  prove every period in periods {
+    every slot in period.slots {
+      0 <= slot < menu.size
+        and is_covered(scope_of(limit), place_of(servings[slot]))
+        and is_within_over(total, period.slots, menu)
+          == layout.is_kept_around(limit, servings[slot], servings)
+    }
+  } by {
+    period_is_translated(layout, limit, total, places, period.slots, slot, menu, servings)
+  }
+
+  prove every period in periods { period.slots.has(period.slots[0]) }
+  prove every slot in 0..menu.size {
+    if is_covered(scope_of(limit), place_of(servings[slot])) {
+      slots_covered(scope_of(limit), layout.calendar.places).has(slot)
+    }
+  }
+}
+
+spec fn Layout.is_kept_around(
+  self,
+  limit: LimitRule,
+  serving: Serving,
+  servings: [Serving],
+) -> Bool {
+  is_in_bounds(
+    @cookbook(),
+    limit,
+    period_total(@cookbook(), @calendar.days_per_week, limit, place_of(serving), servings),
+  )
+}
+
+proof fn period_is_translated(
+  layout: Layout,
+  limit: LimitRule,
+  total: Total,
+  places: Int,
+  period: [Int],
+  slot: Int,
+  menu: [Int],
+  servings: [Serving],
+) {
+  require layout.spells(menu, servings), layout.is_scaled(limit, total, places)
+  require layout.calendar.is_period_of(
+    slots_covered(scope_of(limit), layout.calendar.places),
+    limit.per,
+    period,
+  ),
+    period.has(slot)
+  claim 0 <= slot < menu.size and is_covered(scope_of(limit), place_of(servings[slot]))
+  claim is_within_over(total, period, menu)
+    == layout.is_kept_around(limit, servings[slot], servings)
+
+  prove layout.calendar.are_together(limit.per, period[0], slot)
+
+  scale = pow10(finest_places(layout.cookbook()) - places)
+  totals_agree(layout, limit, total, places, period[0], slot, menu, servings, menu.size)
+  prove servings[..menu.size] == servings
+  prove sum_over(period, total.amounts.value, menu) * scale == period_total(
+    layout.cookbook(),
+    layout.calendar.days_per_week,
+    limit,
+    place_of(servings[slot]),
+    servings,
+  )
+  bounds_agree(layout.cookbook(), limit, total, scale, period, menu)
+}
+
+proof fn bounds_agree(
+  cookbook: Cookbook,
+  limit: LimitRule,
+  total: Total,
+  scale: Int,
+  period: [Int],
+  menu: [Int],
+) {
+  require scale > 0,
+    is_scaled_bound(cookbook, limit.at_least, total.at_least, scale),
+    is_scaled_bound(cookbook, limit.at_most, total.at_most, scale)
+  claim is_within_over(total, period, menu)
+    == is_in_bounds(cookbook, limit, sum_over(period, total.amounts.value, menu) * scale)
+}
+
+// The slots before `end` add the same to the period in numbers as their servings do in names.
+proof fn totals_agree(
+  layout: Layout,
+  limit: LimitRule,
+  total: Total,
+  places: Int,
+  first: Int,
+  slot: Int,
+  menu: [Int],
+  servings: [Serving],
+  end: Int,
+) {
+  require layout.spells(menu, servings),
+    layout.is_scaled(limit, total, places),
+    0 <= end <= menu.size
+  require layout.calendar.are_together(limit.per, first, slot)
+  claim sum_over(
+    range_list(0, end)
+      .filter(other => is_covered(scope_of(limit), layout.calendar.places[other]))
+      .filter(other => layout.calendar.are_together(limit.per, first, other)),
+    total.amounts.value,
+    menu,
+  ) * pow10(finest_places(layout.cookbook()) - places)
+    == period_total(
+      layout.cookbook(),
+      layout.calendar.days_per_week,
+      limit,
+      place_of(servings[slot]),
+      servings[..end],
+    )
+
+  if end > 0 {
+    totals_agree(layout, limit, total, places, first, slot, menu, servings, end - 1)
+    prove layout.calendar.are_together(limit.per, first, end - 1) == share_a_period(
+      limit.per,
+      layout.calendar.days_per_week,
+      place_of(servings[slot]),
+      place_of(servings[end - 1]),
+    )
+  }
+}
