@@ -2,17 +2,73 @@
 //
 // These are the definitions that the library's claims are about. They're never run, and they know
 // nothing of slots or of how the solver counts.
-import ./calendar { Day, Place, Scope, is_covered, share_a_period }
+import ./calendar { Day, Place, Scope, are_places_of, is_covered, share_a_period }
 import ./kitchen { Dish, Selection, is_selected }
+import ./menus { Description }
 import ./pantry { Amount, Ingredients, amount_in, deepest }
 import ./problem { Days }
-import ./rules { LimitRule, Measure, Pin, SpacingRule }
+import ./rules { LimitRule, Measure, Pin, SpacingRule, WrittenRule }
 
 // A menu is a list of these.
 pub data Serving { day: Day, meal: Text, course: Text, dish: Text }
 
 // The ingredients and the dishes, as they were described.
 pub spec data Cookbook { ingredients: Ingredients, dishes: Map<Text, Dish> }
+
+pub spec fn cookbook_of(description: Description) -> Cookbook {
+  Cookbook { ingredients: description.ingredients, dishes: description.dishes }
+}
+
+pub spec fn is_valid_menu(description: Description, menu: [Serving]) -> Bool {
+  fills_meals(description, menu)
+    and every rule in rules_of(description) { keeps_rule(description, rule, menu) }
+}
+
+// Each course of each meal has as many dishes as it's listed for, and they all suit it.
+pub spec fn fills_meals(description: Description, menu: [Serving]) -> Bool {
+  are_places_of(description.days, description.meals, menu.map(serving => place_of(serving)))
+    and every serving in menu { is_suitable(description, serving) }
+}
+
+pub spec fn is_suitable(description: Description, serving: Serving) -> Bool {
+  description.dishes.get(serving.dish) is some(dish) and suits(dish, place_of(serving))
+}
+
+pub spec fn rules_of(description: Description) -> [WrittenRule] {
+  [WrittenRule.no_dish_twice]
+    + description.limits.map(limit => WrittenRule.limit(limit))
+    + description.spacings.map(spacing => WrittenRule.spacing(spacing))
+    + description.pins.map(pin => WrittenRule.pin(pin))
+}
+
+pub spec fn keeps_rule(description: Description, rule: WrittenRule, menu: [Serving]) -> Bool {
+  opaque
+  match rule {
+    :no_dish_twice => has_no_dish_twice(menu)
+    :limit(limit) => keeps_limit(cookbook_of(description), description.days_per_week, limit, menu)
+    :spacing(spacing) => keeps_spacing(cookbook_of(description), description.days, spacing, menu)
+    :pin(pin) => keeps_pin(pin, menu)
+  }
+}
+
+// What a clash or a failed check calls the rule.
+pub spec fn name_of(rule: WrittenRule) -> [u8] {
+  opaque
+  match rule {
+    :no_dish_twice => "No dish twice in one meal"
+    :limit(limit) => limit.name
+    :spacing(spacing) => spacing.name
+    :pin(pin) => pin.dish
+      + " is pinned to day "
+      + signed_decimal(pin.day)
+      + spaced(pin.meal)
+      + spaced(pin.course)
+  }
+}
+
+spec fn spaced(word: Text?) -> [u8] {
+  if word is some(text) { " " + text } else { "" }
+}
 
 pub spec fn place_of(serving: Serving) -> Place {
   Place { day: serving.day, meal: serving.meal, course: serving.course }

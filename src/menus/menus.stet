@@ -3,15 +3,20 @@
 // Write a Description, or read one from JSON, and make a Plan of it.
 pub module
 
+part lemmas/menus
+
 import json { Json }
-import ./calendar { Calendar }
+import ./calendar { Calendar, Place, Scope, are_places_of }
 import ./checker { Breach }
-import ./kitchen { Kitchen, Vocabulary }
-import ./meaning
+import ./kitchen { Kitchen, Vocabulary, food_of }
+import ./meaning {
+  cookbook_of, fills_meals, is_suitable, is_valid_menu, keeps_rule, name_of, period_total, place_of,
+  repeats, rules_of,
+}
 import ./mistake
-import ./pantry
-import ./problem { Problem, meets }
-import ./rules { Layout, NamedRule }
+import ./pantry { is_report_of }
+import ./problem { Problem, Rule, keeps, meets }
+import ./rules { Layout, NamedRule, WrittenRule }
 import ./solver
 import ./variety { Cycle, vary }
 
@@ -65,7 +70,14 @@ pub type Outcome =
 pub data Clash { rules: List<Text>, is_minimal: Bool }
 
 // A description whose names and numbers all make sense. Its rules may still clash.
-pub type Plan { layout: Layout, rules: List<NamedRule> }
+pub type Plan {
+  pub readonly description: ProofOnly<Description>,
+  layout: Layout,
+  rules: List<NamedRule>,
+}
+  claim is_layout_of(@description, @layout)
+  claim are_translations(@description, @layout, @rules, rules_of(@description))
+  claim @rules.all_distinct(named => named.name)
 
 // An unknown field is refused, since a misspelled one would drop an allergen or a bound.
 pub fn Plan.from_json(text: [u8]) -> Plan fails Mistake {
@@ -74,6 +86,8 @@ pub fn Plan.from_json(text: [u8]) -> Plan fails Mistake {
 }
 
 pub fn Plan.new(description: Description) -> Plan fails Mistake {
+  claim if succeeds { identical(result.description, description) }
+
   vocabulary = Vocabulary {
     allergens: description.allergens,
     tags: description.tags,
@@ -85,12 +99,46 @@ pub fn Plan.new(description: Description) -> Plan fails Mistake {
     Calendar(description.days, description.days_per_week, description.meals),
   )
 
-  var named: List<NamedRule> = [layout.no_dish_twice()]
-  for limit in description.limits { named.push(layout.limit(limit)) }
-  for spacing in description.spacings { named.push(layout.spacing(spacing)) }
-  for pin in description.pins { named.push(layout.pin(pin)) }
+  written = description.written_rules()
+  var named = List<NamedRule>()
+  for at, rule in written {
+    invariant are_translations(description, layout, named, written[..at])
 
-  // A clash is reported by its rules' names, so those have to be distinct.
+    named.push(translate(layout, rule, proof_only(description)))
+  }
+
+  check_names_differ(named)
+  Plan { description: proof_only(description), layout, rules: named }
+}
+
+fn Description.written_rules(self) -> List<WrittenRule> {
+  claim identical(result, rules_of(self))
+
+  var written: List<WrittenRule> = [:no_dish_twice]
+  written.append(@limits.map(limit => WrittenRule.limit(limit)))
+  written.append(@spacings.map(spacing => WrittenRule.spacing(spacing)))
+  written.append(@pins.map(pin => WrittenRule.pin(pin)))
+  written
+}
+
+fn translate(layout: Layout, rule: WrittenRule, description: ProofOnly<Description>) -> NamedRule {
+  proved require is_layout_of(description, layout)
+  claim if succeeds {
+    result.name == name_of(rule) and translates(description, layout, result.rule, rule)
+  }
+
+  match rule {
+    :no_dish_twice => layout.no_dish_twice()
+    :limit(limit) => layout.limit(limit)
+    :spacing(spacing) => layout.spacing(spacing)
+    :pin(pin) => layout.pin(pin)
+  }
+}
+
+// A clash is reported by its rules' names, so those have to be distinct.
+fn check_names_differ(named: [NamedRule]) {
+  claim if succeeds { named.all_distinct(rule => rule.name) }
+
   var names = Set<Text>()
   for rule in named {
     if names.has(rule.name) {
@@ -99,11 +147,17 @@ pub fn Plan.new(description: Description) -> Plan fails Mistake {
 
     names.add(rule.name)
   }
-
-  Plan { layout, rules: named }
 }
 
-pub fn Plan.allergen_reports(self) -> List<AllergenReport> { @layout.kitchen.allergen_reports() }
+// Reports on each dish, in the order that they were described.
+pub fn Plan.allergen_reports(self) -> List<AllergenReport> {
+  claim result.size == @description.dishes.size
+    and every at, dish in @description.dishes.entry_list() {
+      is_report_of(@description.ingredients, dish.key, food_of(dish.value), result[at])
+    }
+
+  @layout.kitchen.allergen_reports()
+}
 
 // Builds a menu. Another seed usually gives another one.
 pub fn Plan.solve(self, time_limit: Duration, seed: u64 = 1) -> Outcome uses Clock {
@@ -139,62 +193,189 @@ fn Plan.servings(self, menu: [Int]) -> List<Serving> {
 
 // Checks a menu, whose servings may be in any order.
 pub fn Plan.check(self, servings: [Serving]) -> Verdict {
-  (slots, faults) = @place(servings)
+  claim (result is :valid) == is_valid_menu(@description, servings)
+  claim (result is :misfilled(_)) == not fills_meals(@description, servings)
+
+  // Each rule that's broken is named, and nothing else is.
+  claim if result is :broken(violations) {
+    every rule in rules_of(@description) {
+      violations.any(violation => violation.rule == name_of(rule))
+        == not keeps_rule(@description, rule, servings)
+    }
+  }
+
+  claim if result is :broken(violations) {
+    every violation in violations {
+      any rule in rules_of(@description) { violation.rule == name_of(rule) }
+    }
+  }
+
+  faults = @faults(servings)
   if not faults.is_empty() { return :misfilled(faults) }
-  violations = @violations(slots.map(dish => dish else panic("a gap is a fault")))
+  ordered = in_order(@layout.calendar.places, servings)
+  prove every serving in ordered { is_suitable(@description, serving) } by {
+    permutation_has_same_items(ordered, servings)
+  }
+
+  menu = @numbered(ordered)
+  proof rules_agree(self, menu, ordered, servings)
+  violations = @violations(menu)
   if violations.is_empty() { :valid } else { :broken(violations) }
 }
 
-// Puts each serving in a slot, and lists whatever keeps them from filling the slots exactly.
-fn Plan.place(self, servings: [Serving]) -> (List<Int?>, List<Text>) {
-  places = @layout.calendar.places
-  var open = Map<calendar.Place, List<Int>>()
-  for slot, place in reverse places { open.get_or_insert(place, []).push(slot) }
+// Lists whatever keeps the servings from filling the slots exactly.
+fn Plan.faults(self, servings: [Serving]) -> List<Text> {
+  spec is_whole = fills_meals(@description, servings)
 
-  var slots: List<Int?> = List.filled(places.size, none), faults = List<Text>()
-  for serving in servings {
-    place = calendar.Place { day: serving.day, meal: serving.meal, course: serving.course }
-    edit free = open.get(place) else {
+  claim result.is_empty() == is_whole
+
+  places = @layout.calendar.places
+  var room = count_slots(places), faults = List<Text>()
+  for at, serving in servings {
+    invariant if is_whole { faults.is_empty() }
+    invariant if faults.is_empty() {
+      (every done in servings[..at] { is_suitable(@description, done) }) and every each: Place {
+        0 <= (room.get(each) else 0) == places.count_of(each) - count_at(servings[..at], each)
+      }
+    }
+
+    place = place_for(serving)
+    prove count_at(servings[..at], place) < count_at(servings, place)
+    edit free = room.get(place) else {
       faults.push("{place}: there's no such course to serve \"{serving.dish}\" in")
       continue
     }
 
-    slot = free.pop() else {
+    if free == 0 {
       faults.push("{place}: \"{serving.dish}\" is one dish too many")
       continue
     }
 
-    slots[slot] = @layout.kitchen.find_dish(serving.dish)
-    match slots[slot] {
-      none => faults.push("{place}: there's no dish called \"{serving.dish}\"")
-      some(dish) => if not @layout.choices[slot].value.has(dish) {
-        faults.push("{place}: \"{serving.dish}\" isn't a dish for that meal and course")
-      }
-    }
+    free -= 1
+    if @dish_fault(serving) is some(fault) { faults.push(fault) }
   }
 
-  for place in places {
-    if edit open.get(place) is some(free) and free.pop() is not none {
-      faults.push("{place}: a dish is missing")
-    }
+  gaps = list_gaps(places, room)
+  prove if faults.is_empty() and gaps.is_empty() {
+    every place: Place { count_at(servings, place) == places.count_of(place) }
   }
 
-  (slots, faults)
+  faults + gaps
+}
+
+fn place_for(serving: Serving) -> Place {
+  Place { day: serving.day, meal: serving.meal, course: serving.course }
+}
+
+fn count_slots(places: [Place]) -> Map<Place, Int> {
+  claim every place: Place { (result.get(place) else 0) == places.count_of(place) }
+
+  var counts = Map<Place, Int>()
+  for at, place in places {
+    invariant every each: Place { (counts.get(each) else 0) == places[..at].count_of(each) }
+
+    counts.increment(place)
+  }
+
+  counts
+}
+
+fn Plan.dish_fault(self, serving: Serving) -> Text? {
+  claim (result is none) == is_suitable(@description, serving)
+
+  place = place_for(serving)
+  dish = @layout.kitchen.find_dish(serving.dish)
+    else return "{place}: there's no dish called \"{serving.dish}\""
+  if Scope.of_dish(@layout.kitchen.entries[dish].dish).covers(place) { return none }
+  "{place}: \"{serving.dish}\" isn't a dish for that meal and course"
+}
+
+fn list_gaps(places: [Place], take room: Map<Place, Int>) -> List<Text> {
+  claim result.is_empty() == every place in places { ((old room).get(place) else 0) <= 0 }
+
+  var gaps = List<Text>()
+  for at, place in places {
+    invariant if gaps.is_empty() { identical(room, old room) }
+    invariant gaps.is_empty() == every done in places[..at] { ((old room).get(done) else 0) <= 0 }
+
+    left = room.get(place) else 0
+    if left <= 0 { continue }
+    room[place] = left - 1
+    gaps.push("{place}: a dish is missing")
+  }
+
+  gaps
+}
+
+// Puts each serving in a slot. Those for one place keep their order.
+fn in_order(places: [Place], servings: [Serving]) -> List<Serving> {
+  proved require every place: Place { count_at(servings, place) == places.count_of(place) }
+  claim are_in_order(places, result) and is_permutation(result, servings)
+
+  var waiting = Map<Place, List<Serving>>()
+  for at, serving in reverse servings {
+    invariant are_waiting(waiting, servings[at..], [])
+
+    waiting.get_or_insert(place_for(serving), []).push(serving)
+  }
+
+  var ordered = List<Serving>()
+  for slot, place in places {
+    invariant are_in_order(places[..slot], ordered) and are_waiting(waiting, servings, ordered)
+
+    ordered.push(waiting.get_or_insert(place, []).pop() else panic("each slot has a serving"))
+  }
+
+  prove ordered.map(serving => place_of(serving)) == places
+  prove every serving in ordered + servings { (waiting.get(place_of(serving)) else []).size == 0 }
+  ordered
+}
+
+fn Plan.numbered(self, ordered: [Serving]) -> List<Int> {
+  proved require are_in_order(@layout.calendar.places, ordered)
+  proved require every serving in ordered { is_suitable(@description, serving) }
+  claim @layout.spells(result, ordered)
+
+  var menu = List<Int>()
+  for slot, serving in ordered {
+    invariant menu.size == slot and every at, dish in menu {
+      0 <= dish < @layout.kitchen.entries.size
+        and @layout.kitchen.entries[dish].name == ordered[at].dish
+    }
+
+    menu.push(@layout.kitchen.find_dish(serving.dish) else panic("an unknown dish is a fault"))
+  }
+
+  prove every slot, dish in menu { @layout.choices[slot].value.count_of(dish) == 1 }
+  menu
 }
 
 fn Plan.violations(self, menu: [Int]) -> List<Violation> {
-  claim result.is_empty() == every named in @rules { problem.keeps(named.rule, menu) }
+  claim result.is_empty() == every named in @rules { keeps(named.rule, menu) }
+  claim every named in @rules {
+    keeps(named.rule, menu) or any violation in result { violation.rule == named.name }
+  }
+
+  claim every violation in result {
+    any named in @rules { violation.rule == named.name and not keeps(named.rule, menu) }
+  }
 
   var violations = List<Violation>()
-  for named in @rules {
-    spec was_empty = violations.is_empty()
-    for index, requirement in named.rule.requirements {
-      invariant violations.is_empty()
-        == (was_empty and every done in named.rule.requirements[..index] { meets(done, menu) })
+  for named in @rules { violations.append(@violations_of(named, menu)) }
+  violations
+}
 
-      breach = checker.find_breach(requirement, menu) else continue
-      violations.push(Violation { rule: named.name, detail: @explain(breach, named, index, menu) })
-    }
+fn Plan.violations_of(self, named: NamedRule, menu: [Int]) -> List<Violation> {
+  claim result.is_empty() == keeps(named.rule, menu)
+  claim every violation in result { violation.rule == named.name }
+
+  var violations = List<Violation>()
+  for index, requirement in named.rule.requirements {
+    invariant violations.is_empty()
+      == every done in named.rule.requirements[..index] { meets(done, menu) }
+
+    breach = checker.find_breach(requirement, menu) else continue
+    violations.push(Violation { rule: named.name, detail: @explain(breach, named, index, menu) })
   }
 
   violations

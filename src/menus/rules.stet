@@ -7,7 +7,7 @@ import ./calendar {
 }
 import ./kitchen { Entry, Kitchen, Names, Selection }
 import ./meaning {
-  Cookbook, Serving, amount_of, finest_places, in_fine_units, is_in_bounds, keeps_limit,
+  Cookbook, Serving, name_of, amount_of, finest_places, in_fine_units, is_in_bounds, keeps_limit,
   period_total, scope_of, are_similar, is_picked, keeps_spacing, stay_apart, has_no_dish_twice,
   is_pinned, is_repeat, keeps_pin, place_of, repeats, suits,
 }
@@ -46,6 +46,8 @@ pub data SpacingRule is Json {
 
 // Has a dish served on a day.
 pub data Pin is Json { dish: Text, day: Day, meal: Text? = none, course: Text? = none }
+
+pub type WrittenRule = no_dish_twice | limit(LimitRule) | spacing(SpacingRule) | pin(Pin)
 
 // A rule in numbers, with what it takes to say how a menu breaks it.
 pub data NamedRule {
@@ -383,7 +385,7 @@ fn Layout.kept_apart(self, slots: [Int], group: Amounts, days_apart: Days) -> Sp
 }
 
 pub fn Layout.pin(self, pin: Pin) -> NamedRule {
-  claim if succeeds { result.name == pin.name() }
+  claim if succeeds { result.name == name_of(:pin(pin)) }
   claim every menu: [Int] {
     every servings: [Serving] {
       if succeeds and @spells(menu, servings) {
@@ -409,13 +411,11 @@ pub fn Layout.pin(self, pin: Pin) -> NamedRule {
   }
 
   NamedRule {
-    name: pin.name(),
+    name: "{pin.dish} is pinned to {pin.place()}",
     rule: Rule { requirements: [:total(total)] },
     subjects: [pin.place()],
   }
 }
-
-pub fn Pin.name(self) -> Text { "{@dish} is pinned to {@place()}" }
 
 fn Pin.place(self) -> Text {
   var place = "day {@day}"
@@ -424,11 +424,9 @@ fn Pin.place(self) -> Text {
   place
 }
 
-pub const no_dish_twice_name = "No dish twice in one meal"
-
 // Every plan has this rule, since two of the same dish aren't a choice.
 pub fn Layout.no_dish_twice(self) -> NamedRule {
-  claim result.name == no_dish_twice_name
+  claim result.name == name_of(:no_dish_twice)
   claim every menu: [Int] {
     every servings: [Serving] {
       if @spells(menu, servings) { keeps(result.rule, menu) == has_no_dish_twice(servings) }
@@ -460,7 +458,7 @@ pub fn Layout.no_dish_twice(self) -> NamedRule {
     meals_are_different(self, meals, menu, servings)
   }
 
-  NamedRule { name: no_dish_twice_name, rule: Rule { requirements }, subjects }
+  NamedRule { name: "No dish twice in one meal", rule: Rule { requirements }, subjects }
 }
 
 // Allows each dish once in these slots. Returns the requirements, and the dish that each is about.
