@@ -24,6 +24,22 @@ pub spec fn is_valid_menu(description: Description, menu: [Serving]) -> Bool {
     and every rule in rules_of(description) { keeps_rule(description, rule, menu) }
 }
 
+// These are names of rules, and any menu that fills the meals breaks one of them.
+pub spec fn is_clash(description: Description, names: [Text]) -> Bool {
+  (every name in names {
+    any rule in rules_of(description) { name == name_of(rule) }
+  })
+    and every menu: [Serving] {
+      if fills_meals(description, menu) { breaks_one_of(description, names, menu) }
+    }
+}
+
+pub spec fn breaks_one_of(description: Description, names: [Text], menu: [Serving]) -> Bool {
+  any rule in rules_of(description) {
+    (any name in names { name == name_of(rule) }) and not keeps_rule(description, rule, menu)
+  }
+}
+
 // Each course of each meal has as many dishes as it's listed for, and they all suit it.
 pub spec fn fills_meals(description: Description, menu: [Serving]) -> Bool {
   are_places_of(description.days, description.meals, menu.map(serving => place_of(serving)))

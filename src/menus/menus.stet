@@ -8,16 +8,16 @@ part lemmas/menus
 import json { Json }
 import ./calendar { Calendar, Place, Scope, are_places_of }
 import ./checker { Breach }
-import ./kitchen { Kitchen, Vocabulary, food_of }
+import ./kitchen { Entry, Kitchen, Vocabulary, food_of }
 import ./meaning {
-  cookbook_of, fills_meals, is_suitable, is_valid_menu, keeps_rule, name_of, period_total, place_of,
-  repeats, rules_of,
+  breaks_one_of, cookbook_of, fills_meals, is_clash, is_suitable, is_valid_menu, keeps_rule,
+  name_of, period_total, place_of, repeats, rules_of,
 }
 import ./mistake
 import ./pantry { is_report_of }
-import ./problem { Problem, Rule, keeps, meets }
+import ./problem { Problem, Rule, fills, keeps, meets, solves }
 import ./rules { Layout, NamedRule, WrittenRule }
-import ./solver
+import ./solver { cannot_all_be_kept }
 import ./variety { Cycle, vary }
 
 pub type AllergenReport = pantry.AllergenReport
@@ -161,29 +161,40 @@ pub fn Plan.allergen_reports(self) -> List<AllergenReport> {
 
 // Builds a menu. Another seed usually gives another one.
 pub fn Plan.solve(self, time_limit: Duration, seed: u64 = 1) -> Outcome uses Clock {
+  claim if result is :solved(menu) { is_valid_menu(@description, menu) }
+  claim if result is :impossible(clash) { is_clash(@description, clash.rules) }
+
   start = Clock.monotonic()
   @solve_until(() => Clock.monotonic() - start >= time_limit, seed)
 }
 
 // Solves with no clock. It asks `should_stop` often, so that the caller can cancel it.
 pub fn Plan.solve_until(self, should_stop: fn() -> Bool, seed: u64 = 1) -> Outcome {
+  claim if result is :solved(menu) { is_valid_menu(@description, menu) }
+  claim if result is :impossible(clash) { is_clash(@description, clash.rules) }
+
   whole = Problem { choices: @layout.choices, rules: @rules.map(named => named.rule) }
   match solver.solve(whole, seed, should_stop) {
     :solved(menu) => {
       days = @layout.calendar.places.map(place => place.day)
-      :solved(
-        @servings(vary(whole, Cycle { days, length: @layout.calendar.days }, menu, should_stop))
-      )
+      varied = vary(whole, Cycle { days, length: @layout.calendar.days }, menu, should_stop)
+      servings = @servings(varied)
+      proof solution_is_valid(self, whole, varied, servings)
+      :solved(servings)
     }
-    :impossible(clash) => :impossible(Clash {
-      rules: clash.rules.map(index => @rules[index].name),
-      is_minimal: clash.is_minimal,
-    })
+    :impossible(clash) => {
+      names = clash.rules.map(index => @rules[index].name)
+      proof clash_is_real(self, whole, clash.rules, names)
+      :impossible(Clash { rules: names, is_minimal: clash.is_minimal })
+    }
     :out_of_time => :out_of_time
   }
 }
 
 fn Plan.servings(self, menu: [Int]) -> List<Serving> {
+  proved require fills(@layout.choices, menu)
+  claim @layout.spells(menu, result)
+
   List.filled_by(menu.size, slot => {
     place = @layout.calendar.places[slot]
     dish = @layout.kitchen.entries[menu[slot]].name

@@ -428,6 +428,39 @@ test "they agree on new descriptions too" (seed: u64) {
   _ = compare_with_model(seed)
 }
 
+test "a solve that's stopped says so, or gives an answer that the model agrees with" {
+  set_time_limit(120s)
+  description = random_description(u64(each(0..30)))
+  if has_mistake(description) { return }
+  plan = Plan(description)
+  outcomes = every_menu(description).map(menu => broken_rules(description, menu))
+  var patience = 0, had_answer = false
+  loop {
+    var asked = 0
+    outcome = plan.solve_until(() => {
+      asked += 1
+      asked > patience
+    })
+
+    was_stopped = asked > patience
+    match outcome {
+      :solved(menu) =>
+        expect plan.check(menu) == :valid and broken_rules(description, menu).is_empty()
+      :impossible(clash) => {
+        expect outcomes.all(broken => broken.has_any(Set.of(clash.rules)))
+        expect clash.is_minimal or was_stopped
+      }
+
+      // An answer isn't lost if time runs out while it's being improved.
+      :out_of_time => expect was_stopped and not had_answer
+    }
+
+    if not was_stopped { break }
+    had_answer = outcome is not :out_of_time
+    patience += 1 + patience / 8
+  }
+}
+
 test "a menu with a serving added, dropped or changed is misfilled exactly when the model says" (
   seed: u64,
 ) {

@@ -97,3 +97,99 @@ spec fn are_waiting(
       every serving in listed { place_of(serving) == place }
     }
 }
+
+spec fn is_problem_of(plan: Plan, problem: Problem) -> Bool {
+  identical(problem.choices, plan.layout.choices)
+    and problem.rules.size == plan.rules.size
+    and every at, named in plan.rules { identical(problem.rules[at], named.rule) }
+}
+
+proof fn solution_is_valid(plan: Plan, problem: Problem, menu: [Int], servings: [Serving]) {
+  require is_problem_of(plan, problem), solves(problem, menu), plan.layout.spells(menu, servings)
+  claim is_valid_menu(plan.description, servings)
+
+  rules_agree(plan, menu, servings, servings)
+  prove servings.map(serving => place_of(serving)) == plan.layout.calendar.places
+  prove every slot, serving in servings { is_suitable(plan.description, serving) } by {
+    prove plan.layout.choices[slot].value.count_of(menu[slot]) > 0
+  }
+}
+
+proof fn clash_is_real(plan: Plan, problem: Problem, rules: [Int], names: [Text]) {
+  require is_problem_of(plan, problem), cannot_all_be_kept(problem, rules)
+  require names.size == rules.size, every at, index in rules { names[at] == plan.rules[index].name }
+  claim is_clash(plan.description, names)
+
+  prove every at, name in names { name == name_of(rules_of(plan.description)[rules[at]]) }
+  prove every servings: [Serving] {
+    if fills_meals(plan.description, servings) { breaks_one_of(plan.description, names, servings) }
+  } by {
+    menu_breaks_clash(plan, problem, rules, names, servings)
+  }
+}
+
+// Any menu of servings is also a menu in numbers, so the solver has ruled it out with the rest.
+proof fn menu_breaks_clash(
+  plan: Plan,
+  problem: Problem,
+  rules: [Int],
+  names: [Text],
+  servings: [Serving],
+) {
+  require is_problem_of(plan, problem), cannot_all_be_kept(problem, rules)
+  require names.size == rules.size, every at, index in rules { names[at] == plan.rules[index].name }
+  require fills_meals(plan.description, servings)
+  claim breaks_one_of(plan.description, names, servings)
+
+  ordered = arranged(plan.layout.calendar.places, servings)
+  arranging_keeps_all(plan.layout.calendar.places, servings)
+  permutation_has_same_items(ordered, servings)
+  menu = numbers_of(plan.layout.kitchen.entries, ordered)
+  numbers_spell(plan, ordered)
+  rules_agree(plan, menu, ordered, servings)
+  prove any index in rules { not keeps(problem.rules[index], menu) }
+  prove every at, index in rules { names[at] == name_of(rules_of(plan.description)[index]) }
+}
+
+spec fn arranged(places: [Place], servings: [Serving]) -> [Serving] {
+  last = places.last() else return []
+  at = servings.find_where(serving => place_of(serving) == last) else return []
+  arranged(places[..places.size - 1], servings.without(at)) + [servings[at]]
+}
+
+proof fn arranging_keeps_all(places: [Place], servings: [Serving]) {
+  require every place: Place { count_at(servings, place) == places.count_of(place) }
+  claim are_in_order(places, arranged(places, servings))
+    and is_permutation(arranged(places, servings), servings)
+
+  if places.last() is some(last) {
+    prove count_at(servings, last) > 0
+    if servings.find_where(serving => place_of(serving) == last) is some(at) {
+      arranging_keeps_all(places[..places.size - 1], servings.without(at))
+    }
+  } else if servings.first() is some(first) {
+    prove count_at(servings, place_of(first)) > 0
+  }
+}
+
+spec fn numbers_of(entries: [Entry], servings: [Serving]) -> [Int] {
+  servings.map(serving => entries.find_where(entry => entry.name == serving.dish) else 0)
+}
+
+proof fn numbers_spell(plan: Plan, ordered: [Serving]) {
+  require are_in_order(plan.layout.calendar.places, ordered)
+  require every serving in ordered { is_suitable(plan.description, serving) }
+  claim plan.layout.spells(numbers_of(plan.layout.kitchen.entries, ordered), ordered)
+
+  entries = plan.layout.kitchen.entries
+  menu = numbers_of(entries, ordered)
+  prove every serving in ordered {
+    any entry in entries { entry.name == serving.dish }
+  }
+
+  prove every slot, dish in menu {
+    0 <= dish < entries.size and entries[dish].name == ordered[slot].dish
+  }
+
+  prove every slot, dish in menu { plan.layout.choices[slot].value.count_of(dish) == 1 }
+}
