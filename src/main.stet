@@ -3,7 +3,8 @@ import cli
 import io
 import system
 import ./formats
-import ./menus/menus { Plan }
+import ./menus/meaning { is_valid_menu }
+import ./menus/menus { Plan, Serving }
 
 // Builds and checks repeating cafeteria menus. PLAN is a JSON file, and MENU is a CSV file.
 data Options { command: Command }
@@ -39,12 +40,16 @@ fn read_plan(file: cli.File) -> Plan {
   Plan.from_json(text) catch e { fail BadInput { message: "{file.text()}: {e.message}" } }
 }
 
-fn read_menu(file: cli.File) -> List<menus.Serving> {
+fn read_menu(file: cli.File) -> List<Serving> {
   text = io.read_text(file.path()) catch e { fail BadInput { message: e.unquoted() } }
   formats.read_menu(text) catch e { fail BadInput { message: "{file.text()}: {e.message}" } }
 }
 
 fn solve(plan: Plan, options: Solve) -> Answer {
+  claim every menu: [Serving] {
+    if result.exit is :refuted { not is_valid_menu(plan.description, menu) }
+  }
+
   match plan.solve(options.time_limit, options.seed) {
     :solved(menu) => Answer {
       text: if options.csv { formats.menu_csv(menu) } else { formats.menu_table(menu) },
@@ -57,16 +62,21 @@ fn solve(plan: Plan, options: Solve) -> Answer {
   }
 }
 
+fn check(plan: Plan, menu: [Serving]) -> Answer {
+  claim result.exit
+    == if is_valid_menu(plan.description, menu) { Exit.success } else { Exit.refuted }
+
+  verdict = plan.check(menu)
+  Answer {
+    text: formats.verdict_text(verdict),
+    exit: if verdict == :valid { :success } else { :refuted },
+  }
+}
+
 fn run(command: Command) -> Answer {
   match command {
     :solve(plan, options) => solve(read_plan(plan), options)
-    :check(plan, menu) => {
-      verdict = read_plan(plan).check(read_menu(menu))
-      Answer {
-        text: formats.verdict_text(verdict),
-        exit: if verdict == :valid { :success } else { :refuted },
-      }
-    }
+    :check(plan, menu) => check(read_plan(plan), read_menu(menu))
     :allergens(plan) => Answer { text: formats.allergen_table(read_plan(plan).allergen_reports()) }
   }
 }

@@ -1,0 +1,134 @@
+// What must never happen to a diner, shown to follow from the definitions in meaning.stet. A
+// definition that missed the point of its rule would fail here, though the code agreed with it.
+import ./calendar { is_covered, share_a_period }
+import ./kitchen { Selection, food_of }
+import ./meaning {
+  Cookbook, Serving, amount_of, cookbook_of, in_fine_units, is_picked, is_valid_menu, keeps_limit,
+  keeps_rule, keeps_spacing, period_total, place_of, rules_of, scope_of, stay_apart,
+}
+import ./menus { Description }
+import ./pantry { is_safe }
+import ./rules { LimitRule, SpacingRule, WrittenRule }
+
+spec fn is_safe_to_eat(description: Description, serving: Serving, allergen: Str) -> Bool {
+  description.dishes.get(serving.dish) is some(dish)
+    and is_safe(description.ingredients, food_of(dish), allergen)
+}
+
+// Under a rule such as "a nut-free choice daily", no day that serves anything lacks a safe dish.
+pub proof fn there_is_a_safe_choice(
+  description: Description,
+  limit: LimitRule,
+  allergen: Text,
+  menu: [Serving],
+  served: Serving,
+) {
+  require is_valid_menu(description, menu), description.limits.has(limit), menu.has(served)
+  require limit.per == :day, is_covered(scope_of(limit), place_of(served))
+  require limit.dishes.free_of is some(allergens) and allergens.has(allergen)
+  require limit.at_least is some(least) and least > 0
+  claim any serving in menu {
+    serving.day == served.day and is_safe_to_eat(description, serving, allergen)
+  }
+
+  limit_is_kept(description, limit, menu)
+  prove period_total(
+    cookbook_of(description),
+    description.days_per_week,
+    limit,
+    place_of(served),
+    menu,
+  ) > 0
+  prove any serving in menu {
+    serving.day == served.day
+      and amount_of(cookbook_of(description), limit.of, limit.dishes, serving.dish) != 0
+  }
+
+  prove every serving in menu {
+    amount_of(cookbook_of(description), limit.of, limit.dishes, serving.dish) == 0
+      or is_safe_to_eat(description, serving, allergen)
+  }
+}
+
+// Under a rule such as "no dish that may contain nuts", all that it covers is safe.
+pub proof fn a_banned_allergen_is_never_served(
+  description: Description,
+  limit: LimitRule,
+  allergen: Text,
+  menu: [Serving],
+  served: Serving,
+) {
+  require is_valid_menu(description, menu), description.limits.has(limit), menu.has(served)
+  require limit.of == :servings,
+    limit.at_most is some(most) and most == 0,
+    is_covered(scope_of(limit), place_of(served))
+  require limit.dishes is Selection {
+    named: none,
+    tagged: none,
+    containing: none,
+    free_of: none,
+    may_contain: some(allergens),
+  } and allergens.has(allergen)
+
+  claim is_safe_to_eat(description, served, allergen)
+
+  limit_is_kept(description, limit, menu)
+  prove every serving in menu {
+    amount_of(cookbook_of(description), :servings, limit.dishes, serving.dish) >= 0
+  }
+
+  prove period_total(
+    cookbook_of(description),
+    description.days_per_week,
+    limit,
+    place_of(served),
+    menu,
+  ) >= amount_of(cookbook_of(description), :servings, limit.dishes, served.dish)
+  prove not is_picked(cookbook_of(description), limit.dishes, served.dish)
+}
+
+// Fish on the last day is never followed by fish on the first.
+pub proof fn the_wraparound_is_no_loophole(
+  description: Description,
+  spacing: SpacingRule,
+  menu: [Serving],
+  last: Serving,
+  first: Serving,
+) {
+  require is_valid_menu(description, menu),
+    description.spacings.has(spacing),
+    menu.has(last),
+    menu.has(first)
+  require spacing is SpacingRule { each_dish: false, meals: none, courses: none, .. },
+    spacing.days_apart >= 2
+  require last.day == description.days, first.day == 1
+  claim not (is_picked(cookbook_of(description), spacing.dishes, last.dish)
+    and is_picked(cookbook_of(description), spacing.dishes, first.dish))
+
+  prove every at, each in description.spacings {
+    identical(rules_of(description)[1 + description.limits.size + at], WrittenRule.spacing(each))
+  }
+
+  prove keeps_rule(description, :spacing(spacing), menu)
+  prove keeps_spacing(cookbook_of(description), description.days, spacing, menu)
+
+  next_cycle_counts(last.day, last == first and menu.count_of(last) == 1, spacing.days_apart, 1)
+}
+
+proof fn next_cycle_counts(days: Int, is_one_serving: Bool, days_apart: Int, cycles_later: Int) {
+  require cycles_later == 1
+  claim if stay_apart(days, 1, is_one_serving, days, days_apart) {
+    (1 + cycles_later * days - days).abs() >= days_apart
+  }
+}
+
+proof fn limit_is_kept(description: Description, limit: LimitRule, menu: [Serving]) {
+  require is_valid_menu(description, menu), description.limits.has(limit)
+  claim keeps_limit(cookbook_of(description), description.days_per_week, limit, menu)
+
+  prove every at, each in description.limits {
+    identical(rules_of(description)[1 + at], WrittenRule.limit(each))
+  }
+
+  prove keeps_rule(description, :limit(limit), menu)
+}
