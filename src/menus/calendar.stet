@@ -70,7 +70,6 @@ pub fn Calendar.new(days: Days, days_per_week: Days, meals: [Meal]) -> Calendar 
     places.append(places_on(before + 1, meals))
   }
 
-  prove every place in places { places.count_of(place) > 0 }
   meal_names = meals.map(meal => meal.name)
   Calendar {
     days,
@@ -89,11 +88,7 @@ fn places_on(day: Day, meals: [Meal]) -> List<Place> {
   }
 
   var places = List<Place>(), served = Set<Text>()
-  for at, meal in meals {
-    invariant every place: Place {
-      places.count_of(place) == if place.day == day { dishes_due(meals[..at], place) } else { 0 }
-    }
-
+  for meal in meals {
     if meal.days is some(listed) and not listed.has(day) { continue }
     if served.has(meal.name) {
       fail Mistake { message: "day {day} has \"{meal.name}\" twice" }
@@ -230,20 +225,10 @@ proof fn same_id_same_period(
       == slots.filter(slot => period_of(per, calendar.days_per_week, calendar.places[slot]) == id)
   claim calendar.is_period_of(slots, per, listed)
 
-  prove slots.has(listed[0])
-    and period_of(per, calendar.days_per_week, calendar.places[listed[0]]) == id
   prove every slot in slots {
     (period_of(per, calendar.days_per_week, calendar.places[slot]) == id)
       == calendar.are_together(per, listed[0], slot)
-  } by {
-    cases per
   }
-
-  filter_same(
-    slots,
-    slot => period_of(per, calendar.days_per_week, calendar.places[slot]) == id,
-    slot => calendar.are_together(per, listed[0], slot),
-  )
 }
 
 // The list has each place as many times as it's due a dish in a cycle of this length.

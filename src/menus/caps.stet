@@ -105,7 +105,6 @@ fn run_cap(spacing: Spacing, first: Int) -> Cap {
   start = spacing.slots[first].day
   var slots = List<Int>(), at = 0
   while at < spacing.slots.size {
-    invariant 0 <= at <= spacing.slots.size
     invariant every menu: [Int] {
       if is_spaced(spacing, menu) {
         sum = sum_over(slots, spacing.group.value, menu)

@@ -32,21 +32,9 @@ pub proof fn there_is_a_safe_choice(
   }
 
   limit_is_kept(description, limit, menu)
-  prove period_total(
-    cookbook_of(description),
-    description.days_per_week,
-    limit,
-    place_of(served),
-    menu,
-  ) > 0
   prove any serving in menu {
     serving.day == served.day
       and amount_of(cookbook_of(description), limit.of, limit.dishes, serving.dish) != 0
-  }
-
-  prove every serving in menu {
-    amount_of(cookbook_of(description), limit.of, limit.dishes, serving.dish) == 0
-      or is_safe_to_eat(description, serving, allergen)
   }
 }
 
@@ -73,9 +61,6 @@ pub proof fn a_banned_allergen_is_never_served(
   claim is_safe_to_eat(description, served, allergen)
 
   limit_is_kept(description, limit, menu)
-  prove every serving in menu {
-    amount_of(cookbook_of(description), :servings, limit.dishes, serving.dish) >= 0
-  }
 
   prove period_total(
     cookbook_of(description),
@@ -84,7 +69,6 @@ pub proof fn a_banned_allergen_is_never_served(
     place_of(served),
     menu,
   ) >= amount_of(cookbook_of(description), :servings, limit.dishes, served.dish)
-  prove not is_picked(cookbook_of(description), limit.dishes, served.dish)
 }
 
 // Fish on the last day is never followed by fish on the first.
@@ -105,12 +89,7 @@ pub proof fn the_wraparound_is_no_loophole(
   claim not (is_picked(cookbook_of(description), spacing.dishes, last.dish)
     and is_picked(cookbook_of(description), spacing.dishes, first.dish))
 
-  prove every at, each in description.spacings {
-    identical(rules_of(description)[1 + description.limits.size + at], WrittenRule.spacing(each))
-  }
-
   prove keeps_rule(description, :spacing(spacing), menu)
-  prove keeps_spacing(cookbook_of(description), description.days, spacing, menu)
 
   next_cycle_counts(last.day, last == first and menu.count_of(last) == 1, spacing.days_apart, 1)
 }
@@ -125,10 +104,4 @@ proof fn next_cycle_counts(days: Int, is_one_serving: Bool, days_apart: Int, cyc
 proof fn limit_is_kept(description: Description, limit: LimitRule, menu: [Serving]) {
   require is_valid_menu(description, menu), description.limits.has(limit)
   claim keeps_limit(cookbook_of(description), description.days_per_week, limit, menu)
-
-  prove every at, each in description.limits {
-    identical(rules_of(description)[1 + at], WrittenRule.limit(each))
-  }
-
-  prove keeps_rule(description, :limit(limit), menu)
 }

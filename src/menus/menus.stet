@@ -101,11 +101,7 @@ pub fn Plan.new(description: Description) -> Plan fails Mistake {
 
   written = description.written_rules()
   var named = List<NamedRule>()
-  for at, rule in written {
-    invariant are_translations(description, layout, named, written[..at])
-
-    named.push(translate(layout, rule, proof_only(description)))
-  }
+  for rule in written { named.push(translate(layout, rule, proof_only(description))) }
 
   check_names_differ(named)
   Plan { description: proof_only(description), layout, rules: named }
@@ -224,9 +220,6 @@ pub fn Plan.check(self, servings: [Serving]) -> Verdict {
   faults = @faults(servings)
   if not faults.is_empty() { return :misfilled(faults) }
   ordered = in_order(@layout.calendar.places, servings)
-  prove every serving in ordered { is_suitable(@description, serving) } by {
-    permutation_has_same_items(ordered, servings)
-  }
 
   menu = @numbered(ordered)
   proof rules_agree(self, menu, ordered, servings)
@@ -305,9 +298,8 @@ fn list_gaps(places: [Place], take room: Map<Place, Int>) -> List<Text> {
   claim result.is_empty() == every place in places { ((old room).get(place) else 0) <= 0 }
 
   var gaps = List<Text>()
-  for at, place in places {
+  for place in places {
     invariant if gaps.is_empty() { identical(room, old room) }
-    invariant gaps.is_empty() == every done in places[..at] { ((old room).get(done) else 0) <= 0 }
 
     left = room.get(place) else 0
     if left <= 0 { continue }
@@ -357,7 +349,6 @@ fn Plan.numbered(self, ordered: [Serving]) -> List<Int> {
     menu.push(@layout.kitchen.find_dish(serving.dish) else panic("an unknown dish is a fault"))
   }
 
-  prove every slot, dish in menu { @layout.choices[slot].value.count_of(dish) == 1 }
   menu
 }
 
@@ -382,9 +373,6 @@ fn Plan.violations_of(self, named: NamedRule, menu: [Int]) -> List<Violation> {
 
   var violations = List<Violation>()
   for index, requirement in named.rule.requirements {
-    invariant violations.is_empty()
-      == every done in named.rule.requirements[..index] { meets(done, menu) }
-
     breach = checker.find_breach(requirement, menu) else continue
     violations.push(Violation { rule: named.name, detail: @explain(breach, named, index, menu) })
   }

@@ -46,6 +46,11 @@ pub fn Pantry.new(ingredients: Ingredients, allergens: [Text]) -> Pantry {
   names = ingredients.keys()
   var needs = List<(Text, Text)>()
   for name, food in ingredients {
+    // The prover finds this by itself, but only after a long search.
+    invariant every done, checked in ingredients {
+      _rest.has(done) or is_labeled_from(allergens, checked)
+    }
+
     check_food_names(food, names, allergens, "the ingredient \"{name}\"")
     for part, _ in food.made_of { needs.push((name, part)) }
   }
@@ -228,7 +233,6 @@ fn Pantry.is_free_throughout(self, part: Str, allergen: Str) -> Bool {
     if brings(@ingredients, part, name) { is_cleared_ingredient(@ingredients, name, allergen) }
   }
 
-  prove brings(@ingredients, part, part)
   inside = @per_unit.get(part) else return false
   @looks_free_of(part, allergen) and inside.all((name, _) => @looks_free_of(name, allergen))
 }

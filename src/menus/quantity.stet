@@ -25,8 +25,6 @@ pub spec fn Quantity.in_units(self, places: Int) -> Int {
 pub proof fn in_finer_units(quantity: Quantity, places: Int, finer: Int) {
   require quantity.places <= places <= finer
   claim quantity.in_units(finer) == quantity.in_units(places) * pow10(finer - places)
-
-  pow10_of_sum(places - quantity.places, finer - places)
 }
 
 fn shortest(take digits: Nat, places: Size) -> Quantity {
@@ -36,7 +34,6 @@ fn shortest(take digits: Nat, places: Size) -> Quantity {
   spec value = digits.value()
   var quantity = Quantity { digits, places }
   while quantity.places > 0 {
-    invariant quantity.places <= places
     invariant quantity.digits.value() * pow10(places - quantity.places) == value
 
     division = quantity.digits.div_rem(Nat.from_u64(10)) else panic("ten isn't zero")
@@ -103,8 +100,6 @@ pub proof fn product_in_units(
   claim product.in_units(a_places + b_places) == a.in_units(a_places) * b.in_units(b_places)
 
   in_finer_units(product, a.places + b.places, a_places + b_places)
-  in_finer_units(a, a.places, a_places)
-  in_finer_units(b, b.places, b_places)
   pow10_of_sum(a_places - a.places, b_places - b.places)
 }
 

@@ -163,10 +163,6 @@ pub fn Layout.limit(self, limit: LimitRule) -> NamedRule {
       }
     }
   } by {
-    prove every at, period in periods {
-      meets(requirements[at], menu) == is_within_over(total, period.slots, menu)
-    }
-
     limit_is_translated(self, limit, total, places, periods, menu, servings)
   }
 
@@ -187,12 +183,7 @@ fn Layout.whole_total(self, limit: LimitRule, slots: [Int], user: Str) -> (Total
   least = limit.at_least.map(amount => quantity_of(amount))
   most = limit.at_most.map(amount => quantity_of(amount))
   var places = max(least?.places else 0, most?.places else 0)
-  for at, quantity in quantities {
-    invariant max(least?.places else 0, most?.places else 0) <= places <= finest
-    invariant every done in quantities[..at] { done.places <= places }
-
-    places = max(places, quantity.places)
-  }
+  for quantity in quantities { places = max(places, quantity.places) }
 
   var amounts = List<Int>()
   for at, quantity in quantities {
@@ -478,16 +469,6 @@ fn Layout.once_each(self, slots: [Int]) -> (List<Requirement>, List<Int>) {
   }))
 
   prove every menu: [Int] {
-    every dish: Int {
-      if fills(@choices, menu) {
-        times_served(slots, dish, menu) == times_served(slots_of.get(dish) else [], dish, menu)
-      }
-    }
-  } by {
-    served_only_where_offered(self, slots, dish, menu)
-  }
-
-  prove every menu: [Int] {
     every at, dish in dishes {
       if fills(@choices, menu) {
         meets(requirements[at], menu) == (times_served(slots, dish, menu) <= 1)
@@ -512,13 +493,7 @@ fn Layout.slots_by_dish(self, slots: [Int]) -> Map<Int, List<Int>> {
   }
 
   var slots_of = Map<Int, List<Int>>()
-  for at, slot in slots {
-    invariant every dish: Int {
-      (slots_of.get(dish) else []) == slots[..at].filter(done => @offers(done, dish))
-    }
-
-    add_slot(edit slots_of, @choices[slot].value, slot)
-  }
+  for slot in slots { add_slot(edit slots_of, @choices[slot].value, slot) }
 
   slots_of
 }

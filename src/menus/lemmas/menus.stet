@@ -40,7 +40,6 @@ proof fn order_is_ignored(description: Description, rule: WrittenRule, a: [Servi
   require is_permutation(a, b)
   claim keeps_rule(description, rule, a) == keeps_rule(description, rule, b)
 
-  permutation_has_same_items(a, b)
   match rule {
     :no_dish_twice => prove every serving in a + b { repeats(a, serving) == repeats(b, serving) }
     :limit(limit) => prove every serving in a + b {
@@ -65,7 +64,6 @@ proof fn rules_agree(plan: Plan, menu: [Int], ordered: [Serving], servings: [Ser
     keeps(named.rule, menu)
       == keeps_rule(plan.description, rules_of(plan.description)[at], servings)
   } by {
-    prove translates(plan.description, plan.layout, named.rule, rules_of(plan.description)[at])
     order_is_ignored(plan.description, rules_of(plan.description)[at], ordered, servings)
   }
 }
@@ -109,10 +107,6 @@ proof fn solution_is_valid(plan: Plan, problem: Problem, menu: [Int], servings: 
   claim is_valid_menu(plan.description, servings)
 
   rules_agree(plan, menu, servings, servings)
-  prove servings.map(serving => place_of(serving)) == plan.layout.calendar.places
-  prove every slot, serving in servings { is_suitable(plan.description, serving) } by {
-    prove plan.layout.choices[slot].value.count_of(menu[slot]) > 0
-  }
 }
 
 proof fn clash_is_real(plan: Plan, problem: Problem, rules: [Int], names: [Text]) {
@@ -120,7 +114,6 @@ proof fn clash_is_real(plan: Plan, problem: Problem, rules: [Int], names: [Text]
   require names.size == rules.size, every at, index in rules { names[at] == plan.rules[index].name }
   claim is_clash(plan.description, names)
 
-  prove every at, name in names { name == name_of(rules_of(plan.description)[rules[at]]) }
   prove every servings: [Serving] {
     if fills_meals(plan.description, servings) { breaks_one_of(plan.description, names, servings) }
   } by {
@@ -143,12 +136,9 @@ proof fn menu_breaks_clash(
 
   ordered = arranged(plan.layout.calendar.places, servings)
   arranging_keeps_all(plan.layout.calendar.places, servings)
-  permutation_has_same_items(ordered, servings)
   menu = numbers_of(plan.layout.kitchen.entries, ordered)
   numbers_spell(plan, ordered)
   rules_agree(plan, menu, ordered, servings)
-  prove any index in rules { not keeps(problem.rules[index], menu) }
-  prove every at, index in rules { names[at] == name_of(rules_of(plan.description)[index]) }
 }
 
 spec fn arranged(places: [Place], servings: [Serving]) -> [Serving] {
@@ -182,14 +172,7 @@ proof fn numbers_spell(plan: Plan, ordered: [Serving]) {
   claim plan.layout.spells(numbers_of(plan.layout.kitchen.entries, ordered), ordered)
 
   entries = plan.layout.kitchen.entries
-  menu = numbers_of(entries, ordered)
   prove every serving in ordered {
     any entry in entries { entry.name == serving.dish }
   }
-
-  prove every slot, dish in menu {
-    0 <= dish < entries.size and entries[dish].name == ordered[slot].dish
-  }
-
-  prove every slot, dish in menu { plan.layout.choices[slot].value.count_of(dish) == 1 }
 }

@@ -52,12 +52,6 @@ spec fn Layout.offers(self, slot: Int, dish: Int) -> Bool {
   0 <= slot < @choices.size and @choices[slot].value.has(dish)
 }
 
-proof fn served_only_where_offered(layout: Layout, slots: [Int], dish: Int, menu: [Int]) {
-  require fills(layout.choices, menu)
-  claim times_served(slots, dish, menu)
-    == times_served(slots.filter(slot => layout.offers(slot, dish)), dish, menu)
-}
-
 proof fn meals_are_different(layout: Layout, meals: [Period], menu: [Int], servings: [Serving]) {
   require layout.spells(menu, servings)
   require layout.calendar.are_periods_of(range_list(0, menu.size), :meal, meals)
@@ -86,8 +80,6 @@ proof fn repeats_in_meal(layout: Layout, meal: [Int], slot: Int, menu: [Int], se
   require layout.calendar.is_period_of(range_list(0, menu.size), :meal, meal), meal.has(slot)
   claim 0 <= slot < menu.size
     and times_served(meal, menu[slot], menu) == repeats(servings, servings[slot])
-
-  prove 0 <= slot < menu.size and layout.calendar.are_together(:meal, meal[0], slot)
 
   (serving, dish, first) = (servings[slot], menu[slot], meal[0])
   count_by_slot(
@@ -171,10 +163,6 @@ proof fn spaced_means_apart(layout: Layout, slots: [Int], spacing: Spacing, menu
 
   claim is_spaced(spacing, menu)
     == layout.is_apart(slots, spacing.group.value, spacing.days_apart, menu)
-
-  prove every later in 0..slots.size {
-    every earlier in 0..=later { spacing.slots[earlier].day <= spacing.slots[later].day }
-  }
 }
 
 proof fn far_means_always_apart(layout: Layout, a: Int, b: Int, days_apart: Int) {
@@ -191,6 +179,7 @@ proof fn nearest_repeats(a: Int, b: Int, is_one: Bool, days: Int, days_apart: In
   claim stay_apart(a, b, is_one, days, days_apart)
     == ((is_one or (a - b).abs() >= days_apart) and days - (a - b).abs() >= days_apart)
 
+  // The cycle before, the same one, and the one after.
   if stay_apart(a, b, is_one, days, days_apart) {
     apart_in_cycle(a, b, is_one, days, days_apart, -1)
     apart_in_cycle(a, b, is_one, days, days_apart, 0)
@@ -313,17 +302,7 @@ proof fn far_slots_keep_spacing(
   prove every a in 0..menu.size {
     (servings.count_of(servings[a]) == 1)
       == every b in 0..menu.size { b == a or servings[b] != servings[a] }
-  } by {
-    only_one(servings, a)
   }
-}
-
-proof fn only_one(servings: [Serving], at: Int) {
-  require 0 <= at < servings.size
-  claim (servings.count_of(servings[at]) == 1)
-    == every other in 0..servings.size { other == at or servings[other] != servings[at] }
-
-  prove servings.count_of(servings[at]) == 1 + servings.without(at).count_of(servings[at])
 }
 
 spec fn is_fine(cookbook: Cookbook, quantity: Quantity, count: Int) -> Bool {
@@ -390,7 +369,6 @@ proof fn limit_is_translated(
     period_is_translated(layout, limit, total, places, period.slots, slot, menu, servings)
   }
 
-  prove every period in periods { period.slots.has(period.slots[0]) }
   prove every slot in 0..menu.size {
     if is_covered(scope_of(limit), place_of(servings[slot])) {
       slots_covered(scope_of(limit), layout.calendar.places).has(slot)
