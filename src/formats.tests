@@ -7,3 +7,13 @@ test "a dish's line has each of its allergens and unknowns, and says none only i
   expect line.contains("UNKNOWN") == not unlabeled.is_empty()
   expect line.contains("none") == (contains + unlabeled).is_empty()
 }
+
+test "a clash says so if time ran out while it was being narrowed" {
+  is_minimal = each(true, false)
+  expect clash_text(Clash { rules: ["Fish apart"], is_minimal }).contains("Time ran out")
+    == not is_minimal
+}
+
+test "a menu's file reads back as the same menu, whatever its names" (menu: List<Serving>) {
+  expect read_menu(menu_csv(menu)) == menu
+}

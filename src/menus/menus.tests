@@ -89,3 +89,26 @@ test "a clash is reported by its rules' names" {
   expect plan.solve(1s) == :impossible(Clash { rules, is_minimal: true })
   expect plan.solve(0s) == :out_of_time
 }
+
+// The claims say nothing of a call that panics, as one would if a sum overflowed.
+test "the largest numbers that are accepted don't overflow a solve or a check" {
+  (amount, fits) = each(("288230376151.711743", true), ("288230376151.711745", false))
+  bound = each("at_least", "at_most")
+  total = each("0.000001", "576460752303.423487", "1152921504606.846976")
+  text = sample_json
+    .replace(`{"ragu": 3}`, `{"beef": ` + amount + "}")
+    .replace(`"at_most": 2`, "\"{bound}\": {total}")
+    .replace(`"days_apart": 2`, "\"days_apart\": {each(2, Int.max_value())}")
+  if not fits {
+    expect Plan.from_json(text) fails Mistake { .. }
+    return
+  }
+
+  plan = Plan.from_json(text)
+  expect plan.check(lunches(["Lasagna", "Lasagna", "Lasagna", "Lasagna"])) is :broken(_)
+
+  // The pinned cod needs a spacing that fits in the cycle, and leaves three days for lasagna.
+  is_possible =
+    text.contains(`"days_apart": 2}`) and (bound == "at_most" or total != "1152921504606.846976")
+  expect (plan.solve_until(() => false) is :solved(_)) == is_possible
+}
