@@ -42,4 +42,4 @@
   longer list is given, with a line that says so.
 - If time runs out while a valid menu is being improved, that menu is given. Otherwise the same
   description and seed give the same answer.
-- The time limit starts once the description has been read.
+- The time limit starts once the description has been read and found to have no mistakes.

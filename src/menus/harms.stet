@@ -1,14 +1,14 @@
 // What must never happen to a diner, shown to follow from the definitions in meaning.stet. A
 // definition that missed the point of its rule would fail here, though the code agreed with it.
-import ./calendar { is_covered, share_a_period }
+import ./calendar { is_covered }
 import ./kitchen { Selection, food_of }
 import ./meaning {
-  Cookbook, Serving, amount_of, cookbook_of, in_fine_units, is_picked, is_valid_menu, keeps_limit,
-  keeps_rule, keeps_spacing, period_total, place_of, rules_of, scope_of, stay_apart,
+  Serving, amount_of, cookbook_of, is_picked, is_valid_menu, keeps_limit, keeps_rule, period_total,
+  place_of, scope_of, stay_apart,
 }
 import ./menus { Description }
 import ./pantry { is_safe }
-import ./rules { LimitRule, SpacingRule, WrittenRule }
+import ./rules { LimitRule, SpacingRule }
 
 spec fn is_safe_to_eat(description: Description, serving: Serving, allergen: Str) -> Bool {
   description.dishes.get(serving.dish) is some(dish)

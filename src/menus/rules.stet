@@ -7,15 +7,15 @@ import ./calendar {
 }
 import ./kitchen { Entry, Kitchen, Names, Selection }
 import ./meaning {
-  Cookbook, Serving, name_of, amount_of, finest_places, in_fine_units, is_in_bounds, keeps_limit,
-  period_total, scope_of, are_similar, is_picked, keeps_spacing, stay_apart, has_no_dish_twice,
-  is_pinned, is_repeat, keeps_pin, place_of, repeats, suits,
+  Cookbook, Serving, amount_of, are_similar, finest_places, has_no_dish_twice, in_fine_units,
+  is_in_bounds, is_picked, is_pinned, is_repeat, keeps_limit, keeps_pin, keeps_spacing, name_of,
+  period_total, place_of, repeats, scope_of, stay_apart, suits,
 }
 import ./mistake { Mistake, check_declared }
 import ./pantry { Amount }
 import ./problem {
   Amounts, Choices, Days, Requirement, Rule, Slot, Spacing, Total, amount_at, fills, is_spaced,
-  is_within, serves, keeps, meets, sum_over,
+  is_within, keeps, meets, sum_over,
 }
 import ./quantity { Quantity, in_finer_units }
 
