@@ -112,3 +112,22 @@ test "the largest numbers that are accepted don't overflow a solve or a check" {
     text.contains(`"days_apart": 2}`) and (bound == "at_most" or total != "1152921504606.846976")
   expect (plan.solve_until(() => false) is :solved(_)) == is_possible
 }
+
+// Each pie has 300.02361155972175 of salt, so a day's total has 17 digits.
+test "a daily limit on what's deep in a sauce is accepted, however long the cycle is" {
+  plan = Plan.from_json(`
+    {
+      "days": 42,
+      "meals": [{"name": "lunch", "courses": ["main"]}],
+      "ingredients": {
+        "salt": {},
+        "stock": {"made_of": {"salt": 0.016667}},
+        "gravy": {"made_of": {"stock": 0.333333}}
+      },
+      "dishes": {"Pie": {"courses": ["main"], "ingredients": {"gravy": 4.25, "salt": 300}}},
+      "limits": [{"name": "Salt", "of": {"ingredient": "salt"}, "per": "day", "at_most": 400}]
+    }
+    `)
+
+  expect plan.solve(1s) is :solved(_)
+}
