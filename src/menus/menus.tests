@@ -131,3 +131,37 @@ test "a daily limit on what's deep in a sauce is accepted, however long the cycl
 
   expect plan.solve(1s) is :solved(_)
 }
+
+test "a limit is too large only if one of its own periods could have more than 18 digits" {
+  days = each(2, 6, 40)
+  (per, roasts) = each((Per.meal, 1), (Per.day, 2), (Per.week, 4), (Per.cycle, 2 * days))
+  (largest, fits) = each((10.pow(18) - 1, true), (2 * 10.pow(18), false))
+  hours = (largest / roasts - 1) | 1  // It's odd, so it needs all six decimal places.
+  description = Description {
+    days,
+    days_per_week: 2,
+    meals: ["lunch", "supper"].map(name => Meal { name, courses: ["main", "side"] }),
+    equipment: ["oven"],
+    dishes: Map.of_pairs([
+      (
+        "Roast",
+        Dish { courses: ["main"], equipment: Map.of_pairs([("oven", Amount.units(hours))]) },
+      ),
+      ("Salad", Dish { courses: ["side"] }),
+    ]),
+    limits: [
+      LimitRule {
+        name: "Oven",
+        of: :equipment("oven"),
+        per,
+        at_least: Amount.units(min(hours * roasts, 10.pow(18))),
+      },
+    ],
+  }
+
+  if fits {
+    expect Plan(description).solve(1s) is :solved(_)
+  } else {
+    expect Plan(description) fails Mistake { .. }
+  }
+}
