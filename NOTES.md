@@ -32,8 +32,9 @@
 - An ingredient that's listed with an amount of 0 still passes on its allergens.
 - A label is taken to cover every declared allergen, so review the labels when you declare another.
 - Names have to match exactly, in case and spaces too. No two rules or pins may be the same by name.
-- An amount has at most 6 decimal places, and is never rounded. A limit whose total could need more
-  than 18 digits is refused.
+- An amount has at most 6 decimal places, and is never rounded. A limit is refused only if a bound,
+  a dish's amount or one period's total could need more than 18 digits, when they're all written
+  with as many decimal places as the finest of them needs.
 - A course that no dish can fill, or a limit whose `at_least` is above its `at_most`, is a mistake in
   the description (exit code 2), and not a clash.
 - A menu with a gap, an extra dish or a misplaced one is reported for those alone. Its rules are

@@ -154,6 +154,10 @@ pub fn Layout.limit(self, limit: LimitRule) -> NamedRule {
     @calendar.slots_in(Scope { days: limit.days, meals: limit.meals, courses: limit.courses }, user)
   (total, places) = @whole_total(limit, slots, user)
   periods = @calendar.periods(slots, limit.per, user)
+  for period in periods {
+    @check_total_fits(total.amounts.value, period.slots, places, user)
+  }
+
   requirements = periods.map(period => Requirement.total(@total_over(total, period.slots)))
   prove every menu: [Int] {
     every servings: [Serving] {
@@ -190,14 +194,14 @@ fn Layout.whole_total(self, limit: LimitRule, slots: [Int], user: Str) -> (Total
     invariant amounts.size == at
       and every dish, count in amounts { count == quantities[dish].in_units(places) }
 
-    amounts.push(units(quantity, places, slots.size, user))
+    amounts.push(units(quantity, places, user))
   }
 
   total = Total {
     slots,
     amounts: Frozen.of(amounts),
-    at_least: least.map(quantity => units(quantity, places, 1, user)),
-    at_most: most.map(quantity => units(quantity, places, 1, user)),
+    at_least: least.map(quantity => units(quantity, places, user)),
+    at_most: most.map(quantity => units(quantity, places, user)),
   }
 
   prove every dish, quantity in quantities {
@@ -269,12 +273,29 @@ fn Layout.quantities(self, measure: Measure, selection: Selection, user: Str) ->
   })
 }
 
-// Converts a quantity that may be added up this many times.
-fn units(quantity: Quantity, places: Size, times: Int, user: Str) -> Int {
+fn units(quantity: Quantity, places: Size, user: Str) -> Int {
   claim if succeeds { result == quantity.in_units(places) }
 
-  if quantity.to_units(places) is some(count) and count <= largest_total / times { return count }
-  fail Mistake {
+  if quantity.to_units(places) is some(count) and count <= largest_total { return count }
+  fail too_many_digits(quantity, places, user)
+}
+
+// Adds up the largest amount that each of these slots could have.
+fn Layout.check_total_fits(self, amounts: [Int], slots: [Int], places: Size, user: Str) {
+  var sum = 0
+  for slot in slots {
+    var largest = 0
+    for dish in @choices[slot].value { largest = max(largest, amounts[dish]) }
+
+    sum += largest
+    if sum > largest_total {
+      fail too_many_digits(Quantity.from_units(sum, places), places, user)
+    }
+  }
+}
+
+fn too_many_digits(quantity: Quantity, places: Size, user: Str) -> Mistake {
+  Mistake {
     message: "{user} can't be added up exactly in 18 digits, since its amounts reach {quantity} and need {places} decimal places",
   }
 }
