@@ -165,3 +165,15 @@ test "a limit is too large only if one of its own periods could have more than 1
     expect Plan(description) fails Mistake { .. }
   }
 }
+
+test "a mistake in the JSON says which dish or ingredient it's in" {
+  (right, wrong, path) = each(
+    (`"ragu": 3`, `"ragu": -3`, "dishes.Lasagna.ingredients.ragu"),
+    (`"beef": 0.4`, `"beef": 0.3333333`, "ingredients.ragu.made_of.beef"),
+    (`"Special": {"courses": ["main"]}`, `"Special": {}`, "dishes.Special.courses"),
+    (`"Tuna"`, `"Cod"`, "dishes.Cod"),
+  )
+
+  expect Plan.from_json(sample_json.replace(right, wrong)) fails Mistake { message }
+    and message.contains(path)
+}
