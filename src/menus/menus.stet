@@ -81,8 +81,18 @@ pub type Plan {
 
 // An unknown field is refused, since a misspelled one would drop an allergen or a bound.
 pub fn Plan.from_json(text: [u8]) -> Plan fails Mistake {
-  description = json.decode_strict<Description>(text) catch e { fail Mistake { message: "{e}" } }
+  description = json.decode_strict<Description>(text) catch e { fail json_mistake(e, text) }
   Plan(description)
+}
+
+// The error's own text is meant for a log, so it hides the names of dishes and ingredients.
+fn json_mistake(error: json.Error, text: [u8]) -> Mistake {
+  message = error.public_message()
+  offset = error.offset else return Mistake { message }
+  line = "line {1 + text[..offset].count(byte => byte == '\n')}"
+
+  // The message for a syntax error or an unknown field already has the line.
+  Mistake { message: if message.contains(line) { message } else { "{line}: {message}" } }
 }
 
 pub fn Plan.new(description: Description) -> Plan fails Mistake {

@@ -166,14 +166,16 @@ test "a limit is too large only if one of its own periods could have more than 1
   }
 }
 
-test "a mistake in the JSON says which dish or ingredient it's in" {
-  (right, wrong, path) = each(
-    (`"ragu": 3`, `"ragu": -3`, "dishes.Lasagna.ingredients.ragu"),
-    (`"beef": 0.4`, `"beef": 0.3333333`, "ingredients.ragu.made_of.beef"),
-    (`"Special": {"courses": ["main"]}`, `"Special": {}`, "dishes.Special.courses"),
-    (`"Tuna"`, `"Cod"`, "dishes.Cod"),
+test "a mistake in the JSON says which dish or ingredient it's in, and on which line" {
+  (right, wrong, path, line) = each(
+    (`"ragu": 3`, `"ragu": -3`, "dishes.Lasagna.ingredients.ragu", 10),
+    (`"beef": 0.4`, `"beef": 0.3333333`, "ingredients.ragu.made_of.beef", 6),
+    (`"Special": {"courses": ["main"]}`, `"Special": {}`, "dishes.Special.courses", 12),
+    (`"Tuna"`, `"Cod"`, "dishes.Cod", 9),
+    (`"made_of"`, `"made_from"`, "ingredients.ragu", 6),
   )
 
   expect Plan.from_json(sample_json.replace(right, wrong)) fails Mistake { message }
     and message.contains(path)
+    and message.count("line {line}") == 1
 }
