@@ -179,3 +179,29 @@ test "a mistake in the JSON says which dish or ingredient it's in, and on which 
     and message.contains(path)
     and message.count("line {line}") == 1
 }
+
+// Twenty-eight odd numbers can't add up to an odd one, which the solver would take years to find.
+test "a solve stays canceled, though the caller says so only once" {
+  plan = Plan.from_json(`
+    {
+      "days": 28,
+      "meals": [{"name": "lunch", "courses": ["main"]}],
+      "equipment": ["oven"],
+      "dishes": {
+        "Pie": {"courses": ["main"], "equipment": {"oven": 1}},
+        "Roast": {"courses": ["main"], "equipment": {"oven": 3}}
+      },
+      "limits": [
+        {"name": "Oven", "of": {"equipment": "oven"}, "per": "cycle", "at_least": 57, "at_most": 57}
+      ]
+    }
+    `)
+
+  var asked = 0
+  outcome = plan.solve_until(() => {
+    asked += 1
+    asked == 1000 or asked >= 100_000
+  })
+
+  expect outcome == :out_of_time and asked < 100_000
+}
