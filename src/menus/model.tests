@@ -461,6 +461,31 @@ test "a solve that's stopped says so, or gives an answer that the model agrees w
   }
 }
 
+test "wherever a solve is told to stop, once is as good as saying so from then on" {
+  set_time_limit(120s)
+  description = random_description(u64(each(0..30)))
+  if has_mistake(description) { return }
+  plan = Plan(description)
+  var stop_at = 1
+  loop {
+    var asked = 0
+    told_always = plan.solve_until(() => {
+      asked += 1
+      asked >= stop_at
+    })
+
+    if asked < stop_at { break }
+    asked = 0
+    told_once = plan.solve_until(() => {
+      asked += 1
+      asked == stop_at
+    })
+
+    expect told_once == told_always
+    stop_at += 1 + stop_at / 8
+  }
+}
+
 test "a menu with a serving added, dropped or changed is misfilled exactly when the model says" (
   seed: u64,
 ) {
