@@ -174,8 +174,21 @@ pub fn Plan.solve(self, time_limit: Duration, seed: u64 = 1) -> Outcome uses Clo
   @solve_until(() => Clock.monotonic() - start >= time_limit, seed)
 }
 
-// Solves with no clock. It asks `should_stop` often, so that the caller can cancel it.
+// Solves with no clock. It asks `should_stop` often, so that the caller can cancel it, and doesn't
+// ask again once the answer has been true.
 pub fn Plan.solve_until(self, should_stop: fn() -> Bool, seed: u64 = 1) -> Outcome {
+  claim if result is :solved(menu) { is_valid_menu(@description, menu) }
+  claim if result is :impossible(clash) { is_clash(@description, clash.rules) }
+
+  var is_stopped = false
+  @find_outcome(seed, () => {
+    if not is_stopped { is_stopped = should_stop() }
+    is_stopped
+  })
+}
+
+// Each part of the solver asks `should_stop` for itself, so once that's true it has to stay true.
+fn Plan.find_outcome(self, seed: u64, should_stop: fn() -> Bool) -> Outcome {
   claim if result is :solved(menu) { is_valid_menu(@description, menu) }
   claim if result is :impossible(clash) { is_clash(@description, clash.rules) }
 
