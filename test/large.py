@@ -93,13 +93,17 @@ plan["spacings"][0]["days_apart"] = 4
 assert solve(1, plan).stderr.splitlines()[1:] == ["- Fish weekly", "- Fish apart"]
 
 
+def seconds_so_far():
+    """Returns the processor time of all the runs, which a busy machine doesn't add to."""
+    usage = resource.getrusage(resource.RUSAGE_CHILDREN)
+    return usage.ru_utime + usage.ru_stime
+
+
 def seconds_to_run(expected_code, *arguments):
-    """Returns the processor time that it took, which a busy machine doesn't add to."""
-    before = resource.getrusage(resource.RUSAGE_CHILDREN)
+    before = seconds_so_far()
     done = run(expected_code, *arguments)
-    after = resource.getrusage(resource.RUSAGE_CHILDREN)
     assert done.stderr.startswith("Time ran out") == (expected_code == 3), done.stderr
-    return after.ru_utime + after.ru_stime - before.ru_utime - before.ru_stime
+    return seconds_so_far() - before
 
 
 def expect_on_time(plan, limit_ms, expected_code):
@@ -129,3 +133,22 @@ for limit_ms in [20, 300, 1000]:
 
 # Time runs out while a menu is being improved, so that menu is given.
 expect_on_time(long_demo(10_000), 5000, 0)
+
+# Fifty dishes, twice each, can't fill a year. Most of the time goes on the count that proves it, so
+# on any machine one of these limits runs out during that count.
+with open("plan.json", "w") as file:
+    json.dump({
+        "days": 364,
+        "meals": [{"name": "lunch", "courses": ["main"]}],
+        "dishes": {f"main {number}": {"courses": ["main"]} for number in range(50)},
+        "spacings": [{"name": "No repeats", "each_dish": True, "days_apart": 180}],
+    }, file)
+for limit_ms in [250 << doublings for doublings in range(8)]:
+    before = seconds_so_far()
+    command = [os.environ["PROGRAM"], "solve", "plan.json", "--time-limit", f"{limit_ms}ms"]
+    code = subprocess.run(command, capture_output=True, timeout=150).returncode
+    seconds = seconds_so_far() - before
+    assert seconds < limit_ms / 1000 + 0.3, (limit_ms, seconds)
+    if code != 3:
+        break
+assert code == 1
