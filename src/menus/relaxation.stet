@@ -77,7 +77,7 @@ pub fn Relaxation.run(
     })
 
     if seems_conclusive(forces, slopes, caps)
-        and rules_out_every_menu(whole_weights(forces, matrix.scales), choices, caps) {
+        and rules_out_every_menu(whole_weights(forces, matrix.scales), choices, caps, should_stop) {
       return true
     }
 

@@ -5,14 +5,20 @@
 // weights are only a guess, and the sum is worked out here in exact arithmetic.
 import ./caps { Cap, is_candidate, is_under }
 import ./problem { Choices, amount_at, fills, sum_over }
+import ./stopping { stop_if }
 
 pub type Weight = i128 where it >= 0
 
 // For each slot, what each of its choices adds to the weighted sum.
 type Loads = List<List<i128>>
 
-pub fn rules_out_every_menu(weights: [Weight], choices: [Choices], caps: [Cap]) -> Bool {
-  claim if result {
+pub fn rules_out_every_menu(
+  weights: [Weight],
+  choices: [Choices],
+  caps: [Cap],
+  should_stop: fn() -> Bool,
+) -> Bool {
+  claim if succeeds and result {
     every menu: [Int] { not is_candidate(choices, caps, menu) }
   }
 
@@ -26,6 +32,7 @@ pub fn rules_out_every_menu(weights: [Weight], choices: [Choices], caps: [Cap]) 
 
     weight = weights[index]
     if weight == 0 { continue }
+    stop_if(should_stop)
     add_cap(edit loads, choices, cap, weight)
     most += weight * cap.most
   }
