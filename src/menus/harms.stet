@@ -1,6 +1,6 @@
 // What must never happen to a diner, shown to follow from the definitions in meaning.stet. A
 // definition that missed the point of its rule would fail here, though the code agreed with it.
-import ./calendar { is_covered }
+import ./calendar { is_covered, share_a_period }
 import ./kitchen { Selection, food_of }
 import ./meaning {
   Serving, amount_of, cookbook_of, is_picked, is_valid_menu, keeps_limit, keeps_rule, period_total,
@@ -15,7 +15,8 @@ spec fn is_safe_to_eat(description: Description, serving: Serving, allergen: Str
     and is_safe(description.ingredients, food_of(dish), allergen)
 }
 
-// Under a rule such as "a nut-free choice daily", no day that serves anything lacks a safe dish.
+// Under a rule such as "a nut-free main daily", no day that serves a main lacks a safe one. A safe
+// side won't do, and if the rule is for each meal, nor will a safe main at another meal.
 pub proof fn there_is_a_safe_choice(
   description: Description,
   limit: LimitRule,
@@ -24,16 +25,19 @@ pub proof fn there_is_a_safe_choice(
   served: Serving,
 ) {
   require is_valid_menu(description, menu), description.limits.has(limit), menu.has(served)
-  require limit.per == :day, is_covered(scope_of(limit), place_of(served))
+  require is_covered(scope_of(limit), place_of(served))
   require limit.dishes.free_of is some(allergens) and allergens.has(allergen)
   require limit.at_least is some(least) and least > 0
   claim any serving in menu {
-    serving.day == served.day and is_safe_to_eat(description, serving, allergen)
+    is_covered(scope_of(limit), place_of(serving))
+      and share_a_period(limit.per, description.days_per_week, place_of(served), place_of(serving))
+      and is_safe_to_eat(description, serving, allergen)
   }
 
   limit_is_kept(description, limit, menu)
   prove any serving in menu {
-    serving.day == served.day
+    is_covered(scope_of(limit), place_of(serving))
+      and share_a_period(limit.per, description.days_per_week, place_of(served), place_of(serving))
       and amount_of(cookbook_of(description), limit.of, limit.dishes, serving.dish) != 0
   }
 }
