@@ -17,3 +17,11 @@ test "a clash says so if time ran out while it was being narrowed" {
 test "a menu's file reads back as the same menu, whatever its names" (menu: List<Serving>) {
   expect read_menu(menu_csv(menu)) == menu
 }
+
+test "a menu's table has each dish on the line of its own day and meal" {
+  menu = read_menu(
+    "day,meal,course,dish\n1,lunch,main,Cod\n1,lunch,side,Peas\n1,tea,main,Pie\n2,lunch,main,Ham"
+  )
+
+  expect menu_table(menu) == "Day 1  lunch  Cod  Peas\nDay 1  tea    Pie\nDay 2  lunch  Ham\n"
+}

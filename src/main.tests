@@ -63,6 +63,14 @@ test "solve prints a table, or a file that check reads" with scenarios {
   })
 }
 
+test "a seed always gives the same menu, and other seeds give others" with scenarios {
+  with_tool(() => {
+    printed = List.filled_by(8, seed => run_command("solve plan.json --seed {seed}").stdout)
+    expect run_command("solve plan.json --seed 3").stdout == printed[3]
+    expect Set.of(printed).size > 1
+  })
+}
+
 test "impossible and out of time are different answers" with scenarios {
   with_tool(() => {
     write_file("clash.json", plan_json.replace(`"days_apart": 2`, `"days_apart": 4`))

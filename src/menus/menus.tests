@@ -51,6 +51,13 @@ test "each broken rule is named, with where and by how much" {
     == broken("Cod is pinned to day 1", "day 1 has 0, but needs at least 1")
 }
 
+test "a broken spacing lists each pair of servings that are too close" {
+  expect sample().check(lunches(["Cod", "Tuna", "Cod", "Beans"])) == broken(
+    "Fish apart",
+    "Cod on day 1 and Tuna on day 2 are 1 day apart; Tuna on day 2 and Cod on day 3 are 1 day apart",
+  )
+}
+
 test "a menu has to fill every slot exactly" {
   var menu = lunches(["Cod", "Eel", "Beans", "Beans", "Beans"])
   menu[3].day = 3
@@ -81,6 +88,12 @@ test "a solved menu passes the check" {
   :solved(menu) = sample().solve(1s, u64(each(0..5))) else panic("there's a menu")
   expect menu[0] == Serving { day: 1, meal: "lunch", course: "main", dish: "Cod" }
   expect sample().check(menu) == :valid
+}
+
+test "a solved menu repeats no dish that it doesn't have to" {
+  free = Description { ..json.decode<Description>(sample_json), limits: [], spacings: [] }
+  :solved(menu) = Plan(free).solve(1s, u64(each(0..5))) else panic("there's a menu")
+  expect Set.of(menu.map(serving => serving.dish)).size == menu.size
 }
 
 test "a clash is reported by its rules' names" {

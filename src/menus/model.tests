@@ -384,6 +384,13 @@ fn check_every_menu(description: Description, plan: Plan, edit rng: Rng) -> List
   outcomes
 }
 
+// Whichever of the rules is left out, some menu keeps the others.
+fn are_all_needed(rules: [Text], outcomes: [Set<Text>]) -> Bool {
+  rules.all(left_out => {
+    outcomes.any(broken => rules.all(rule => rule == left_out or not broken.has(rule)))
+  })
+}
+
 type Ending = refused | solved | impossible
 
 fn compare_with_model(seed: u64) -> Ending {
@@ -403,12 +410,7 @@ fn compare_with_model(seed: u64) -> Ending {
     }
     :impossible(clash) => {
       expect clash.is_minimal and outcomes.all(broken => broken.has_any(Set.of(clash.rules)))
-      for left_out in clash.rules {
-        expect outcomes.any(
-          broken => clash.rules.all(rule => rule == left_out or not broken.has(rule))
-        )
-      }
-
+      expect are_all_needed(clash.rules, outcomes)
       :impossible
     }
     :out_of_time => panic("there's no time limit")
@@ -448,7 +450,7 @@ test "a solve that's stopped says so, or gives an answer that the model agrees w
         expect plan.check(menu) == :valid and broken_rules(description, menu).is_empty()
       :impossible(clash) => {
         expect outcomes.all(broken => broken.has_any(Set.of(clash.rules)))
-        expect clash.is_minimal or was_stopped
+        expect if clash.is_minimal { are_all_needed(clash.rules, outcomes) } else { was_stopped }
       }
 
       // An answer isn't lost if time runs out while it's being improved.
