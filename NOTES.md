@@ -10,6 +10,14 @@
 - **Is a dish `containing` an ingredient that it lists with an amount of 0?** Here it is, since a 0
   may stand for a trace, and a rule against pork shouldn't let one through. It also counts toward a
   rule that asks for such dishes.
+- **Should a dish with no recipe pass a rule against an ingredient?** Here it does, so a sausage with
+  no `ingredients` passes "no dish `containing` pork". The spec only says that missing *allergen*
+  information is never safe. The alternative is to refuse such a rule until each dish has a recipe.
+- **Is there a longest cycle, or a most dishes?** Here there's neither, so a slip such as
+  `"days": 1000000000` uses up the machine's memory before the time limit starts. The alternative is
+  to refuse what's over a size that the owner picks.
+- **Should a menu file with further columns be refused?** Here they're ignored, to leave room for
+  notes. So a dish that's written in a fifth column isn't checked.
 
 ## Rules that must always hold
 1. A menu that I'm given fills every meal and keeps every one of my rules and pins.
@@ -26,7 +34,7 @@
 - Two servings on the same day are 0 days apart, so even `days_apart: 1` allows only one a day.
 - A dish comes round again after a whole cycle, so a spacing longer than the cycle bans its dishes.
 - A limit skips any meal, day or week in which none of its meals and courses is served. A rule or a
-  pin that covers nothing at all is refused.
+  pin whose days, meals and courses are never served is refused. One that picks no dish isn't.
 - A weekly limit needs a cycle of whole weeks. Its weeks start on day 1, and don't slide.
 - A limit on an ingredient counts only what recipes list, so a dish with no recipe adds nothing.
 - An ingredient that's listed with an amount of 0 still passes on its allergens.
