@@ -1,15 +1,6 @@
 # Notes
 
 ## Open questions about the spec
-- **Does spacing count days on which the cafeteria is closed?** Here it counts the days of the cycle.
-  In a cycle of 20 school days, a Friday and the next Monday are 1 day apart. That can only keep
-  dishes further apart than was asked. To count weekends, describe 28 days and give each meal its
-  `days`.
-- **Is a sauce's allergen information missing if only its parts have any?** Here it isn't. A sauce's
-  `made_of` is taken to be its whole recipe, as a dish's `ingredients` are.
-- **Is a dish `containing` an ingredient that it lists with an amount of 0?** Here it is, since a 0
-  may stand for a trace, and a rule against pork shouldn't let one through. It also counts toward a
-  rule that asks for such dishes.
 - **Should a dish with no recipe pass a rule against an ingredient?** Here it does, so a sausage with
   no `ingredients` passes "no dish `containing` pork". The spec only says that missing *allergen*
   information is never safe. The alternative is to refuse such a rule until each dish has a recipe.
@@ -31,13 +22,17 @@
 
 ## Other rules that a user would notice
 - A meal never offers the same dish twice. This rule is always there, and can be named in a clash.
+- Spacing counts the cycle's own days, so in a cycle of 20 school days, a Friday and the next Monday
+  are 1 day apart. To count weekends, describe 28 days and give each meal its `days`.
 - Two servings on the same day are 0 days apart, so even `days_apart: 1` allows only one a day.
 - A dish comes round again after a whole cycle, so a spacing longer than the cycle bans its dishes.
 - A limit skips any meal, day or week in which none of its meals and courses is served. A rule or a
   pin whose days, meals and courses are never served is refused. One that picks no dish isn't.
 - A weekly limit needs a cycle of whole weeks. Its weeks start on day 1, and don't slide.
 - A limit on an ingredient counts only what recipes list, so a dish with no recipe adds nothing.
-- An ingredient that's listed with an amount of 0 still passes on its allergens.
+- A dish is `containing` an ingredient that it lists with an amount of 0, whether a rule bans such
+  dishes or asks for them. That ingredient still passes on its allergens.
+- A sauce's recipe stands for its label, so one with a `made_of` needs no `allergens` of its own.
 - A label is taken to cover every declared allergen, so review the labels when you declare another.
 - Names have to match exactly, in case and spaces too. No two rules or pins may be the same by name.
 - An amount has at most 6 decimal places, and is never rounded. A limit is refused only if a bound,
