@@ -126,3 +126,83 @@ test "lost output ends with 4" with scenarios {
     expect process.wait_for_exit(1m) == 4
   })
 }
+
+const pork_json = `
+  {
+    "days": 2,
+    "meals": [{"name": "lunch", "courses": ["main"]}],
+    "ingredients": {"pork": {"allergens": []}, "beans": {"allergens": []}},
+    "dishes": {
+      "Ham": {"courses": ["main"], "ingredients": {"pork": 5}},
+      "Chili": {"courses": ["main"], "ingredients": {"beans": 5}},
+      "Sausage": {"courses": ["main"]}
+    },
+    "limits": []
+  }
+  `
+
+const no_pork =
+  `{"name": "No pork", "dishes": {"containing": ["pork"]}, "per": "cycle", "at_most": 0}`
+
+fn pork_plan(limit: Str) -> Text { pork_json.replace(`"limits": []`, "\"limits\": [{limit}]") }
+
+fn run_on(plan: Str, command: Str = "solve plan.json") -> CommandResult {
+  write_file("plan.json", plan)
+  run_command(command)
+}
+
+fn refusal(message: Str) -> CommandResult {
+  CommandResult { exit_code: 2, stderr: "menus: {message}\n" }
+}
+
+fn no_recipe(rule: Str, dish: Str) -> CommandResult {
+  refusal(
+    "plan.json: the rule \"{rule}\" names an ingredient, but no ingredients are listed for \"{dish}\""
+  )
+}
+
+test "every command refuses a ban on pork while a sausage has no recipe" with scenarios {
+  whole = pork_plan(no_pork)
+  plan = each(
+    whole.replace(`"Chili": {"courses": ["main"], "ingredients": {"beans": 5}},`, ""),
+    whole,
+    whole.replace(`"Sausage": {`, `"Sausage": {"ingredients": {}, "allergens": [], `),
+  )
+
+  command = each("solve plan.json", "check plan.json menu.csv", "allergens plan.json")
+  with_tool(() => {
+    write_file("menu.csv", "day,meal,course,dish\n1,lunch,main,Sausage\n2,lunch,main,Sausage")
+    expect run_on(plan, command) == no_recipe("No pork", "Sausage")
+  })
+}
+
+test "a dish needs no recipe if the rule leaves its course out" with scenarios {
+  mains = pork_plan(no_pork).replace(`"Sausage": {`, `"Sausage": {"ingredients": {"pork": 3}, `)
+  sides = mains
+    .replace(`"lunch", "courses": ["main"`, `"lunch", "courses": ["main", "side"`)
+    .replace(`"Ham":`, `"Apple": {"courses": ["side"]}, "Ham":`)
+  with_tool(() => {
+    expect run_on(mains) == CommandResult { stdout: "Day 1  lunch  Chili\nDay 2  lunch  Chili\n" }
+    expect run_on(sides) == no_recipe("No pork", "Apple")
+    expect run_on(sides.replace(`"per"`, `"courses": ["main"], "per"`))
+      == CommandResult { stdout: "Day 1  lunch  Chili  Apple\nDay 2  lunch  Chili  Apple\n" }
+  })
+}
+
+test "a budget or a spacing on pork needs the recipes of the dishes that it could pick"
+    with scenarios {
+  budget =
+    pork_plan(`{"name": "Pork budget", "of": {"ingredient": "pork"}, "per": "cycle", "at_most": 5}`)
+  spacing = pork_json.replace(
+    `"limits": []`,
+    `"spacings": [{"name": "Pork apart", "dishes": {"containing": ["pork"]}, "days_apart": 2}]`,
+  )
+
+  with_tool(() => {
+    expect run_on(budget) == no_recipe("Pork budget", "Sausage")
+    expect run_on(budget.replace(`"per"`, `"dishes": {"named": ["Ham"]}, "per"`)).exit_code == 0
+    expect check_rows("1,lunch,main,Ham\n2,lunch,main,Sausage").exit_code == 0
+    expect run_on(spacing) == no_recipe("Pork apart", "Sausage")
+    expect run_on(pork_json).exit_code == 0
+  })
+}
