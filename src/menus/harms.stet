@@ -3,11 +3,11 @@
 import ./calendar { is_covered, share_a_period }
 import ./kitchen { Selection, food_of }
 import ./meaning {
-  Serving, amount_of, cookbook_of, is_picked, is_valid_menu, keeps_limit, keeps_rule, period_total,
-  place_of, scope_of, stay_apart,
+  Serving, amount_of, cookbook_of, has_recipes_for, is_picked, is_valid_menu, keeps_limit,
+  keeps_rule, period_total, place_of, scope_of, stay_apart,
 }
-import ./menus { Description }
-import ./pantry { is_safe }
+import ./menus { Description, Plan }
+import ./pantry { is_in, is_safe }
 import ./rules { LimitRule, SpacingRule }
 
 spec fn is_safe_to_eat(description: Description, serving: Serving, allergen: Str) -> Bool {
@@ -66,6 +66,44 @@ pub proof fn a_banned_allergen_is_never_served(
 
   limit_is_kept(description, limit, menu)
 
+  prove period_total(
+    cookbook_of(description),
+    description.days_per_week,
+    limit,
+    place_of(served),
+    menu,
+  ) >= amount_of(cookbook_of(description), :servings, limit.dishes, served.dish)
+}
+
+// Under a rule such as "no dish containing pork", all that it covers has a recipe with no pork.
+pub proof fn a_banned_ingredient_is_never_served(
+  plan: Plan,
+  limit: LimitRule,
+  ingredient: Text,
+  menu: [Serving],
+  served: Serving,
+) {
+  require is_valid_menu(plan.description, menu),
+    plan.description.limits.has(limit),
+    menu.has(served)
+  require limit.of == :servings,
+    limit.at_most is some(most) and most == 0,
+    is_covered(scope_of(limit), place_of(served))
+  require limit.dishes is Selection {
+    named: none,
+    tagged: none,
+    containing: some(banned),
+    free_of: none,
+    may_contain: none,
+  } and banned.has(ingredient)
+
+  claim plan.description.dishes.get(served.dish) is some(dish)
+    and dish.ingredients.size > 0
+    and not is_in(plan.description.ingredients, dish.ingredients, ingredient)
+
+  description = plan.description
+  limit_is_kept(description, limit, menu)
+  prove has_recipes_for(description, :limit(limit))
   prove period_total(
     cookbook_of(description),
     description.days_per_week,

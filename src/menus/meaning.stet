@@ -40,6 +40,18 @@ pub spec fn breaks_one_of(description: Description, names: [Text], menu: [Servin
   }
 }
 
+// However the meals are filled, the rule never has to guess what's in a dish.
+pub spec fn has_recipes_for(description: Description, rule: WrittenRule) -> Bool {
+  opaque
+  every menu: [Serving] {
+    every serving in menu {
+      if fills_meals(description, menu) and needs_recipe(cookbook_of(description), rule, serving) {
+        has_recipe(cookbook_of(description), serving.dish)
+      }
+    }
+  }
+}
+
 // Each course of each meal has as many dishes as it's listed for, and they all suit it.
 pub spec fn fills_meals(description: Description, menu: [Serving]) -> Bool {
   are_places_of(description.days, description.meals, menu.map(serving => place_of(serving)))
@@ -122,6 +134,36 @@ pub spec fn is_pinned(pin: Pin, place: Place) -> Bool {
 pub spec fn is_picked(cookbook: Cookbook, selection: Selection, name: Str) -> Bool {
   cookbook.dishes.get(name) is some(dish)
     and is_selected(cookbook.ingredients, selection, name, dish)
+}
+
+// Whether the rule counts this serving, or for how much, depends on what's in its dish.
+pub spec fn needs_recipe(cookbook: Cookbook, rule: WrittenRule, serving: Serving) -> Bool {
+  match rule {
+    :limit(limit) => (limit.of is :ingredient(_) or limit.dishes.containing is not none)
+      and could_apply(cookbook, scope_of(limit), limit.dishes, serving)
+    :spacing(spacing) => spacing.dishes.containing is not none
+      and could_apply(
+        cookbook,
+        Scope { meals: spacing.meals, courses: spacing.courses },
+        spacing.dishes,
+        serving,
+      )
+    :no_dish_twice | :pin(_) => false
+  }
+}
+
+pub spec fn could_apply(
+  cookbook: Cookbook,
+  scope: Scope,
+  selection: Selection,
+  serving: Serving,
+) -> Bool {
+  is_covered(scope, place_of(serving))
+    and is_picked(cookbook, Selection { ..selection, containing: none }, serving.dish)
+}
+
+pub spec fn has_recipe(cookbook: Cookbook, name: Str) -> Bool {
+  cookbook.dishes.get(name) is some(dish) and dish.ingredients.size > 0
 }
 
 // However many times the cycle is served, two similar servings are never too close on the calendar.

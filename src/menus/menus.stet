@@ -10,8 +10,8 @@ import ./calendar { Calendar, Place, Scope, are_places_of }
 import ./checker { Breach }
 import ./kitchen { Entry, Kitchen, Vocabulary, food_of }
 import ./meaning {
-  breaks_one_of, cookbook_of, fills_meals, is_clash, is_suitable, is_valid_menu, keeps_rule,
-  name_of, period_total, place_of, repeats, rules_of,
+  breaks_one_of, cookbook_of, fills_meals, has_recipes_for, is_clash, is_suitable, is_valid_menu,
+  keeps_rule, name_of, period_total, place_of, repeats, rules_of,
 }
 import ./mistake
 import ./pantry { is_report_of }
@@ -78,6 +78,7 @@ pub type Plan {
   claim is_layout_of(@description, @layout)
   claim are_translations(@description, @layout, @rules, rules_of(@description))
   claim @rules.all_distinct(named => named.name)
+  claim every rule in rules_of(@description) { has_recipes_for(@description, rule) }
 
 // An unknown field is refused, since a misspelled one would drop an allergen or a bound.
 pub fn Plan.from_json(text: [u8]) -> Plan fails Mistake {

@@ -2,8 +2,8 @@
 // The model works on names, as the spec does, and calls none of the library's code.
 import random { Rng }
 import ./menus {
-  Amount, Day, Description, Dish, Food, LimitRule, Meal, Measure, Names, Per, Pin, Plan, Selection,
-  Serving, SpacingRule,
+  Amount, Day, Description, Dish, Food, LimitRule, Meal, Measure, Mistake, Names, Per, Pin, Plan,
+  Selection, Serving, SpacingRule,
 }
 
 fn ingredient(description: Description, name: Str) -> Food {
@@ -183,6 +183,41 @@ fn every_menu(description: Description) -> List<List<Serving>> {
   all
 }
 
+// The dishes with no recipe that suit one of these blanks, and pass every test but `containing`.
+fn unknown_dishes(description: Description, selection: Selection, blanks: [Serving]) -> List<Text> {
+  description.dishes
+    .filter((name, dish) => {
+      dish.ingredients.is_empty()
+        and blanks.any(blank => dish.courses.has(blank.course) and allows(dish.meals, blank.meal))
+        and is_selected(description, Selection { ..selection, containing: none }, name)
+    })
+    .keys()
+}
+
+// Each rule on an ingredient that could apply to dishes with no recipe, and those dishes.
+fn missing_recipes(description: Description) -> Map<Text, List<Text>> {
+  var missing = Map<Text, List<Text>>()
+  for limit in description.limits {
+    if limit.of is not :ingredient(_) and limit.dishes.containing is none { continue }
+    blanks = blank_menu(description).filter(blank => {
+      (limit.days?.has(blank.day) else true)
+        and allows(limit.meals, blank.meal)
+        and allows(limit.courses, blank.course)
+    })
+
+    missing[limit.name] = unknown_dishes(description, limit.dishes, blanks)
+  }
+
+  for spacing in description.spacings {
+    if spacing.dishes.containing is none { continue }
+    blanks = blank_menu(description)
+      .filter(blank => allows(spacing.meals, blank.meal) and allows(spacing.courses, blank.course))
+    missing[spacing.name] = unknown_dishes(description, spacing.dishes, blanks)
+  }
+
+  missing.filter((_, dishes) => not dishes.is_empty())
+}
+
 // Of the mistakes that NOTES.md lists, these are the ones that a random description can have.
 fn has_mistake(description: Description) -> Bool {
   menu = every_menu(description).first() else return true
@@ -199,6 +234,7 @@ fn has_mistake(description: Description) -> Bool {
     })
     or description.pins.any(pin => not menu.any(serving => is_at(pin, serving)))
     or Set.of(description.pins.map(name_of)).size < description.pins.size
+    or not missing_recipes(description).is_empty()
 }
 
 // It's 0, or else up to `most`, in halves or with as many as this many decimal places.
@@ -322,7 +358,8 @@ fn random_calendar(edit rng: Rng) -> Description {
   }
 }
 
-fn random_description(seed: u64) -> Description {
+// Its rules often need a recipe that it lacks.
+fn random_draft(seed: u64) -> Description {
   var rng = random.new(seed)
   var description = Description {
     ..random_calendar(edit rng),
@@ -360,6 +397,20 @@ fn random_description(seed: u64) -> Description {
     List.filled_by(rng.between(0, 2), n => random_spacing(edit rng, description, "spacing {n}"))
   pins = List.filled_by(rng.between(0, 2), _ => random_pin(edit rng, description))
   Description { ..description, limits, spacings, pins }
+}
+
+// A draft with just those recipes filled in that its rules need. The filling has a label only if
+// the dish does, so each rule picks the same dishes as before.
+fn random_description(seed: u64) -> Description {
+  var description = random_draft(seed)
+  description.ingredients["water"] = Food { allergens: [] }
+  description.ingredients["leftovers"] = Food {}
+  for name in missing_recipes(description).values().flat_map(dishes => dishes) {
+    edit dish = description.dishes.get(name) else panic("it's declared")
+    dish.ingredients[if dish.allergens is none { "leftovers" } else { "water" }] = Amount(1)
+  }
+
+  description
 }
 
 // Checks every menu, shuffled, and returns the rules that each one breaks.
@@ -428,6 +479,29 @@ test "reading, checking and solving agree with the model" {
 test "they agree on new descriptions too" (seed: u64) {
   set_time_limit(120s)
   _ = compare_with_model(seed)
+}
+
+test "a description is refused for just the recipes that a rule needs, and names them all" {
+  set_time_limit(120s)
+  var refused = 0, accepted = 0
+  for seed in u64(0)..600 {
+    if has_mistake(random_description(seed)) { continue }
+    draft = random_draft(seed)
+    missing = missing_recipes(draft)
+    if missing.is_empty() {
+      _ = Plan(draft)
+      accepted += Int(draft.dishes.any((_, dish) => dish.ingredients.is_empty()))
+    } else {
+      expect Plan(draft) fails Mistake { message } and missing.any((rule, dishes) => {
+        message.contains(rule)
+          and draft.dishes.keys().filter(dish => message.contains("\"{dish}\"")) == dishes
+      })
+
+      refused += 1
+    }
+  }
+
+  expect refused >= 50 and accepted >= 50
 }
 
 test "a solve that's stopped says so, or gives an answer that the model agrees with" {
