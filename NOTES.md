@@ -1,9 +1,6 @@
 # Notes
 
 ## Open questions about the spec
-- **Should a dish with no recipe pass a rule against an ingredient?** Here it does, so a sausage with
-  no `ingredients` passes "no dish `containing` pork". The spec only says that missing *allergen*
-  information is never safe. The alternative is to refuse such a rule until each dish has a recipe.
 - **Is there a longest cycle, or a most dishes?** Here there's neither, so a slip such as
   `"days": 1000000000` uses up the machine's memory before the time limit starts. The alternative is
   to refuse what's over a size that the owner picks.
@@ -19,6 +16,8 @@
 5. If time runs out, I'm told that, and not that my menu is impossible.
 6. When I check a menu of my own, it passes only if it keeps every rule, and I'm never blamed for a
    rule that it keeps.
+7. No menu is given or passed under a rule on an ingredient that could apply to a dish with no
+   recipe.
 
 ## Other rules that a user would notice
 - A meal never offers the same dish twice. This rule is always there, and can be named in a clash.
@@ -29,7 +28,7 @@
 - A limit skips any meal, day or week in which none of its meals and courses is served. A rule or a
   pin whose days, meals and courses are never served is refused. One that picks no dish isn't.
 - A weekly limit needs a cycle of whole weeks. Its weeks start on day 1, and don't slide.
-- A limit on an ingredient counts only what recipes list, so a dish with no recipe adds nothing.
+- If several rules need recipes that are missing, only the first is named, with all of its dishes.
 - A dish is `containing` an ingredient that it lists with an amount of 0, whether a rule bans such
   dishes or asks for them. That ingredient still passes on its allergens.
 - A sauce's recipe stands for its label, so one with a `made_of` needs no `allergens` of its own.

@@ -14,6 +14,7 @@
     "cod": {"allergens": ["fish"]},
     "eggs": {"allergens": ["egg"]},
     "flour": {"allergens": ["wheat"]},
+    "fruit": {"allergens": []},
     "herbs": {"allergens": []},
     "peanuts": {"allergens": ["peanut"]},
     "pine nuts": {"allergens": ["tree nut"]},
@@ -46,7 +47,7 @@
     "Tofu stir-fry": {"courses": ["main"], "tags": ["vegetarian"], "ingredients": {"tofu": 9, "soy sauce": 1}},
     "Tuna bake": {"courses": ["main"], "tags": ["fish", "pasta"], "ingredients": {"tuna": 7, "flour": 6}, "equipment": {"oven": 1.5}},
     "Coleslaw": {"courses": ["side"], "ingredients": {"vegetables": 8, "eggs": 1}},
-    "Fruit cup": {"courses": ["side"], "allergens": []},
+    "Fruit cup": {"courses": ["side"], "ingredients": {"fruit": 10}},
     "Green salad": {"courses": ["side"], "ingredients": {"vegetables": 7}},
     "Potato wedges": {"courses": ["side"], "ingredients": {"potatoes": 15}, "equipment": {"oven": 1}},
     "Rice": {"courses": ["side"], "ingredients": {"rice": 6}}

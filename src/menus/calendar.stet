@@ -1,6 +1,7 @@
 // Lays a cycle's meals out as slots, and finds the slots that a rule covers.
 import json { Json }
 import ./kitchen { Dish, Names }
+import ./meaning { suits }
 import ./mistake { Mistake, check_declared }
 import ./problem { Days }
 
@@ -139,6 +140,13 @@ pub fn Scope.covers(self, place: Place) -> Bool {
 
 // The places where a dish may be served.
 pub fn Scope.of_dish(dish: Dish) -> Scope { Scope { meals: dish.meals, courses: dish.courses } }
+
+pub fn Calendar.has_place_for(self, dish: Dish, scope: Scope) -> Bool {
+  claim result == any place in @places { suits(dish, place) and is_covered(scope, place) }
+
+  suited = Scope.of_dish(dish)
+  @places.any(place => suited.covers(place) and scope.covers(place))
+}
 
 // A rule that covers nothing is refused, since its author would believe that it was being kept.
 pub fn Calendar.slots_in(self, scope: Scope, user: Str) -> List<Int> {

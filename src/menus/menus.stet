@@ -10,8 +10,8 @@ import ./calendar { Calendar, Place, Scope, are_places_of }
 import ./checker { Breach }
 import ./kitchen { Entry, Kitchen, Vocabulary, food_of }
 import ./meaning {
-  breaks_one_of, cookbook_of, fills_meals, has_recipes_for, is_clash, is_suitable, is_valid_menu,
-  keeps_rule, name_of, period_total, place_of, repeats, rules_of,
+  breaks_one_of, cookbook_of, fills_meals, has_recipe, has_recipes_for, is_clash, is_suitable,
+  is_valid_menu, keeps_rule, name_of, needs_recipe, period_total, place_of, repeats, rules_of,
 }
 import ./mistake
 import ./pantry { is_report_of }
@@ -115,6 +115,13 @@ pub fn Plan.new(description: Description) -> Plan fails Mistake {
   for rule in written { named.push(translate(layout, rule, proof_only(description))) }
 
   check_names_differ(named)
+  for at, rule in written {
+    invariant every done in written[..at] { has_recipes_for(description, done) }
+
+    layout.check_recipes(rule)
+    proof every_menu_has_recipes(description, layout, rule)
+  }
+
   Plan { description: proof_only(description), layout, rules: named }
 }
 

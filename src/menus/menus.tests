@@ -4,13 +4,19 @@ const sample_json = `
     "meals": [{"name": "lunch", "courses": ["main"]}],
     "allergens": ["peanut"],
     "tags": ["fish"],
-    "ingredients": {"beef": {"allergens": []}, "ragu": {"made_of": {"beef": 0.4}}},
+    "ingredients": {
+      "beans": {"allergens": []},
+      "beef": {"allergens": []},
+      "fish": {"allergens": []},
+      "leftovers": {},
+      "ragu": {"made_of": {"beef": 0.4}}
+    },
     "dishes": {
-      "Cod": {"courses": ["main"], "tags": ["fish"], "allergens": []},
-      "Tuna": {"courses": ["main"], "tags": ["fish"], "allergens": []},
+      "Cod": {"courses": ["main"], "tags": ["fish"], "ingredients": {"fish": 1}},
+      "Tuna": {"courses": ["main"], "tags": ["fish"], "ingredients": {"fish": 1}},
       "Lasagna": {"courses": ["main"], "ingredients": {"ragu": 3}},
-      "Beans": {"courses": ["main"], "allergens": []},
-      "Special": {"courses": ["main"]}
+      "Beans": {"courses": ["main"], "ingredients": {"beans": 1}},
+      "Special": {"courses": ["main"], "ingredients": {"leftovers": 1}}
     },
     "limits": [
       {"name": "Nut-free", "dishes": {"free_of": ["peanut"]}, "per": "day", "at_least": 1},
@@ -181,11 +187,11 @@ test "a limit is too large only if one of its own periods could have more than 1
 
 test "a mistake in the JSON says which dish or ingredient it's in, and on which line" {
   (right, wrong, path, line) = each(
-    (`"ragu": 3`, `"ragu": -3`, "dishes.Lasagna.ingredients.ragu", 10),
-    (`"beef": 0.4`, `"beef": 0.3333333`, "ingredients.ragu.made_of.beef", 6),
-    (`"Special": {"courses": ["main"]}`, `"Special": {}`, "dishes.Special.courses", 12),
-    (`"Tuna"`, `"Cod"`, "dishes.Cod", 9),
-    (`"made_of"`, `"made_from"`, "ingredients.ragu", 6),
+    (`"ragu": 3`, `"ragu": -3`, "dishes.Lasagna.ingredients.ragu", 16),
+    (`"beef": 0.4`, `"beef": 0.3333333`, "ingredients.ragu.made_of.beef", 11),
+    (`"Special": {"courses": ["main"], `, `"Special": {`, "dishes.Special.courses", 18),
+    (`"Tuna"`, `"Cod"`, "dishes.Cod", 15),
+    (`"made_of"`, `"made_from"`, "ingredients.ragu", 11),
   )
 
   expect Plan.from_json(sample_json.replace(right, wrong)) fails Mistake { message }

@@ -7,9 +7,10 @@ import ./calendar {
 }
 import ./kitchen { Entry, Kitchen, Names, Selection }
 import ./meaning {
-  Cookbook, Serving, amount_of, are_similar, finest_places, has_no_dish_twice, in_fine_units,
-  is_in_bounds, is_picked, is_pinned, is_repeat, keeps_limit, keeps_pin, keeps_spacing, name_of,
-  period_total, place_of, repeats, scope_of, stay_apart, suits,
+  Cookbook, Serving, amount_of, are_similar, could_apply, finest_places, has_no_dish_twice,
+  has_recipe, in_fine_units, is_in_bounds, is_picked, is_pinned, is_repeat, keeps_limit, keeps_pin,
+  keeps_spacing, name_of, needs_recipe, period_total, place_of, repeats, scope_of, stay_apart,
+  suits,
 }
 import ./mistake { Mistake, check_declared }
 import ./pantry { Amount }
@@ -87,6 +88,13 @@ spec fn are_suited(entries: [Entry], place: Place, dishes: [Int]) -> Bool {
 
 pub spec fn Layout.cookbook(self) -> Cookbook {
   Cookbook { ingredients: @kitchen.pantry.ingredients, dishes: @kitchen.dishes }
+}
+
+// The serving is at a place on the menu, and its dish suits that place.
+pub spec fn Layout.can_serve(self, serving: Serving) -> Bool {
+  @calendar.places.has(place_of(serving)) and any entry in @kitchen.entries {
+    entry.name == serving.dish and suits(entry.dish, place_of(serving))
+  }
 }
 
 // The servings are this menu, written out in names.
@@ -394,6 +402,52 @@ fn Layout.kept_apart(self, slots: [Int], group: Amounts, days_apart: Days) -> Sp
   }
 
   spacing
+}
+
+// Refuses a rule on an ingredient that could apply to a dish with no recipe, since nothing says
+// what's in such a dish.
+pub fn Layout.check_recipes(self, rule: WrittenRule) {
+  claim every serving: Serving {
+    if succeeds and @can_serve(serving) and needs_recipe(@cookbook(), rule, serving) {
+      has_recipe(@cookbook(), serving.dish)
+    }
+  }
+
+  match rule {
+    :limit(limit) => if limit.of is :ingredient(_) or limit.dishes.containing is not none {
+      scope = Scope { days: limit.days, meals: limit.meals, courses: limit.courses }
+      @check_recipes_in(scope, limit.dishes, "the rule \"{limit.name}\"")
+    }
+    :spacing(spacing) => if spacing.dishes.containing is not none {
+      scope = Scope { meals: spacing.meals, courses: spacing.courses }
+      @check_recipes_in(scope, spacing.dishes, "the rule \"{spacing.name}\"")
+    }
+    :no_dish_twice | :pin(_) => {}
+  }
+}
+
+fn Layout.check_recipes_in(self, scope: Scope, selection: Selection, user: Str) {
+  claim every serving: Serving {
+    if succeeds and @can_serve(serving) and could_apply(@cookbook(), scope, selection, serving) {
+      has_recipe(@cookbook(), serving.dish)
+    }
+  }
+
+  picked = @kitchen.select(Selection { ..selection, containing: none }, user)
+  var unknown = List<Text>()
+  for dish, entry in @kitchen.entries {
+    if picked[dish]
+        and entry.dish.ingredients.is_empty()
+        and @calendar.has_place_for(entry.dish, scope) {
+      unknown.push("\"{entry.name}\"")
+    }
+  }
+
+  if not unknown.is_empty() {
+    fail Mistake {
+      message: "{user} names an ingredient, but no ingredients are listed for {unknown.join(", ")}",
+    }
+  }
 }
 
 pub fn Layout.pin(self, pin: Pin) -> NamedRule {

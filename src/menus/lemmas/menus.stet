@@ -36,6 +36,24 @@ spec fn are_translations(
   }
 }
 
+// A menu that fills the meals has only servings that the layout can serve.
+proof fn every_menu_has_recipes(description: Description, layout: Layout, rule: WrittenRule) {
+  require is_layout_of(description, layout)
+  require every serving: Serving {
+    if layout.can_serve(serving) and needs_recipe(layout.cookbook(), rule, serving) {
+      has_recipe(layout.cookbook(), serving.dish)
+    }
+  }
+
+  claim has_recipes_for(description, rule)
+
+  prove every menu: [Serving] {
+    every serving in menu {
+      if fills_meals(description, menu) { layout.can_serve(serving) }
+    }
+  }
+}
+
 proof fn order_is_ignored(description: Description, rule: WrittenRule, a: [Serving], b: [Serving]) {
   require is_permutation(a, b)
   claim keeps_rule(description, rule, a) == keeps_rule(description, rule, b)
