@@ -206,3 +206,27 @@ test "a budget or a spacing on pork needs the recipes of the dishes that it coul
     expect run_on(pork_json).exit_code == 0
   })
 }
+
+test "check refuses a column that it wouldn't read, but not notes or empty ones" with scenarios {
+  rows = "1,lunch,main,Ham,Chili\n2,lunch,main,Chili,\n"
+  passed = CommandResult { stdout: "The menu keeps every rule.\n" }
+  (file, expected) = each(
+    (
+      "day,meal,course,dish,dish 2\n{rows}",
+      refusal(
+        `menu.csv: column 5 is headed "dish 2", which isn't one of: day, meal, course, dish, notes`
+      ),
+    ),
+    (
+      "day,meal,course,dish,\n{rows}",
+      refusal("menu.csv: column 5 has no heading, but isn't empty"),
+    ),
+    ("day,meal,course,dish,notes\n{rows}", passed),
+    ("day,meal,course,dish,,\n1,lunch,main,Ham,,\n2,lunch,main,Chili,,\n", passed),
+  )
+
+  with_tool(() => {
+    write_file("menu.csv", file)
+    expect run_on(pork_json, "check plan.json menu.csv") == expected
+  })
+}
