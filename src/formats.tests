@@ -1,3 +1,5 @@
+import random { Rng }
+
 test "a dish's line has each of its allergens and unknowns, and says none only if it has neither" {
   contains: List<Text> = each([], ["milk"], ["milk", "tree nut"], [""])
   unlabeled: List<Text> = each([], ["stock"], ["stock", "Pie"])
@@ -24,4 +26,55 @@ test "a menu's table has each dish on the line of its own day and meal" {
   )
 
   expect menu_table(menu) == "Day 1  lunch  Cod  Peas\nDay 1  tea    Pie\nDay 2  lunch  Ham\n"
+}
+
+fn cells_of(menu: [Serving]) -> List<List<Text>> { csv.rows(menu_csv(menu), ',') }
+
+fn file_of(rows: [List<Text>]) -> Text { rows.map(row => row.join(",")).join("\n") }
+
+const two_servings: List<Serving> = [
+  Serving { day: 1, meal: "lunch", course: "main", dish: "Cod" },
+  Serving { day: 2, meal: "tea", course: "side", dish: "Peas" },
+]
+
+// The two servings' columns, and perhaps notes and empty ones, in any order.
+fn random_sheet(edit rng: Rng) -> List<List<Text>> {
+  var columns = List.filled_by(4, at => cells_of(two_servings).map(row => row[at]))
+  if rng.chance(0.5) { columns.push(["notes", "Ham", ""]) }
+  for _ in 0..rng.below(3) { columns.push(["", "", ""]) }
+  rng.shuffle(edit columns)
+  List.filled_by(3, line => columns.map(column => column[line]))
+}
+
+// All that's written, outside the first column of notes.
+fn written_in(rows: [List<Text>]) -> List<Text> {
+  notes = rows[0].find("notes")
+  var written = List<Text>()
+  for row in rows {
+    for at, cell in row {
+      if at != notes and not cell.is_empty() { written.push(cell) }
+    }
+  }
+
+  written.sorted()
+}
+
+test "notes, empty columns and the order of columns don't change a menu" (seed: u64) {
+  var rng = random.new(seed)
+  expect read_menu(file_of(random_sheet(edit rng))) == two_servings
+}
+
+test "whatever is written anywhere in a file is read or refused, unless it's a note" (seed: u64) {
+  var rng = random.new(seed)
+  var rows = random_sheet(edit rng)
+  if rng.chance(0.3) { rows.push(List.filled(rows[0].size, "")) }
+  for _ in 0..rng.between(1, 2) {
+    edit row = rows[rng.below(rows.size)]
+    at = rng.below(row.size + 1)
+    row.grow_to(at + 1, "")
+    row[at] = rng.choice(["Pie", "3", " ", "dish", "notes", "Notes"]) else panic("there are words")
+  }
+
+  menu = read_menu(file_of(rows)) catch _ { return }
+  expect written_in(cells_of(menu)) == written_in(rows)
 }
