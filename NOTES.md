@@ -4,8 +4,6 @@
 - **Is there a longest cycle, or a most dishes?** Here there's neither, so a slip such as
   `"days": 1000000000` uses up the machine's memory before the time limit starts. The alternative is
   to refuse what's over a size that the owner picks.
-- **Should a menu file with further columns be refused?** Here they're ignored, to leave room for
-  notes. So a dish that's written in a fifth column isn't checked.
 
 ## Rules that must always hold
 1. A menu that I'm given fills every meal and keeps every one of my rules and pins.
@@ -18,6 +16,7 @@
    rule that it keeps.
 7. No menu is given or passed under a rule on an ingredient that could apply to a dish with no
    recipe.
+8. Nothing that I write in a menu file goes unread, except my notes.
 
 ## Other rules that a user would notice
 - A meal never offers the same dish twice. This rule is always there, and can be named in a clash.
@@ -39,6 +38,10 @@
   with as many decimal places as the finest of them needs.
 - A course that no dish can fill, or a limit whose `at_least` is above its `at_most`, is a mistake in
   the description (exit code 2), and not a clash.
+- A menu file's headings have to match exactly, so `Notes` is refused, and so is a second `notes`. A
+  cell that holds only a space isn't empty.
+- Each row of a menu file needs as many cells as its header. A row of empty cells is skipped, but one
+  with only a note is refused.
 - A menu with a gap, an extra dish or a misplaced one is reported for those alone. Its rules are
   checked once it's whole.
 - Only one clash is named, and there may be others. If time runs out while it's being narrowed, the

@@ -9,9 +9,46 @@ data Row { day: Day, meal: Text, course: Text, dish: Text }
 Row is csv.Csv
 
 pub fn read_menu(text: Str) -> List<Serving> {
-  rows = csv.decode<Row>(text, ',') catch e { fail Mistake { message: "{e}" } }
+  rows = {
+    check_columns(text)
+    csv.decode<Row>(text, ',')
+  } catch e {
+    fail Mistake { message: "{e}" }
+  }
 
   rows.map(row => Serving { day: row.day, meal: row.meal, course: row.course, dish: row.dish })
+}
+
+// Decoding skips any column that Row lacks, so a dish that's written there would go unchecked.
+fn check_columns(text: Str) {
+  var reader = csv.reader(text, ',')
+  if not reader.next() { return }
+  headings = reader.row
+  check_headings(headings)
+
+  while reader.next() {
+    for at, cell in reader.row {
+      has_heading = at < headings.size and not headings[at].is_empty()
+      if not has_heading and not cell.is_empty() {
+        fail Mistake {
+          message: "column {at + 1} has no heading, but isn't empty on line {reader.line}",
+        }
+      }
+    }
+  }
+}
+
+fn check_headings(headings: [Text]) {
+  known = csv.column_names<Row>() + ["notes"]
+  for at, heading in headings {
+    if heading.is_empty() { continue }
+    column = "column {at + 1} is headed \"{heading}\""
+    if not known.has(heading) {
+      fail Mistake { message: "{column}, which isn't one of: {known.join(", ")}" }
+    }
+
+    if headings[..at].has(heading) { fail Mistake { message: "{column}, as an earlier one is" } }
+  }
 }
 
 pub fn menu_csv(menu: [Serving]) -> Text {

@@ -78,3 +78,14 @@ test "whatever is written anywhere in a file is read or refused, unless it's a n
   menu = read_menu(file_of(rows)) catch _ { return }
   expect written_in(cells_of(menu)) == written_in(rows)
 }
+
+test "a repeated column is named by its heading, and one past the headings by its position" {
+  heading = each("dish", "notes")
+  expect read_menu("day,meal,course,dish,notes,{heading}\n1,lunch,main,Cod,,") fails Mistake {
+    message,
+  } and message == "column 6 is headed \"{heading}\", as an earlier one is"
+
+  expect read_menu("day,meal,course,dish\n1,lunch,main,Cod\n2,lunch,main,Ham,,Pie") fails Mistake {
+    message: "column 6 has no heading, but isn't empty on line 3",
+  }
+}

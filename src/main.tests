@@ -219,7 +219,7 @@ test "check refuses a column that it wouldn't read, but not notes or empty ones"
     ),
     (
       "day,meal,course,dish,\n{rows}",
-      refusal("menu.csv: column 5 has no heading, but isn't empty"),
+      refusal("menu.csv: column 5 has no heading, but isn't empty on line 2"),
     ),
     ("day,meal,course,dish,notes\n{rows}", passed),
     ("day,meal,course,dish,,\n1,lunch,main,Ham,,\n2,lunch,main,Chili,,\n", passed),
