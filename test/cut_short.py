@@ -1,0 +1,25 @@
+#!/usr/bin/env python3
+"""Runs the built program on a clash in the demo that takes far longer to narrow than to prove."""
+import json
+import os
+import subprocess
+
+with open(os.path.join(os.path.dirname(__file__), "../demo/school.json")) as file:
+    plan = json.load(file)
+next(limit for limit in plan["limits"] if limit["name"] == "Beef budget")["at_most"] = 8
+for spacing, days_apart in zip(plan["spacings"], [2, 3, 5]):
+    spacing["days_apart"] = days_apart
+with open("plan.json", "w") as file:
+    json.dump(plan, file)
+
+command = [os.environ["PROGRAM"], "solve", "plan.json", "--time-limit", "5s"]
+done = subprocess.run(command, capture_output=True, text=True, timeout=150)
+assert done.returncode == 1, done
+
+lines = done.stderr.splitlines()
+needed = ["- Beef budget", "- Pasta 2 days apart", "- No dish again within 4 days"]
+cut_short = [
+    "Time ran out while narrowing the list, so some of them may play no part.",
+    "Leave out any one of these, and the other rules above can all be kept:",
+]
+assert lines[1:] == needed or lines[-5:] == cut_short + needed, done.stderr
