@@ -12,7 +12,8 @@ test "a dish's line has each of its allergens and unknowns, and says none only i
 
 test "a clash says so if time ran out while it was being narrowed" {
   is_minimal = each(true, false)
-  expect clash_text(Clash { rules: ["Fish apart"], is_minimal }).contains("Time ran out")
+  expect clash_text(Clash { rules: ["Fish apart"], needed: [], is_minimal })
+      .contains("Time ran out")
     == not is_minimal
 }
 

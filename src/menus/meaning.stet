@@ -40,6 +40,28 @@ pub spec fn breaks_one_of(description: Description, names: [Text], menu: [Servin
   }
 }
 
+// Each needed name is one of the names, and some menu keeps the rules that have the others.
+pub spec fn are_needed(description: Description, needed: [Text], names: [Text]) -> Bool {
+  every left_out in needed {
+    names.has(left_out)
+      and any menu: [Serving] { keeps_all_but(description, names, left_out, menu) }
+  }
+}
+
+pub spec fn keeps_all_but(
+  description: Description,
+  names: [Text],
+  left_out: Text,
+  menu: [Serving],
+) -> Bool {
+  opaque
+  fills_meals(description, menu) and every rule in rules_of(description) {
+    if any name in names { name == name_of(rule) and name != left_out } {
+      keeps_rule(description, rule, menu)
+    }
+  }
+}
+
 // However the meals are filled, the rule never has to guess what's in a dish.
 pub spec fn has_recipes_for(description: Description, rule: WrittenRule) -> Bool {
   opaque

@@ -10,8 +10,9 @@ import ./calendar { Calendar, Place, Scope, are_places_of }
 import ./checker { Breach }
 import ./kitchen { Entry, Kitchen, Vocabulary, food_of }
 import ./meaning {
-  breaks_one_of, cookbook_of, fills_meals, has_recipe, has_recipes_for, is_clash, is_suitable,
-  is_valid_menu, keeps_rule, name_of, needs_recipe, period_total, place_of, repeats, rules_of,
+  are_needed, breaks_one_of, cookbook_of, fills_meals, has_recipe, has_recipes_for, is_clash,
+  is_suitable, is_valid_menu, keeps_rule, name_of, needs_recipe, period_total, place_of, repeats,
+  rules_of,
 }
 import ./mistake
 import ./pantry { is_report_of }
@@ -65,9 +66,13 @@ pub type Outcome =
   | impossible(Clash)
   | out_of_time  // There may or may not be a menu.
 
-// The names of rules that no menu can keep together. If the clash is minimal, a menu can keep all
-// but any one of them. Otherwise time ran out while it was being narrowed down.
-pub data Clash { rules: List<Text>, is_minimal: Bool }
+// The names of rules that no menu can keep together. If the clash is minimal, all of them are
+// needed. Otherwise time ran out while it was being narrowed down.
+pub data Clash {
+  rules: List<Text>,
+  needed: List<Text>,  // For each of these, a menu was found that keeps all the other rules.
+  is_minimal: Bool,
+}
 
 // A description whose names and numbers all make sense. Its rules may still clash.
 pub type Plan {
@@ -177,6 +182,7 @@ pub fn Plan.allergen_reports(self) -> List<AllergenReport> {
 pub fn Plan.solve(self, time_limit: Duration, seed: u64 = 1) -> Outcome uses Clock {
   claim if result is :solved(menu) { is_valid_menu(@description, menu) }
   claim if result is :impossible(clash) { is_clash(@description, clash.rules) }
+  claim if result is :impossible(clash) { are_needed(@description, clash.needed, clash.rules) }
 
   start = Clock.monotonic()
   @solve_until(() => Clock.monotonic() - start >= time_limit, seed)
@@ -187,6 +193,7 @@ pub fn Plan.solve(self, time_limit: Duration, seed: u64 = 1) -> Outcome uses Clo
 pub fn Plan.solve_until(self, should_stop: fn() -> Bool, seed: u64 = 1) -> Outcome {
   claim if result is :solved(menu) { is_valid_menu(@description, menu) }
   claim if result is :impossible(clash) { is_clash(@description, clash.rules) }
+  claim if result is :impossible(clash) { are_needed(@description, clash.needed, clash.rules) }
 
   var is_stopped = false
   @find_outcome(seed, () => {
@@ -199,6 +206,7 @@ pub fn Plan.solve_until(self, should_stop: fn() -> Bool, seed: u64 = 1) -> Outco
 fn Plan.find_outcome(self, seed: u64, should_stop: fn() -> Bool) -> Outcome {
   claim if result is :solved(menu) { is_valid_menu(@description, menu) }
   claim if result is :impossible(clash) { is_clash(@description, clash.rules) }
+  claim if result is :impossible(clash) { are_needed(@description, clash.needed, clash.rules) }
 
   whole = Problem { choices: @layout.choices, rules: @rules.map(named => named.rule) }
   match solver.solve(whole, seed, should_stop) {
@@ -212,7 +220,7 @@ fn Plan.find_outcome(self, seed: u64, should_stop: fn() -> Bool) -> Outcome {
     :impossible(clash) => {
       names = clash.rules.map(index => @rules[index].name)
       proof clash_is_real(self, whole, clash.rules, names)
-      :impossible(Clash { rules: names, is_minimal: clash.is_minimal })
+      :impossible(Clash { rules: names, needed: [], is_minimal: clash.is_minimal })
     }
     :out_of_time => :out_of_time
   }

@@ -105,7 +105,7 @@ test "a solved menu repeats no dish that it doesn't have to" {
 test "a clash is reported by its rules' names" {
   plan = Plan.from_json(sample_json.replace(`"day": 1}`, `"day": 1}, {"dish": "Tuna", "day": 4}`))
   rules: List<Text> = ["Fish apart", "Cod is pinned to day 1", "Tuna is pinned to day 4"]
-  expect plan.solve(1s) == :impossible(Clash { rules, is_minimal: true })
+  expect plan.solve(1s) == :impossible(Clash { rules, needed: rules, is_minimal: true })
   expect plan.solve(0s) == :out_of_time
 }
 

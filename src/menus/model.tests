@@ -2,8 +2,8 @@
 // The model works on names, as the spec does, and calls none of the library's code.
 import random { Rng }
 import ./menus {
-  Amount, Day, Description, Dish, Food, LimitRule, Meal, Measure, Mistake, Names, Per, Pin, Plan,
-  Selection, Serving, SpacingRule,
+  Amount, Clash, Day, Description, Dish, Food, LimitRule, Meal, Measure, Mistake, Names, Per, Pin,
+  Plan, Selection, Serving, SpacingRule,
 }
 
 fn ingredient(description: Description, name: Str) -> Food {
@@ -435,11 +435,15 @@ fn check_every_menu(description: Description, plan: Plan, edit rng: Rng) -> List
   outcomes
 }
 
-// Whichever of the rules is left out, some menu keeps the others.
-fn are_all_needed(rules: [Text], outcomes: [Set<Text>]) -> Bool {
-  rules.all(left_out => {
-    outcomes.any(broken => rules.all(rule => rule == left_out or not broken.has(rule)))
-  })
+// Every menu breaks one of the rules, but whichever needed one is left out, some menu keeps the
+// others.
+fn check_clash(clash: Clash, outcomes: [Set<Text>]) {
+  expect outcomes.all(broken => broken.has_any(Set.of(clash.rules)))
+  expect clash.needed == clash.rules.filter(rule => clash.needed.has(rule))
+  expect clash.is_minimal == (clash.needed == clash.rules)
+  for left_out in clash.needed {
+    expect outcomes.any(broken => clash.rules.all(rule => rule == left_out or not broken.has(rule)))
+  }
 }
 
 type Ending = refused | solved | impossible
@@ -460,8 +464,8 @@ fn compare_with_model(seed: u64) -> Ending {
       :solved
     }
     :impossible(clash) => {
-      expect clash.is_minimal and outcomes.all(broken => broken.has_any(Set.of(clash.rules)))
-      expect are_all_needed(clash.rules, outcomes)
+      expect clash.is_minimal
+      check_clash(clash, outcomes)
       :impossible
     }
     :out_of_time => panic("there's no time limit")
@@ -510,7 +514,7 @@ test "a solve that's stopped says so, or gives an answer that the model agrees w
   if has_mistake(description) { return }
   plan = Plan(description)
   outcomes = every_menu(description).map(menu => broken_rules(description, menu))
-  var patience = 0, had_answer = false
+  var patience = 0, had_answer = false, needed = List<Text>()
   loop {
     var asked = 0
     outcome = plan.solve_until(() => {
@@ -523,8 +527,12 @@ test "a solve that's stopped says so, or gives an answer that the model agrees w
       :solved(menu) =>
         expect plan.check(menu) == :valid and broken_rules(description, menu).is_empty()
       :impossible(clash) => {
-        expect outcomes.all(broken => broken.has_any(Set.of(clash.rules)))
-        expect if clash.is_minimal { are_all_needed(clash.rules, outcomes) } else { was_stopped }
+        expect clash.is_minimal or was_stopped
+        check_clash(clash, outcomes)
+
+        // What was shown to be needed in less time isn't forgotten.
+        expect needed.all(rule => clash.needed.has(rule))
+        needed = clash.needed
       }
 
       // An answer isn't lost if time runs out while it's being improved.
