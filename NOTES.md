@@ -17,6 +17,7 @@
 7. No menu is given or passed under a rule on an ingredient that could apply to a dish with no
    recipe.
 8. Nothing that I write in a menu file goes unread, except my notes.
+9. A rule is called needed only if some menu keeps all the other rules in its list.
 
 ## Other rules that a user would notice
 - A meal never offers the same dish twice. This rule is always there, and can be named in a clash.
@@ -44,8 +45,8 @@
   with only a note is refused.
 - A menu with a gap, an extra dish or a misplaced one is reported for those alone. Its rules are
   checked once it's whole.
-- Only one clash is named, and there may be others. If time runs out while it's being narrowed, the
-  longer list is given, with a line that says so.
+- Only one clash is named, and there may be others, so leaving out a needed rule may not be enough to
+  allow a menu. In a list that was cut short, a rule that isn't called needed may still be.
 - If time runs out while a valid menu is being improved, that menu is given. Otherwise the same
   description and seed give the same answer.
 - The time limit starts once the description has been read and found to have no mistakes.

@@ -73,13 +73,16 @@ pub fn menu_table(menu: [Serving]) -> Text {
 }
 
 pub fn clash_text(clash: Clash) -> Text {
-  text =
+  var text =
     listing("No menu is possible. With these dishes, these rules can't all be kept:", clash.rules)
-  if clash.is_minimal {
-    text
-  } else {
-    text + "Time ran out while narrowing the list, so some of them may play no part.\n"
-  }
+  if clash.is_minimal { return text }
+
+  text += "Time ran out while narrowing the list, so some of them may play no part.\n"
+  if clash.needed.is_empty() { return text }
+  text + listing(
+    "Leave out any one of these, and the other rules above can all be kept:",
+    clash.needed,
+  )
 }
 
 pub fn verdict_text(verdict: Verdict) -> Text {

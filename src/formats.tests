@@ -17,6 +17,17 @@ test "a clash says so if time ran out while it was being narrowed" {
     == not is_minimal
 }
 
+test "a clash lists its needed rules apart only if it was cut short and has some" {
+  rules: List<Text> = ["Beef", "Fish", "Pasta"]
+  whole = "No menu is possible. With these dishes, these rules can't all be kept:\n- Beef\n- Fish\n- Pasta\n"
+  cut_short = whole + "Time ran out while narrowing the list, so some of them may play no part.\n"
+  expect clash_text(Clash { rules, needed: rules, is_minimal: true }) == whole
+  expect clash_text(Clash { rules, needed: [], is_minimal: false }) == cut_short
+  expect clash_text(Clash { rules, needed: ["Beef", "Pasta"], is_minimal: false })
+    == cut_short
+      + "Leave out any one of these, and the other rules above can all be kept:\n- Beef\n- Pasta\n"
+}
+
 test "a menu's file reads back as the same menu, whatever its names" (menu: List<Serving>) {
   expect read_menu(menu_csv(menu)) == menu
 }

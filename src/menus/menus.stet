@@ -11,14 +11,14 @@ import ./checker { Breach }
 import ./kitchen { Entry, Kitchen, Vocabulary, food_of }
 import ./meaning {
   are_needed, breaks_one_of, cookbook_of, fills_meals, has_recipe, has_recipes_for, is_clash,
-  is_suitable, is_valid_menu, keeps_rule, name_of, needs_recipe, period_total, place_of, repeats,
-  rules_of,
+  is_suitable, is_valid_menu, keeps_all_but, keeps_rule, name_of, needs_recipe, period_total,
+  place_of, repeats, rules_of,
 }
 import ./mistake
 import ./pantry { is_report_of }
 import ./problem { Problem, Rule, fills, keeps, meets, solves }
 import ./rules { Layout, NamedRule, WrittenRule }
-import ./solver { cannot_all_be_kept }
+import ./solver { are_needed_in, cannot_all_be_kept, keeps_others }
 import ./variety { Cycle, vary }
 
 pub type AllergenReport = pantry.AllergenReport
@@ -220,7 +220,9 @@ fn Plan.find_outcome(self, seed: u64, should_stop: fn() -> Bool) -> Outcome {
     :impossible(clash) => {
       names = clash.rules.map(index => @rules[index].name)
       proof clash_is_real(self, whole, clash.rules, names)
-      :impossible(Clash { rules: names, needed: [], is_minimal: clash.is_minimal })
+      needed = clash.needed.map(index => @rules[index].name)
+      proof needs_are_real(self, whole, clash, names, needed)
+      :impossible(Clash { rules: names, needed, is_minimal: clash.is_minimal })
     }
     :out_of_time => :out_of_time
   }

@@ -13,8 +13,9 @@ import ./stopping { stop_if }
 
 pub type Outcome = solved(List<Int>) | impossible(Clash) | out_of_time
 
-// Positions in a problem's rules. It's minimal if leaving out any one of them allows a menu.
-pub data Clash { rules: List<Int>, is_minimal: Bool }
+// Positions in a problem's rules. Leaving out a needed one allows a menu, and the clash is minimal
+// if they're all needed.
+pub data Clash { rules: List<Int>, needed: List<Int>, is_minimal: Bool }
 
 // The work of the first round, in steps of a few nanoseconds. Rounds are measured in work and not
 // in time, so that a seed gives the same answer on any machine that's given long enough.
@@ -28,9 +29,27 @@ pub spec fn cannot_all_be_kept(problem: Problem, rules: [Int]) -> Bool {
   }
 }
 
+// Each needed rule is one of the rules, and some menu keeps the others.
+pub spec fn are_needed_in(problem: Problem, clash: Clash) -> Bool {
+  every left_out in clash.needed {
+    clash.rules.has(left_out) and can_keep_others(problem, clash.rules, left_out)
+  }
+}
+
+spec fn can_keep_others(problem: Problem, rules: [Int], left_out: Int) -> Bool {
+  any menu: [Int] { keeps_others(problem, rules, left_out, menu) }
+}
+
+pub spec fn keeps_others(problem: Problem, rules: [Int], left_out: Int, menu: [Int]) -> Bool {
+  fills(problem.choices, menu) and every index in rules {
+    0 <= index < problem.rules.size and (index == left_out or keeps(problem.rules[index], menu))
+  }
+}
+
 pub fn solve(problem: Problem, seed: u64, should_stop: fn() -> Bool) -> Outcome {
   claim if result is :solved(menu) { solves(problem, menu) }
   claim if result is :impossible(clash) { cannot_all_be_kept(problem, clash.rules) }
+  claim if result is :impossible(clash) { are_needed_in(problem, clash) }
 
   var rng = random.new(seed)
   (finding, rounds) = decide(problem, none, edit rng, should_stop) catch _ { return :out_of_time }
@@ -117,14 +136,17 @@ fn find_clash(
 ) -> Clash {
   proved require every menu: [Int] { not solves(problem, menu) }
   claim cannot_all_be_kept(problem, result.rules)
+  claim are_needed_in(problem, result)
 
   var rules = List.filled_by(problem.rules.size, index => index), rounds = first_rounds
   var untried = rules.sorted_by(index => -size_of(problem.rules[index])), unsettled = List<Int>()
-  var group_size = 1
-  while not untried.is_empty() {
+  var group_size = 1, needed = List<Int>()
+  while not untried.is_empty() and not should_stop() {
     invariant cannot_all_be_kept(problem, rules)
 
-    if should_stop() { return Clash { rules, is_minimal: false } }
+    // A rule stays needed as the list shrinks, since its menu keeps whichever others are left.
+    invariant every index in needed { can_keep_others(problem, rules, index) }
+
     group = copy untried.first_items(group_size)
     rest = rules.filter(index => not group.has(index))
     smaller = Problem {
@@ -132,10 +154,7 @@ fn find_clash(
       rules: rest.map(index => problem.rules[index]),
     }
 
-    (finding, _) = decide(smaller, rounds, edit rng, should_stop) catch _ {
-      return Clash { rules, is_minimal: false }
-    }
-
+    (finding, _) = decide(smaller, rounds, edit rng, should_stop) catch _ { break }
     if finding is :no_menu {
       rules = rest
       untried.remove_range(0, group.size)
@@ -143,6 +162,11 @@ fn find_clash(
     } else if group.size > 1 {
       group_size = group.size / 2
     } else {
+      if finding is :menu(menu) {
+        prove keeps_others(problem, rules, group[0], menu)
+        needed.push(group[0])
+      }
+
       if finding is :undecided { unsettled.push(group[0]) }
       untried.remove_range(0, 1)
     }
@@ -153,7 +177,7 @@ fn find_clash(
     }
   }
 
-  Clash { rules, is_minimal: true }
+  Clash { rules, needed: rules.filter(index => needed.has(index)), is_minimal: untried.is_empty() }
 }
 
 fn size_of(rule: Rule) -> Int {

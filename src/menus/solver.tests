@@ -25,6 +25,10 @@ fn apart(amounts: [Int], days_apart: Int) -> Rule {
 
 fn week_with(rules: [Rule]) -> Problem { Problem { choices: any_of(3, 7), rules } }
 
+fn minimal_clash(rules: [Int]) -> Outcome {
+  :impossible(Clash { rules, needed: rules, is_minimal: true })
+}
+
 test "pins on the last day and the first clash with spacing, and other rules aren't blamed" {
   problem = week_with([
     at_least(1, fish, [0]),
@@ -34,13 +38,13 @@ test "pins on the last day and the first clash with spacing, and other rules are
     at_least(1, fish, [6]),
   ])
 
-  expect solve(problem, 1, () => false) == :impossible(Clash { rules: [0, 2, 4], is_minimal: true })
+  expect solve(problem, 1, () => false) == minimal_clash([0, 2, 4])
 }
 
 test "a week has room for fish twice at three days apart, but not three times" {
   expect solve(week_with([apart(fish, 3), at_least(2, fish, week)]), 1, () => false) is :solved(_)
   expect solve(week_with([apart(fish, 3), at_least(3, fish, week)]), 1, () => false)
-    == :impossible(Clash { rules: [0, 1], is_minimal: true })
+    == minimal_clash([0, 1])
 }
 
 fn random_problem(seed: u64) -> Problem {
@@ -72,11 +76,10 @@ fn answers_truly(problem: Problem, patience: Int) -> Bool {
     :impossible(clash) => {
       expect not can_keep(problem, clash.rules)
       expect clash.is_minimal or was_stopped
-      if clash.is_minimal {
-        expect clash.rules.all(
-          left_out => can_keep(problem, clash.rules.filter(rule => rule != left_out))
-        )
-      }
+      expect clash.is_minimal == (clash.needed == clash.rules)
+      expect clash.needed.all(
+        left_out => can_keep(problem, clash.rules.filter(rule => rule != left_out))
+      )
     }
   }
 
@@ -95,7 +98,7 @@ test "a clash that comes from serving whole dishes is proved without a long sear
   month = List.filled_by(28, day => day)
   total = Total { slots: month, amounts: Frozen.of([0, 0, 4, 4]), at_least: 41, at_most: 43 }
   problem = Problem { choices: any_of(4, 28), rules: [Rule { requirements: [:total(total)] }] }
-  expect solve(problem, 1, () => false) == :impossible(Clash { rules: [0], is_minimal: true })
+  expect solve(problem, 1, () => false) == minimal_clash([0])
 }
 
 // Fish would have to come exactly every 3 days and beef every 4, so they'd meet. Counting can't
@@ -112,5 +115,5 @@ test "a clash between two kinds of dish doesn't depend on how many recipes each 
   }
 
   expect solve(Problem { choices: any_of(30, 12), rules }, 1, () => false)
-    == :impossible(Clash { rules: [0, 1, 2, 3], is_minimal: true })
+    == minimal_clash([0, 1, 2, 3])
 }

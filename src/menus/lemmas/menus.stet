@@ -127,9 +127,15 @@ proof fn solution_is_valid(plan: Plan, problem: Problem, menu: [Int], servings: 
   rules_agree(plan, menu, servings, servings)
 }
 
+spec fn are_names_of(plan: Plan, rules: [Int], names: [Text]) -> Bool {
+  names.size == rules.size and every at, index in rules {
+    0 <= index < plan.rules.size and names[at] == plan.rules[index].name
+  }
+}
+
 proof fn clash_is_real(plan: Plan, problem: Problem, rules: [Int], names: [Text]) {
   require is_problem_of(plan, problem), cannot_all_be_kept(problem, rules)
-  require names.size == rules.size, every at, index in rules { names[at] == plan.rules[index].name }
+  require are_names_of(plan, rules, names)
   claim is_clash(plan.description, names)
 
   prove every servings: [Serving] {
@@ -148,7 +154,7 @@ proof fn menu_breaks_clash(
   servings: [Serving],
 ) {
   require is_problem_of(plan, problem), cannot_all_be_kept(problem, rules)
-  require names.size == rules.size, every at, index in rules { names[at] == plan.rules[index].name }
+  require are_names_of(plan, rules, names)
   require fills_meals(plan.description, servings)
   claim breaks_one_of(plan.description, names, servings)
 
@@ -157,6 +163,63 @@ proof fn menu_breaks_clash(
   menu = numbers_of(plan.layout.kitchen.entries, ordered)
   numbers_spell(plan, ordered)
   rules_agree(plan, menu, ordered, servings)
+}
+
+proof fn needs_are_real(
+  plan: Plan,
+  problem: Problem,
+  clash: solver.Clash,
+  names: [Text],
+  needed: [Text],
+) {
+  require is_problem_of(plan, problem), are_needed_in(problem, clash)
+  require are_names_of(plan, clash.rules, names), are_names_of(plan, clash.needed, needed)
+  claim are_needed(plan.description, needed, names)
+
+  prove every at, left_out in clash.needed {
+    every menu: [Int] {
+      if keeps_others(problem, clash.rules, left_out, menu) {
+        keeps_all_but(plan.description, names, needed[at], spelled(plan.layout, menu))
+      }
+    }
+  } by {
+    servings_keep_others(plan, problem, clash.rules, names, left_out, menu)
+  }
+}
+
+// Any menu in numbers is also a menu of servings, which keeps the same rules.
+proof fn servings_keep_others(
+  plan: Plan,
+  problem: Problem,
+  rules: [Int],
+  names: [Text],
+  left_out: Int,
+  menu: [Int],
+) {
+  require is_problem_of(plan, problem), are_names_of(plan, rules, names)
+  require 0 <= left_out < plan.rules.size, keeps_others(problem, rules, left_out, menu)
+  claim keeps_all_but(
+    plan.description,
+    names,
+    plan.rules[left_out].name,
+    spelled(plan.layout, menu),
+  )
+
+  servings = spelled(plan.layout, menu)
+  prove plan.layout.spells(menu, servings)
+  prove servings.map(serving => place_of(serving)) == plan.layout.calendar.places
+  prove fills_meals(plan.description, servings)
+  rules_agree(plan, menu, servings, servings)
+}
+
+spec fn spelled(layout: Layout, menu: [Int]) -> [Serving] {
+  require fills(layout.choices, menu)
+
+  range_list(0, menu.size).map(slot => {
+    place = layout.calendar.places[slot]
+    dish = layout.kitchen.entries[menu[slot]].name
+    Serving { day: place.day, meal: place.meal, course: place.course, dish }
+  })
 }
 
 spec fn arranged(places: [Place], servings: [Serving]) -> [Serving] {
