@@ -1,7 +1,7 @@
 #!/usr/bin/env python3
 """Runs the built program on a hospital's cycle: 280 dishes and 12 slots a day.
 
-It also times how soon a solve stops, on that and on the demo stretched to 100,000 days.
+It also times how soon a solve stops, on that and on other cycles of up to 1,000 days.
 """
 import json
 import os
@@ -117,32 +117,48 @@ def expect_on_time(plan, limit_ms, expected_code):
     assert seconds < limit_ms / 1000 + 2 * reading + 0.2, (plan["days"], limit_ms, reading, seconds)
 
 
-def long_demo(days):
+def long_demo(sittings):
+    """Returns 1,000 days of the demo, with this many lunches a day that each keep its spacings."""
     with open(os.path.join(os.path.dirname(__file__), "../demo/school.json")) as file:
         plan = json.load(file)
-    plan["days"] = days
+    names = [f"lunch {number}" for number in range(sittings)]
+    plan["days"] = 1000
+    plan["meals"] = [{**plan["meals"][0], "name": name} for name in names]
+    plan["spacings"] = [
+        {**spacing, "name": f"{spacing['name']} at {name}", "meals": [name]}
+        for spacing in plan["spacings"]
+        for name in names
+    ]
     plan["limits"] = [limit for limit in plan["limits"] if limit["name"] != "Beef budget"]
+    for limit in plan["limits"]:
+        if limit["per"] == "day":
+            limit["per"] = "meal"
     return plan
+
+
+def no_repeats(days, dishes, days_apart):
+    return {
+        "days": days,
+        "meals": [{"name": "lunch", "courses": ["main"]}],
+        "dishes": {f"main {number}": {"courses": ["main"]} for number in range(dishes)},
+        "spacings": [{"name": "No repeats", "each_dish": True, "days_apart": days_apart}],
+    }
 
 
 # Time runs out at various points of setting a problem up.
 for limit_ms in [20, 100]:
     expect_on_time(hospital(364), limit_ms, 3)
 for limit_ms in [20, 300, 1000]:
-    expect_on_time(long_demo(100_000), limit_ms, 3)
+    expect_on_time(hospital(994), limit_ms, 3)
+    expect_on_time(no_repeats(days=1000, dishes=200, days_apart=300), limit_ms, 3)
 
 # Time runs out while a menu is being improved, so that menu is given.
-expect_on_time(long_demo(10_000), 5000, 0)
+expect_on_time(long_demo(10), 5000, 0)
 
 # Fifty dishes, twice each, can't fill a year. Most of the time goes on the count that proves it, so
 # on any machine one of these limits runs out during that count.
 with open("plan.json", "w") as file:
-    json.dump({
-        "days": 364,
-        "meals": [{"name": "lunch", "courses": ["main"]}],
-        "dishes": {f"main {number}": {"courses": ["main"]} for number in range(50)},
-        "spacings": [{"name": "No repeats", "each_dish": True, "days_apart": 180}],
-    }, file)
+    json.dump(no_repeats(days=364, dishes=50, days_apart=180), file)
 for limit_ms in [250 << doublings for doublings in range(8)]:
     before = seconds_so_far()
     command = [os.environ["PROGRAM"], "solve", "plan.json", "--time-limit", f"{limit_ms}ms"]

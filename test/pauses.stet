@@ -3,12 +3,12 @@
 import unix { Process }
 import /src/menus/menus { Description, Dish, Meal, Plan, SpacingRule }
 
-data Shape { days: Int, dishes: Size, days_apart: Int, is_possible: Bool }
+data Shape { days: Int, meals: Size = 1, dishes: Size, days_apart: Int, is_possible: Bool }
 
 // A long cycle, many dishes and a wide spacing, each with a menu and without one.
 const shapes = [
-  Shape { days: 5000, dishes: 8, days_apart: 3, is_possible: true },
-  Shape { days: 5000, dishes: 8, days_apart: 9, is_possible: false },
+  Shape { days: 1000, meals: 5, dishes: 8, days_apart: 3, is_possible: true },
+  Shape { days: 1000, meals: 5, dishes: 8, days_apart: 9, is_possible: false },
   Shape { days: 28, dishes: 300, days_apart: 10, is_possible: true },
   Shape { days: 301, dishes: 300, days_apart: 200, is_possible: false },
   Shape { days: 150, dishes: 70, days_apart: 50, is_possible: true },
@@ -17,11 +17,17 @@ const shapes = [
 
 fn plan_of(shape: Shape) -> Plan {
   dishes = List.filled_by(shape.dishes, number => ("dish {number}", Dish { courses: ["main"] }))
+  meals = List.filled_by(shape.meals, number => "meal {number}")
   Plan(Description {
     days: shape.days,
-    meals: [Meal { name: "lunch", courses: ["main"] }],
+    meals: meals.map(name => Meal { name, courses: ["main"] }),
     dishes: Map.of_pairs(dishes),
-    spacings: [SpacingRule { name: "No repeats", each_dish: true, days_apart: shape.days_apart }],
+    spacings: meals.map(meal => SpacingRule {
+      name: "No repeats at {meal}",
+      meals: [meal],
+      each_dish: true,
+      days_apart: shape.days_apart,
+    }),
   })
 }
 
