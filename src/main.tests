@@ -230,3 +230,32 @@ test "check refuses a column that it wouldn't read, but not notes or empty ones"
     expect run_on(pork_json, "check plan.json menu.csv") == expected
   })
 }
+
+fn plan_sized(days: Int, dishes: Size) -> Text {
+  listed = List.filled_by(dishes, number => "\"dish {number}\": " + `{"courses": ["main"]}`)
+  `{"days": DAYS, "meals": [{"name": "lunch", "courses": ["main"]}], "dishes": {DISHES}}`
+    .replace("DAYS", "{days}")
+    .replace("DISHES", listed.join(", "))
+}
+
+test "a plan may have 1,000 days or 2,000 dishes" with scenarios {
+  (days, dishes) = each((1000, 1), (1, 2000))
+  with_tool(() => {
+    solved = run_on(plan_sized(days, Size(dishes)))
+    expect solved.exit_code == 0 and solved.stdout.lines().size == days
+  })
+}
+
+test "every command refuses a larger plan, and names the field and its limit" with scenarios {
+  command = each("solve plan.json", "check plan.json menu.csv", "allergens plan.json")
+  with_tool(() => {
+    write_file("menu.csv", "day,meal,course,dish\n")
+    expect run_on(plan_sized(1001, 1), command)
+      == refusal("plan.json: there are 1,001 days, but a description may have at most 1,000")
+    expect run_on(plan_sized(1_000_000_000, 1), command) == refusal(
+      "plan.json: there are 1,000,000,000 days, but a description may have at most 1,000"
+    )
+    expect run_on(plan_sized(1, 2001), command)
+      == refusal("plan.json: there are 2,001 dishes, but a description may have at most 2,000")
+  })
+}
