@@ -5,6 +5,8 @@ import ./meaning { suits }
 import ./mistake { Mistake, check_declared }
 import ./problem { Days }
 
+pub const max_days = 1000
+
 // People count days from 1.
 pub type Day = Int where it >= 1
 pub type DayList = List<Day> where not it.is_empty(), "can't be empty"
@@ -53,6 +55,7 @@ pub type Calendar {
   claim every place in @places { place.day <= @days }
 
 pub fn Calendar.new(days: Days, days_per_week: Days, meals: [Meal]) -> Calendar {
+  proved require days <= max_days
   claim if succeeds {
     result.days == days
       and result.days_per_week == days_per_week

@@ -6,6 +6,8 @@ import ./pantry {
   check_food_names, deepest, has_amounts, is_in, is_labeled_from, is_report_of, is_safe,
 }
 
+pub const max_dishes = 2000
+
 // An empty list is refused, since it could as well mean "any" as "none".
 pub type Names = List<Text> where not it.is_empty(), "can't be empty"
 
@@ -59,6 +61,7 @@ pub fn Kitchen.new(
   ingredients: Ingredients,
   dishes: Map<Text, Dish>,
 ) -> Kitchen {
+  proved require dishes.size <= max_dishes
   claim if succeeds {
     identical(result.pantry.ingredients, ingredients) and identical(result.dishes, dishes)
   }

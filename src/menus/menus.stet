@@ -103,6 +103,7 @@ fn json_mistake(error: json.Error, text: [u8]) -> Mistake {
 
 pub fn Plan.new(description: Description) -> Plan fails Mistake {
   claim if succeeds { identical(result.description, description) }
+  claim if description.days > 1000 or description.dishes.size > 2000 { fails }
 
   vocabulary = Vocabulary {
     allergens: description.allergens,
