@@ -1,9 +1,7 @@
 # Notes
 
 ## Open questions about the spec
-- **Is there a longest cycle, or a most dishes?** Here there's neither, so a slip such as
-  `"days": 1000000000` uses up the machine's memory before the time limit starts. The alternative is
-  to refuse what's over a size that the owner picks.
+None.
 
 ## Rules that must always hold
 1. A menu that I'm given fills every meal and keeps every one of my rules and pins.

@@ -168,3 +168,9 @@ for limit_ms in [250 << doublings for doublings in range(8)]:
     if code != 3:
         break
 assert code == 1
+
+# A slip in the days is refused before any time or memory goes on them.
+for days in [1001, 1_000_000_000]:
+    before = seconds_so_far()
+    assert "at most 1,000" in solve(2, no_repeats(days, dishes=1, days_apart=1)).stderr
+    assert seconds_so_far() - before < 1

@@ -6,9 +6,9 @@ pub module
 part lemmas/menus
 
 import json { Json }
-import ./calendar { Calendar, Place, Scope, are_places_of }
+import ./calendar { Calendar, Place, Scope, are_places_of, max_days }
 import ./checker { Breach }
-import ./kitchen { Entry, Kitchen, Vocabulary, food_of }
+import ./kitchen { Entry, Kitchen, Vocabulary, food_of, max_dishes }
 import ./meaning {
   are_needed, breaks_one_of, cookbook_of, fills_meals, has_recipe, has_recipes_for, is_clash,
   is_suitable, is_valid_menu, keeps_all_but, keeps_rule, name_of, needs_recipe, period_total,
@@ -105,6 +105,9 @@ pub fn Plan.new(description: Description) -> Plan fails Mistake {
   claim if succeeds { identical(result.description, description) }
   claim if description.days > 1000 or description.dishes.size > 2000 { fails }
 
+  check_size(description.days, max_days, "days")
+  check_size(description.dishes.size, max_dishes, "dishes")
+
   vocabulary = Vocabulary {
     allergens: description.allergens,
     tags: description.tags,
@@ -129,6 +132,14 @@ pub fn Plan.new(description: Description) -> Plan fails Mistake {
   }
 
   Plan { description: proof_only(description), layout, rules: named }
+}
+
+fn check_size(size: Int, most: Int, field: Str) {
+  if size > most {
+    fail Mistake {
+      message: "there are {size.with_commas()} {field}, but a description may have at most {most.with_commas()}",
+    }
+  }
 }
 
 fn Description.written_rules(self) -> List<WrittenRule> {
