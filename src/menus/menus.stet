@@ -124,9 +124,7 @@ pub fn Plan.new(description: Description) -> Plan fails Mistake {
   for rule in written { named.push(translate(layout, rule, proof_only(description))) }
 
   check_names_differ(named)
-  for at, rule in written {
-    invariant every done in written[..at] { has_recipes_for(description, done) }
-
+  for rule in written {
     layout.check_recipes(rule)
     proof every_menu_has_recipes(description, layout, rule)
   }

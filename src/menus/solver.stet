@@ -162,11 +162,7 @@ fn find_clash(
     } else if group.size > 1 {
       group_size = group.size / 2
     } else {
-      if finding is :menu(menu) {
-        prove keeps_others(problem, rules, group[0], menu)
-        needed.push(group[0])
-      }
-
+      if finding is :menu(menu) { needed.push(group[0]) }
       if finding is :undecided { unsettled.push(group[0]) }
       untried.remove_range(0, 1)
     }

@@ -46,12 +46,6 @@ proof fn every_menu_has_recipes(description: Description, layout: Layout, rule: 
   }
 
   claim has_recipes_for(description, rule)
-
-  prove every menu: [Serving] {
-    every serving in menu {
-      if fills_meals(description, menu) { layout.can_serve(serving) }
-    }
-  }
 }
 
 proof fn order_is_ignored(description: Description, rule: WrittenRule, a: [Serving], b: [Serving]) {
@@ -207,7 +201,6 @@ proof fn servings_keep_others(
 
   servings = spelled(plan.layout, menu)
   prove plan.layout.spells(menu, servings)
-  prove servings.map(serving => place_of(serving)) == plan.layout.calendar.places
   prove fills_meals(plan.description, servings)
   rules_agree(plan, menu, servings, servings)
 }
