@@ -16,6 +16,9 @@ None.
    recipe.
 8. Nothing that I write in a menu file goes unread, except my notes.
 9. A rule is called needed only if some menu keeps all the other rules in its list.
+10. A revised menu fills every meal, keeps every rule and pin, and leaves my kept days as they were.
+11. I'm told "No menu has fewer" only if no such menu has fewer new servings.
+12. Making the listed changes to my old menu gives exactly the new one.
 
 ## Other rules that a user would notice
 - A meal never offers the same dish twice. This rule is always there, and can be named in a clash.
@@ -48,3 +51,14 @@ None.
 - If time runs out while a valid menu is being improved, that menu is given. Otherwise the same
   description and seed give the same answer.
 - The time limit starts once the description has been read and found to have no mistakes.
+- A revision has as few new servings as can be found, and seeks variety only among equally few.
+- A menu that passes `check` comes back from `revise` as it was, even with no time at all.
+- To `revise`, a row with an empty dish is no serving, even if the plan has a dish with an empty name.
+  Its note is dropped. To `check`, it's still an unknown dish.
+- A dish that stays keeps its position in its course, unless the course had too many dishes.
+- A dish that's listed twice in a course and stays once is listed as going once. The names in a
+  change are sorted by their bytes, so capitals come first.
+- A list of kept days has only digits, `-` and `,`, with no spaces. If `--keep` is given more than
+  once, all of its lists are kept.
+- A kept day with a dish twice in one meal fills its meals, so it's a clash and not a refusal. A day
+  with no meals may be kept. A day can't be kept if a rule already has its name, as `Day 3 is kept`.
