@@ -7,6 +7,7 @@ part lemmas/menus
 
 import json { Json }
 import ./calendar { Calendar, Place, Scope, are_places_of, max_days }
+import ./changes
 import ./checker { Breach }
 import ./kitchen { Entry, Kitchen, Vocabulary, food_of, max_dishes }
 import ./meaning {
@@ -23,6 +24,7 @@ import ./variety { Cycle, vary }
 
 pub type AllergenReport = pantry.AllergenReport
 pub type Amount = pantry.Amount
+pub type Change = changes.Change
 pub type Day = calendar.Day
 pub type DayList = calendar.DayList
 pub type Days = problem.Days
@@ -318,7 +320,7 @@ fn Plan.faults(self, servings: [Serving]) -> List<Text> {
   faults + gaps
 }
 
-fn place_for(serving: Serving) -> Place {
+internal fn place_for(serving: Serving) -> Place {
   Place { day: serving.day, meal: serving.meal, course: serving.course }
 }
 
