@@ -50,3 +50,9 @@ pub fn every_menu(choices: [Choices]) -> List<List<Int>> {
 pub fn can_fit(choices: [Choices], caps: [Cap]) -> Bool {
   every_menu(choices).any(menu => fits(choices, caps, menu))
 }
+
+// Former dishes for the slots of `random_caps`. Most have one, and some have none or two.
+pub fn random_former(seed: u64) -> List<List<Int>> {
+  var rng = random.new(~seed)
+  List.filled_by(5, _ => rng.sample([0, 1, 2], if rng.chance(0.7) { 1 } else { rng.below(3) }))
+}
