@@ -9,7 +9,7 @@ import ./problem { Choices }
 type Blame { bundle: Int, share: F64 = 0.0 }
 
 pub type Guide {
-  bundles: List<List<Bundle>>,  // by slot
+  pub readonly bundles: List<List<Bundle>>,  // by slot
   pending: Deque<Int>,
   is_pending: List<Bool>,     // by cap
   blames: List<List<Blame>>,  // by slot, largest first

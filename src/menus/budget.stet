@@ -1,0 +1,82 @@
+// An exhaustive search of the menus that have at most so many new servings.
+import ./caps { Cap }
+import ./guide { Guide }
+import ./novelty { Floor, Former }
+import ./problem { Choices }
+import ./scout { Scout, best_step }
+import ./search { Finding, propagate }
+import ./stopping { stop_if }
+
+pub data Budget { former: Former, most: Int }
+
+// Searches until the guide's work runs out. As in `explore`, the dishes that it rules out are taken
+// from `choices`, which are then good for this budget alone.
+pub fn explore_within(
+  budget: Budget,
+  edit choices: List<Choices>,
+  caps: [Cap],
+  edit guide: Guide,
+  edit scout: Scout,
+  should_stop: fn() -> Bool,
+) -> Finding {
+  loop {
+    if propagate(edit choices, caps, edit guide, should_stop) is some(finding) { return finding }
+    scout.look(budget.former, choices, edit guide, should_stop)
+
+    floor = floor_under(budget.former, choices, caps, scout.passed_caps(), should_stop)
+    if floor.least > budget.most { return :no_menu }
+    if floor.least == budget.most and hold_spare(budget.former, floor, edit choices, edit guide) {
+      continue
+    }
+
+    (slot, first) =
+      scout.pick(choices, caps, edit guide, should_stop) else return :menu(scout.menu())
+    if guide.work_left <= 0 or should_stop() { return :undecided }
+
+    var trial = copy choices
+    trial[slot] = Frozen.of(copy first)
+    guide.note_narrowed(slot, first)
+
+    finding = explore_within(budget, edit trial, caps, edit guide, edit scout, should_stop)
+    if finding is not :no_menu { return finding }
+
+    choices[slot] = Frozen.of(choices[slot].value.filter(dish => not first.has(dish)))
+    guide.note_narrowed(slot, choices[slot].value)
+  }
+}
+
+fn floor_under(
+  former: Former,
+  choices: [Choices],
+  caps: [Cap],
+  passed: [Int],
+  should_stop: fn() -> Bool,
+) -> Floor {
+  var floor = Floor(former, choices)
+  for index in passed {
+    stop_if(should_stop)
+    step = best_step(former, choices, caps[index], floor) else continue
+    floor.raise(former, choices, caps[index], step)
+  }
+
+  floor
+}
+
+// Once the floor takes up the whole budget, the spare slots have to stay as they were. Returns true
+// if that narrowed any.
+fn hold_spare(
+  former: Former,
+  floor: Floor,
+  edit choices: List<Choices>,
+  edit guide: Guide,
+) -> Bool {
+  var has_narrowed = false
+  for slot, dishes in former {
+    if not floor.is_spare[slot] or choices[slot].value.all(dish => dishes.has(dish)) { continue }
+    choices[slot] = Frozen.of(choices[slot].value.filter(dish => dishes.has(dish)))
+    guide.note_narrowed(slot, choices[slot].value)
+    has_narrowed = true
+  }
+
+  has_narrowed
+}
