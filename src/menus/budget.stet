@@ -21,9 +21,7 @@ pub fn explore_within(
 ) -> Finding {
   loop {
     if propagate(edit choices, caps, edit guide, should_stop) is some(finding) { return finding }
-    scout.look(budget.former, choices, edit guide, should_stop)
-
-    floor = floor_under(budget.former, choices, caps, scout.passed_caps(), should_stop)
+    floor = floor_under(budget.former, choices, caps, edit guide, edit scout, should_stop)
     if floor.least > budget.most { return :no_menu }
     if floor.least == budget.most and hold_spare(budget.former, floor, edit choices, edit guide) {
       continue
@@ -45,15 +43,17 @@ pub fn explore_within(
   }
 }
 
-fn floor_under(
+pub fn floor_under(
   former: Former,
   choices: [Choices],
   caps: [Cap],
-  passed: [Int],
+  edit guide: Guide,
+  edit scout: Scout,
   should_stop: fn() -> Bool,
 ) -> Floor {
+  scout.look(former, choices, edit guide, should_stop)
   var floor = Floor(former, choices)
-  for index in passed {
+  for index in scout.passed_caps() {
     stop_if(should_stop)
     step = best_step(former, choices, caps[index], floor) else continue
     floor.raise(former, choices, caps[index], step)

@@ -19,7 +19,7 @@ pub data Clash { rules: List<Int>, needed: List<Int>, is_minimal: Bool }
 
 // The work of the first round, in steps of a few nanoseconds. Rounds are measured in work and not
 // in time, so that a seed gives the same answer on any machine that's given long enough.
-const first_round_work = 100_000
+pub const first_round_work = 100_000
 
 // No menu keeps all of these rules, even if the problem's other rules are dropped.
 pub spec fn cannot_all_be_kept(problem: Problem, rules: [Int]) -> Bool {
@@ -108,7 +108,7 @@ fn decide(
   (:undecided, rounds)
 }
 
-fn all_caps(problem: Problem, should_stop: fn() -> Bool) -> List<Cap> {
+pub fn all_caps(problem: Problem, should_stop: fn() -> Bool) -> List<Cap> {
   claim every menu: [Int] {
     if succeeds and solves(problem, menu) { is_under_all(result, menu) }
   }

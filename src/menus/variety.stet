@@ -2,7 +2,7 @@
 import ./caps { Cap, caps_of }
 import ./checker { is_solution }
 import ./matrix { Bundle, bundles_by_slot }
-import ./problem { Days, Problem, solves }
+import ./problem { Choices, Days, Problem, solves }
 
 // The day of each slot, in a cycle of this length.
 pub data Cycle { days: List<Int>, length: Days }
@@ -21,16 +21,29 @@ pub fn vary(problem: Problem, cycle: Cycle, menu: [Int], should_stop: fn() -> Bo
   if should_stop() { return copy menu }
   caps = problem.rules.flat_map(rule => caps_of(rule, should_stop)) catch _ { return copy menu }
   bundles = bundles_by_slot(problem.choices, caps, should_stop) catch _ { return copy menu }
+  varied = vary_among(problem.choices, caps, bundles, cycle, menu, should_stop)
+  if not is_solution(problem, varied) { panic("each replacement stays under every cap") }
+  varied
+}
+
+// The same, for a caller that already has the caps. It brings in only dishes from these choices.
+pub fn vary_among(
+  choices: [Choices],
+  caps: [Cap],
+  bundles: [List<Bundle>],
+  cycle: Cycle,
+  menu: [Int],
+  should_stop: fn() -> Bool,
+) -> List<Int> {
   var draft = Draft(menu, caps), has_improved = true
   while has_improved {
     has_improved = false
-    for slot, dishes in problem.choices {
+    for slot, dishes in choices {
       if should_stop() { break }
       if draft.improve(slot, dishes.value, bundles[slot], cycle) { has_improved = true }
     }
   }
 
-  if not is_solution(problem, draft.menu) { panic("each replacement stays under every cap") }
   draft.menu
 }
 

@@ -1,0 +1,115 @@
+// Solves a problem with as few new servings as it can.
+import random
+import ./budget { Budget, explore_within, floor_under }
+import ./caps { Cap }
+import ./checker { is_solution }
+import ./guide { Guide }
+import ./matrix { Matrix }
+import ./novelty { Former, count_new }
+import ./problem { Choices, Problem }
+import ./relaxation { Relaxation }
+import ./repair { Repair }
+import ./scout { Scout }
+import ./search { explore, propagate }
+import ./solver { all_caps, first_round_work }
+import ./stopping { stop_if }
+import ./variety { Cycle, vary_among }
+
+// The best menu so far, and what's been proved about all of them.
+pub data Progress {
+  best: List<Int>? = none,
+  least: Int = 0,  // No menu has fewer new servings.
+  is_impossible: Bool = false,
+  rounds: Int = 0,
+}
+
+pub data Task { problem: Problem, former: Former, cycle: Cycle }
+
+// Goes on until the best menu has the least new servings, there's no menu, or it's told to stop.
+pub fn revise(task: Task, seed: u64, should_stop: fn() -> Bool) -> Progress {
+  var progress = Progress {}
+  progress.advance(task, seed, should_stop) catch _ {}
+  progress
+}
+
+// Until there's a menu, the solver's three methods take turns as they do in a solve. Each round
+// also searches for a menu with the least new servings, and raises that number whenever there's
+// none.
+fn Progress.advance(edit self, task: Task, seed: u64, should_stop: fn() -> Bool) {
+  var rng = random.new(seed)
+  caps = all_caps(task.problem, should_stop)
+  var choices = copy task.problem.choices, guide = Guide(choices, caps, rng.next(), should_stop)
+  if propagate(edit choices, caps, edit guide, should_stop) is some(finding) {
+    @is_impossible = finding is :no_menu
+    return
+  }
+
+  var scout = Scout(caps), affordable = copy choices
+  @least = floor_under(task.former, choices, caps, edit guide, edit scout, should_stop).least
+  matrix = Matrix(choices, caps, should_stop)
+  var repair = Repair(matrix, caps, rng.next(), should_stop)
+  var relaxation = Relaxation(matrix, caps, should_stop), work = first_round_work
+  while not @is_fewest(task.former) {
+    stop_if(should_stop)
+    @rounds += 1
+    if @best is none and repair.run(matrix, caps, work, should_stop) is some(menu) {
+      @accept(menu, task, caps, guide, should_stop)
+    }
+
+    if @best is none {
+      guide.work_left = work
+      @is_impossible = relaxation.run(matrix, choices, caps, work, should_stop)
+      if @is_impossible { return }
+      finding = explore(edit choices, caps, edit guide, should_stop)
+      @is_impossible = finding is :no_menu
+      if @is_impossible { return }
+      if finding is :menu(menu) { @accept(menu, task, caps, guide, should_stop) }
+    }
+
+    guide.work_left = work
+    while guide.work_left > 0 and not @is_fewest(task.former) {
+      budget = Budget { former: task.former, most: @least }
+      match explore_within(budget, edit affordable, caps, edit guide, edit scout, should_stop) {
+        :menu(menu) => @accept(menu, task, caps, guide, should_stop)
+        :no_menu => (@least, affordable) = (@least + 1, copy choices)
+        :undecided => break
+      }
+    }
+
+    work *= 2
+  }
+}
+
+pub fn Progress.is_fewest(self, former: Former) -> Bool {
+  @best is some(menu) and count_new(former, menu) <= @least
+}
+
+// Makes this the best menu. It's varied at once, since there may be no time for that later. A slot
+// that has a former dish is only offered others, so variety never costs a new serving.
+fn Progress.accept(
+  edit self,
+  menu: [Int],
+  task: Task,
+  caps: [Cap],
+  guide: Guide,
+  should_stop: fn() -> Bool,
+) {
+  var offered = List<Choices>()
+  for slot, dishes in task.problem.choices {
+    former = task.former[slot]
+    offered.push(
+      if former.has(menu[slot]) {
+        Frozen.of(former.filter(dish => dishes.value.has(dish)))
+      } else {
+        dishes
+      }
+    )
+  }
+
+  varied = vary_among(offered, caps, guide.bundles, task.cycle, menu, should_stop)
+  if not is_solution(task.problem, varied) {
+    panic("a menu that's under every cap keeps every rule")
+  }
+
+  @best = varied
+}

@@ -1,0 +1,52 @@
+import ./problem { Rule, Total }
+import ./samples { any_of, every_menu, random_caps, random_former }
+
+fn task_of(choices: [Choices], caps: [Cap], former: Former) -> Task {
+  rules = caps.map(cap => Rule {
+    requirements: [:total(Total { slots: cap.slots, amounts: cap.amounts, at_most: cap.most })],
+  })
+
+  Task {
+    problem: Problem { choices, rules },
+    former,
+    cycle: Cycle { days: List.filled_by(choices.size, day => day), length: choices.size },
+  }
+}
+
+// Returns true if it was told to stop, which it is from the question after `patience` on.
+fn answers_truly(task: Task, patience: Int) -> Bool {
+  var asked = 0
+  progress = revise(task, 1, () => {
+    asked += 1
+    asked > patience
+  })
+
+  counts = every_menu(task.problem.choices)
+    .filter(menu => is_solution(task.problem, menu))
+    .map(menu => count_new(task.former, menu))
+  expect counts.all(count => count >= progress.least)
+  expect progress.best.map(menu => is_solution(task.problem, menu)) else true
+  expect counts.is_empty() or not progress.is_impossible
+
+  was_stopped = asked > patience
+  expect was_stopped or progress.is_impossible or progress.is_fewest(task.former)
+
+  // Once it's told, it only asks again on its way out.
+  expect asked <= patience + 5
+  was_stopped
+}
+
+test "wherever time runs out, what's been found is true, and with time it's the whole answer" {
+  seed = u64(each(0..60))
+  (choices, caps) = random_caps(seed)
+  task = task_of(choices, caps, random_former(seed))
+  var patience = 0
+  while answers_truly(task, patience) { patience += 1 + patience / 8 }
+}
+
+test "gaps are filled for variety, but a repetitive menu is otherwise left alone" {
+  task = task_of(any_of(4, 6), [], [[0], [0], [], [0], [], []])
+  menu = revise(task, u64(each(0..5)), () => false).best else panic("there's a menu")
+  expect [menu[0], menu[1], menu[3]] == [0, 0, 0]
+  expect [menu[2], menu[4], menu[5]].sorted() == [1, 2, 3]
+}
