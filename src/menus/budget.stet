@@ -1,4 +1,4 @@
-// An exhaustive search of the menus that have at most so many new servings.
+// An exhaustive search of the menus that have at most `budget` new servings.
 import ./caps { Cap }
 import ./guide { Guide }
 import ./novelty { Floor, Former }
@@ -7,12 +7,11 @@ import ./scout { Scout, best_step }
 import ./search { Finding, propagate }
 import ./stopping { stop_if }
 
-pub data Budget { former: Former, most: Int }
-
 // Searches until the guide's work runs out. As in `explore`, the dishes that it rules out are taken
 // from `choices`, which are then good for this budget alone.
 pub fn explore_within(
-  budget: Budget,
+  former: Former,
+  budget: Int,
   edit choices: List<Choices>,
   caps: [Cap],
   edit guide: Guide,
@@ -21,11 +20,9 @@ pub fn explore_within(
 ) -> Finding {
   loop {
     if propagate(edit choices, caps, edit guide, should_stop) is some(finding) { return finding }
-    floor = floor_under(budget.former, choices, caps, edit guide, edit scout, should_stop)
-    if floor.least > budget.most { return :no_menu }
-    if floor.least == budget.most and hold_spare(budget.former, floor, edit choices, edit guide) {
-      continue
-    }
+    floor = floor_under(former, choices, caps, edit guide, edit scout, should_stop)
+    if floor.least > budget { return :no_menu }
+    if floor.least == budget and hold_spare(former, floor, edit choices, edit guide) { continue }
 
     (slot, first) =
       scout.pick(choices, caps, edit guide, should_stop) else return :menu(scout.menu())
@@ -35,7 +32,7 @@ pub fn explore_within(
     trial[slot] = Frozen.of(copy first)
     guide.note_narrowed(slot, first)
 
-    finding = explore_within(budget, edit trial, caps, edit guide, edit scout, should_stop)
+    finding = explore_within(former, budget, edit trial, caps, edit guide, edit scout, should_stop)
     if finding is not :no_menu { return finding }
 
     choices[slot] = Frozen.of(choices[slot].value.filter(dish => not first.has(dish)))

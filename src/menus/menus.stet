@@ -3,11 +3,12 @@
 // Write a Description, or read one from JSON, and make a Plan of it.
 pub module
 
-part lemmas/menus
+part revising, lemmas/menus
 
 import json { Json }
+import random
 import ./calendar { Calendar, Place, Scope, are_places_of, max_days }
-import ./changes
+import ./changes { changes_between }
 import ./checker { Breach }
 import ./kitchen { Entry, Kitchen, Vocabulary, food_of, max_dishes }
 import ./meaning {
@@ -16,9 +17,12 @@ import ./meaning {
   place_of, repeats, rules_of,
 }
 import ./mistake
+import ./novelty { count_new }
 import ./pantry { is_report_of }
 import ./problem { Problem, Rule, fills, keeps, meets, solves }
+import ./reviser { Task }
 import ./rules { Layout, NamedRule, WrittenRule }
+import ./seating { former_dishes, seated_choices, seats_of }
 import ./solver { are_needed_in, cannot_all_be_kept, keeps_others }
 import ./variety { Cycle, vary }
 
@@ -74,6 +78,18 @@ pub data Clash {
   rules: List<Text>,
   needed: List<Text>,  // For each of these, a menu was found that keeps all the other rules.
   is_minimal: Bool,
+}
+
+pub type RevisionOutcome =
+  | revised(Revision)
+  | impossible(Clash)
+  | out_of_time  // There may or may not be a revision.
+
+pub data Revision {
+  menu: List<Serving>,
+  changes: List<Change>,  // These turn the menu in use into this one.
+  new_servings: Int,
+  is_fewest: Bool,  // If not, time ran out, and a menu with fewer may exist.
 }
 
 // A description whose names and numbers all make sense. Its rules may still clash.
@@ -223,8 +239,7 @@ fn Plan.find_outcome(self, seed: u64, should_stop: fn() -> Bool) -> Outcome {
   whole = Problem { choices: @layout.choices, rules: @rules.map(named => named.rule) }
   match solver.solve(whole, seed, should_stop) {
     :solved(menu) => {
-      days = @layout.calendar.places.map(place => place.day)
-      varied = vary(whole, Cycle { days, length: @layout.calendar.days }, menu, should_stop)
+      varied = vary(whole, @cycle(), menu, should_stop)
       servings = @servings(varied)
       proof solution_is_valid(self, whole, varied, servings)
       :solved(servings)
@@ -238,6 +253,32 @@ fn Plan.find_outcome(self, seed: u64, should_stop: fn() -> Bool) -> Outcome {
     }
     :out_of_time => :out_of_time
   }
+}
+
+// Mends a menu that's in use, with as few new servings as possible. That menu may have any fault,
+// and a serving with an empty dish is taken as a gap.
+pub fn Plan.revise(self, in_use: [Serving], time_limit: Duration, seed: u64 = 1) -> RevisionOutcome
+    uses Clock {
+  start = Clock.monotonic()
+  @revise_until(in_use, () => Clock.monotonic() - start >= time_limit, seed)
+}
+
+// Revises with no clock, and asks `should_stop` as `solve_until` does.
+pub fn Plan.revise_until(
+  self,
+  in_use: [Serving],
+  should_stop: fn() -> Bool,
+  seed: u64 = 1,
+) -> RevisionOutcome {
+  var is_stopped = false
+  @find_revision(in_use, seed, () => {
+    if not is_stopped { is_stopped = should_stop() }
+    is_stopped
+  })
+}
+
+fn Plan.cycle(self) -> Cycle {
+  Cycle { days: @layout.calendar.places.map(place => place.day), length: @layout.calendar.days }
 }
 
 fn Plan.servings(self, menu: [Int]) -> List<Serving> {

@@ -224,3 +224,34 @@ test "a solve stays canceled, though the caller says so only once" {
 
   expect outcome == :out_of_time and asked < 100_000
 }
+
+test "a menu that passes the check comes back as it was, even with no time" {
+  menu = lunches(["Cod", "Beans", "Beans", "Beans"])
+  expect sample().revise(menu.reversed(), 0s)
+    == :revised(Revision { menu, changes: [], new_servings: 0, is_fewest: true })
+}
+
+test "a revision gives its changes as data, or says that time ran out" {
+  in_use = lunches(["Tuna", "Beans", "Beans", "Beans"])
+  expect sample().revise(in_use, 0s) == :out_of_time
+  expect sample().revise(in_use, 1s) == :revised(Revision {
+    menu: lunches(["Cod", "Beans", "Beans", "Beans"]),
+    changes: [Change { day: 1, meal: "lunch", course: "main", going: ["Tuna"], coming: ["Cod"] }],
+    new_servings: 1,
+    is_fewest: true,
+  })
+}
+
+test "a dish that stays keeps its position in its course" {
+  plan = Plan(Description {
+    days: 1,
+    meals: [Meal { name: "lunch", courses: ["main", "main", "main"] }],
+    dishes: Map.of(["Chili", "Cod", "Pie"], name => (name, Dish { courses: ["main"] })),
+  })
+
+  first = each("", "Eel")
+  in_use =
+    [first, "Pie", "Chili"].map(dish => Serving { day: 1, meal: "lunch", course: "main", dish })
+  :revised(revision) = plan.revise(in_use, 1s, u64(each(0..5))) else panic("there's a menu")
+  expect revision.menu.map(serving => serving.dish) == ["Cod", "Pie", "Chili"]
+}

@@ -3,7 +3,7 @@
 import random { Rng }
 import ./menus {
   Amount, Clash, Day, Description, Dish, Food, LimitRule, Meal, Measure, Mistake, Names, Per, Pin,
-  Plan, Selection, Serving, SpacingRule,
+  Plan, Revision, RevisionOutcome, Selection, Serving, SpacingRule,
 }
 
 fn ingredient(description: Description, name: Str) -> Food {
@@ -620,5 +620,136 @@ test "the allergen report lists what the model finds in each dish" (seed: u64) {
       is_clear = report.unlabeled.is_empty() and not report.contains.has(allergen)
       expect is_clear == is_selected(description, Selection { free_of: [allergen] }, report.dish)
     }
+  }
+}
+
+// One of these menus, with a few of its rows repeated, dropped, moved, emptied or changed.
+fn random_menu_in_use(
+  edit rng: Rng,
+  description: Description,
+  menus: [List<Serving>],
+) -> List<Serving> {
+  var rows = rng.choice(menus) else panic("there's a menu")
+  for _ in 0..rng.below(4) {
+    if rows.is_empty() { break }
+    at = rng.below(rows.size)
+    dish: Text = rng.choice(["A", "B", "C", "D", "E", ""]) else panic("there are names")
+    match rng.below(6) {
+      0 | 1 => rows.push(Serving { ..rows[at], dish })
+      2 => _ = rows.remove(at)
+      3 => rows[at].day = rng.between(1, description.days + 1)
+      4 => rows[at].course = rng.choice(["main", "side", "soup"]) else panic("there are names")
+      else => rows[at].dish = dish
+    }
+  }
+
+  rng.shuffle(edit rows)
+  rows
+}
+
+fn new_servings(rows: [Serving], menu: [Serving]) -> Int {
+  menu.count(serving => not rows.has(serving))
+}
+
+fn sorted_servings(menu: [Serving]) -> List<Serving> {
+  menu.sorted_by(serving => (serving.day, serving.meal[..], serving.course[..], serving.dish[..]))
+}
+
+// Makes each change by hand. None is empty, undoes itself, or shares its course with another.
+fn check_changes(rows: [Serving], revision: Revision) {
+  var menu = rows.filter(row => row.dish != "")
+  for change in revision.changes {
+    blank = Serving { day: change.day, meal: change.meal, course: change.course, dish: "" }
+    for dish in change.going {
+      _ = menu.remove(menu.find(Serving { ..blank, dish }) else panic("what goes was there"))
+    }
+
+    for dish in change.coming { menu.push(Serving { ..blank, dish }) }
+    expect change.going.size + change.coming.size > 0
+    expect not change.going.any(dish => change.coming.has(dish))
+  }
+
+  expect sorted_servings(menu) == sorted_servings(revision.menu)
+  expect Set.of(revision.changes.map(change => (change.day, change.meal, change.course))).size
+    == revision.changes.size
+}
+
+// A menu to revise, and every menu that it could become, with the rules that each one breaks.
+data Trial { plan: Plan, rows: List<Serving>, menus: List<List<Serving>>, broken: List<Set<Text>> }
+
+fn random_trial(seed: u64) -> Trial? {
+  description = random_description(seed)
+  if has_mistake(description) { return none }
+  var rng = random.new(seed)
+  menus = every_menu(description)
+  rows = random_menu_in_use(edit rng, description, menus)
+  broken = menus.map(menu => broken_rules(description, menu))
+  Trial { plan: Plan(description), rows, menus, broken }
+}
+
+fn check_revision(trial: Trial, outcome: RevisionOutcome, was_stopped: Bool) {
+  match outcome {
+    :revised(revision) => {
+      expect trial.menus.find(revision.menu) is some(at) and trial.broken[at].is_empty()
+      expect revision.new_servings == new_servings(trial.rows, revision.menu)
+      expect revision.is_fewest or was_stopped
+      check_changes(trial.rows, revision)
+      for at, menu in trial.menus {
+        if revision.is_fewest and trial.broken[at].is_empty() {
+          expect new_servings(trial.rows, menu) >= revision.new_servings
+        }
+      }
+    }
+    :impossible(clash) => {
+      expect clash.is_minimal or was_stopped
+      check_clash(clash, trial.broken)
+    }
+    :out_of_time => expect was_stopped
+  }
+}
+
+test "revising agrees with the model" {
+  set_time_limit(120s)
+  var counts = List<Int>(), clashes = 0
+  for seed in u64(0)..600 {
+    trial = random_trial(seed) else continue
+    outcome = trial.plan.revise_until(trial.rows, () => false, seed)
+    check_revision(trial, outcome, false)
+    if outcome is :revised(revision) { counts.push(revision.new_servings) } else { clashes += 1 }
+  }
+
+  // Each ending has to be common, or the comparison would show little.
+  expect clashes >= 50
+  for wanted in 0..3 { expect counts.count(count => min(count, 2) == wanted) >= 30 }
+}
+
+test "it agrees on new menus in use too" (seed: u64) {
+  set_time_limit(120s)
+  trial = random_trial(seed) else return
+  check_revision(trial, trial.plan.revise_until(trial.rows, () => false), false)
+}
+
+test "a revision that's told once to stop asks no more, and its answer is true and no worse" {
+  set_time_limit(120s)
+  trial = random_trial(u64(each(0..40))) else return
+  var stop_at = 1, had_answer = false, fewest = Int.max_value()
+  loop {
+    var asked = 0
+    outcome = trial.plan.revise_until(trial.rows, () => {
+      asked += 1
+      asked == stop_at
+    })
+
+    expect asked <= stop_at
+    check_revision(trial, outcome, asked == stop_at)
+    if asked < stop_at { break }
+    expect outcome is not :out_of_time or not had_answer
+    had_answer = outcome is not :out_of_time
+    if outcome is :revised(revision) {
+      expect revision.new_servings <= fewest
+      fewest = revision.new_servings
+    }
+
+    stop_at += 1 + stop_at / 8
   }
 }

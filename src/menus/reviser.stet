@@ -1,6 +1,6 @@
 // Solves a problem with as few new servings as it can.
 import random
-import ./budget { Budget, explore_within, floor_under }
+import ./budget { explore_within, floor_under }
 import ./caps { Cap }
 import ./checker { is_solution }
 import ./guide { Guide }
@@ -68,8 +68,15 @@ fn Progress.advance(edit self, task: Task, seed: u64, should_stop: fn() -> Bool)
 
     guide.work_left = work
     while guide.work_left > 0 and not @is_fewest(task.former) {
-      budget = Budget { former: task.former, most: @least }
-      match explore_within(budget, edit affordable, caps, edit guide, edit scout, should_stop) {
+      match explore_within(
+        task.former,
+        @least,
+        edit affordable,
+        caps,
+        edit guide,
+        edit scout,
+        should_stop,
+      ) {
         :menu(menu) => @accept(menu, task, caps, guide, should_stop)
         :no_menu => (@least, affordable) = (@least + 1, copy choices)
         :undecided => break
@@ -84,8 +91,7 @@ pub fn Progress.is_fewest(self, former: Former) -> Bool {
   @best is some(menu) and count_new(former, menu) <= @least
 }
 
-// Makes this the best menu. It's varied at once, since there may be no time for that later. A slot
-// that has a former dish is only offered others, so variety never costs a new serving.
+// Makes this the best menu. It's varied at once, since there may be no time for that later.
 fn Progress.accept(
   edit self,
   menu: [Int],
@@ -94,22 +100,23 @@ fn Progress.accept(
   guide: Guide,
   should_stop: fn() -> Bool,
 ) {
-  var offered = List<Choices>()
-  for slot, dishes in task.problem.choices {
-    former = task.former[slot]
-    offered.push(
-      if former.has(menu[slot]) {
-        Frozen.of(former.filter(dish => dishes.value.has(dish)))
-      } else {
-        dishes
-      }
-    )
-  }
-
-  varied = vary_among(offered, caps, guide.bundles, task.cycle, menu, should_stop)
+  varied = vary_among(
+    (slot, dish) => task.replacements(slot, dish),
+    caps,
+    guide.bundles,
+    task.cycle,
+    menu,
+    should_stop,
+  )
   if not is_solution(task.problem, varied) {
     panic("a menu that's under every cap keeps every rule")
   }
 
   @best = varied
+}
+
+// A former dish may only give way to another, so that variety never costs a new serving.
+fn Task.replacements(self, slot: Int, dish: Int) -> Choices {
+  (choices, former) = (@problem.choices[slot], @former[slot])
+  if former.has(dish) { Frozen.of(former.filter(each => choices.value.has(each))) } else { choices }
 }

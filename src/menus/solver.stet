@@ -128,7 +128,7 @@ pub fn all_caps(problem: Problem, should_stop: fn() -> Bool) -> List<Cap> {
 // Drops rules from an impossible problem for as long as it's still proved impossible. The largest
 // go first, since the later tries are quicker without them, and the groups grow while they succeed.
 // A rule that's hard to settle is tried again at the end, with more work.
-fn find_clash(
+pub fn find_clash(
   problem: Problem,
   first_rounds: Int,
   edit rng: Rng,

@@ -21,14 +21,15 @@ pub fn vary(problem: Problem, cycle: Cycle, menu: [Int], should_stop: fn() -> Bo
   if should_stop() { return copy menu }
   caps = problem.rules.flat_map(rule => caps_of(rule, should_stop)) catch _ { return copy menu }
   bundles = bundles_by_slot(problem.choices, caps, should_stop) catch _ { return copy menu }
-  varied = vary_among(problem.choices, caps, bundles, cycle, menu, should_stop)
+  varied = vary_among((slot, _) => problem.choices[slot], caps, bundles, cycle, menu, should_stop)
   if not is_solution(problem, varied) { panic("each replacement stays under every cap") }
   varied
 }
 
-// The same, for a caller that already has the caps. It brings in only dishes from these choices.
+// The same, for a caller that already has the caps. `offer` gives the dishes that may replace a
+// slot's dish.
 pub fn vary_among(
-  choices: [Choices],
+  offer: fn(Int, Int) -> Choices,
   caps: [Cap],
   bundles: [List<Bundle>],
   cycle: Cycle,
@@ -38,8 +39,9 @@ pub fn vary_among(
   var draft = Draft(menu, caps), has_improved = true
   while has_improved {
     has_improved = false
-    for slot, dishes in choices {
+    for slot in 0..menu.size {
       if should_stop() { break }
+      dishes = offer(slot, draft.menu[slot])
       if draft.improve(slot, dishes.value, bundles[slot], cycle) { has_improved = true }
     }
   }
