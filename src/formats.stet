@@ -2,7 +2,7 @@
 import csv
 import printf
 import unicode
-import ./menus/menus { AllergenReport, Clash, Day, Mistake, Serving, Verdict }
+import ./menus/menus { AllergenReport, Change, Clash, Day, Mistake, Revision, Serving, Verdict }
 
 data Row { day: Day, meal: Text, course: Text, dish: Text }
 
@@ -83,6 +83,24 @@ pub fn clash_text(clash: Clash) -> Text {
     "Leave out any one of these, and the other rules above can all be kept:",
     clash.needed,
   )
+}
+
+pub fn revision_text(revision: Revision) -> Text {
+  standing = if revision.is_fewest {
+    "No menu has fewer."
+  } else {
+    "Time ran out, so a menu with fewer may exist."
+  }
+
+  listing("New servings: {revision.new_servings}. {standing}", revision.changes.map(change_text))
+}
+
+fn change_text(change: Change) -> Text {
+  "day {change.day} {change.meal} {change.course}: {dish_list(change.going)} -> {dish_list(change.coming)}"
+}
+
+fn dish_list(dishes: [Text]) -> Text {
+  if dishes.is_empty() { "nothing" } else { dishes.join(", ") }
 }
 
 pub fn verdict_text(verdict: Verdict) -> Text {

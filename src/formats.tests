@@ -101,3 +101,12 @@ test "a repeated column is named by its heading, and one past the headings by it
     message: "column 6 has no heading, but isn't empty on line 3",
   }
 }
+
+test "a revision is said to have the fewest only if it was shown to" {
+  (is_fewest, standing) =
+    each((true, "No menu has fewer."), (false, "Time ran out, so a menu with fewer may exist."))
+
+  change = Change { day: 2, meal: "tea", course: "side", going: [], coming: ["Kale", "Peas"] }
+  expect revision_text(Revision { menu: [], changes: [change], new_servings: 2, is_fewest })
+    == "New servings: 2. {standing}\n- day 2 tea side: nothing -> Kale, Peas\n"
+}

@@ -6,13 +6,15 @@ import ./formats
 import ./menus/meaning { is_valid_menu }
 import ./menus/menus { Plan, Serving }
 
-// Builds and checks repeating cafeteria menus. PLAN is a JSON file, and MENU is a CSV file.
+// Builds, checks and revises repeating cafeteria menus. PLAN is a JSON file, and MENU is a CSV
+// file.
 data Options { command: Command }
 
 type Command =
-  | solve(plan: cli.File, Solve)           // build a menu
+  | solve(plan: cli.File, Solve)  // build a menu
   | check(plan: cli.File, menu: cli.File)  // check a menu of your own against the plan's rules
-  | allergens(plan: cli.File)              // list what each dish carries
+  | revise(plan: cli.File, menu: cli.File, Solve)  // mend a menu with the fewest new servings
+  | allergens(plan: cli.File)  // list what each dish carries
 
 data Solve {
   csv: Bool,                   // print the menu in the form that check reads
@@ -31,8 +33,8 @@ table Exit    | code: u8 {
   lost_output | 4
 }
 
-// A complaint goes to standard error, so that it can't end up in a menu's file.
-data Answer { text: Text = "", complaint: Text? = none, exit: Exit = :success }
+// A remark goes to standard error, so that it can't end up in a menu's file.
+data Answer { text: Text = "", remark: Text? = none, exit: Exit = :success }
 data BadInput { message: Text }
 
 fn read_plan(file: cli.File) -> Plan {
@@ -54,11 +56,30 @@ fn solve(plan: Plan, options: Solve) -> Answer {
     :solved(menu) => Answer {
       text: if options.csv { formats.menu_csv(menu) } else { formats.menu_table(menu) },
     }
-    :impossible(clash) => Answer { complaint: formats.clash_text(clash), exit: :refuted }
-    :out_of_time => Answer {
-      complaint: "Time ran out after {options.time_limit}. A menu may still exist, so try a longer --time-limit.",
-      exit: :out_of_time,
+    :impossible(clash) => Answer { remark: formats.clash_text(clash), exit: :refuted }
+    :out_of_time => out_of_time(options)
+  }
+}
+
+fn revise(plan: Plan, in_use: [Serving], options: Solve) -> Answer {
+  match plan.revise(in_use, options.time_limit, options.seed) {
+    :revised(revision) => Answer {
+      text: if options.csv {
+        formats.menu_csv(revision.menu)
+      } else {
+        formats.menu_table(revision.menu)
+      },
+      remark: formats.revision_text(revision),
     }
+    :impossible(clash) => Answer { remark: formats.clash_text(clash), exit: :refuted }
+    :out_of_time => out_of_time(options)
+  }
+}
+
+fn out_of_time(options: Solve) -> Answer {
+  Answer {
+    remark: "Time ran out after {options.time_limit}. A menu may still exist, so try a longer --time-limit.",
+    exit: :out_of_time,
   }
 }
 
@@ -77,6 +98,7 @@ fn run(command: Command) -> Answer {
   match command {
     :solve(plan, options) => solve(read_plan(plan), options)
     :check(plan, menu) => check(read_plan(plan), read_menu(menu))
+    :revise(plan, menu, options) => revise(read_plan(plan), read_menu(menu), options)
     :allergens(plan) => Answer { text: formats.allergen_table(read_plan(plan).allergen_reports()) }
   }
 }
@@ -88,7 +110,7 @@ fn report(exit: Exit, message: Str) -> u8 {
 fn main() -> u8 {
   options = cli.read<Options>("menus") catch e { return cli.report(e) }
   answer = run(options.command) catch e { return report(:bad_input, e.message) }
-  if answer.complaint is some(complaint) { io.print_error(complaint.trim_end()) }
+  if answer.remark is some(remark) { io.print_error(remark.trim_end()) }
   io.write_stdout(answer.text) catch e { return report(:lost_output, "the output was lost: {e}") }
   answer.exit.code
 }

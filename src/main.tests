@@ -259,3 +259,124 @@ test "every command refuses a larger plan, and names the field and its limit" wi
       == refusal("plan.json: there are 2,001 dishes, but a description may have at most 2,000")
   })
 }
+
+const plan_q = `
+  {
+    "days": 4,
+    "meals": [{"name": "lunch", "courses": ["main"]}],
+    "tags": ["fish"],
+    "dishes": {
+      "Cod": {"courses": ["main"], "tags": ["fish"]},
+      "Tuna": {"courses": ["main"], "tags": ["fish"]},
+      "Pie": {"courses": ["main"]},
+      "Chili": {"courses": ["main"]}
+    },
+    "spacings": [
+      {"name": "Fish", "dishes": {"tagged": ["fish"]}, "days_apart": 2},
+      {"name": "No repeats", "each_dish": true, "days_apart": 2}
+    ],
+    "pins": []
+  }
+  `
+
+const menu_m = "day,meal,course,dish\n1,lunch,main,Cod\n2,lunch,main,Chili\n3,lunch,main,Pie\n4,lunch,main,Chili\n"
+
+fn without_pie() -> Text { plan_q.replace(`"Pie": {"courses": ["main"]},`, "") }
+
+fn tuna_pinned() -> Text {
+  plan_q.replace(`"pins": []`, `"pins": [{"dish": "Tuna", "day": 4}]`)
+}
+
+fn revise_with(plan: Str, menu: Str, options: Str = "") -> CommandResult {
+  write_file("menu.csv", menu)
+  run_on(plan, "revise plan.json menu.csv {options}".trim())
+}
+
+// A lunch a day of these dishes, which have been shown to be the fewest new servings.
+fn revised_to(dishes: [Text], new_servings: Int, changes: [Text]) -> CommandResult {
+  CommandResult {
+    stdout: List.filled_by(dishes.size, day => "Day {day + 1}  lunch  {dishes[day]}\n").join(""),
+    stderr: "New servings: {new_servings}. No menu has fewer.\n"
+      + changes.map(change => "- {change}\n").join(""),
+  }
+}
+
+fn revised_for_tuna() -> CommandResult {
+  revised_to(["Pie", "Chili", "Pie", "Tuna"], 2, [
+    "day 1 lunch main: Cod -> Pie",
+    "day 4 lunch main: Chili -> Tuna",
+  ])
+}
+
+test "revise leaves a good menu alone, and fills in for a withdrawn dish with variety"
+    with scenarios {
+  seed = "--seed {each(1..5)}"
+  with_tuna: List<Text> = ["Cod", "Chili", "Tuna", "Chili"]
+  with_tool(() => {
+    expect revise_with(plan_q, menu_m, seed) == revised_to(["Cod", "Chili", "Pie", "Chili"], 0, [])
+    expect revise_with(without_pie(), menu_m, seed)
+      == revised_to(with_tuna, 1, ["day 3 lunch main: Pie -> Tuna"])
+    expect revise_with(without_pie(), menu_m.replace("Pie", ""), seed)
+      == revised_to(with_tuna, 1, ["day 3 lunch main: nothing -> Tuna"])
+  })
+}
+
+test "revise makes room for a pin across the end of the cycle" with scenarios {
+  with_tool(() => {
+    expect revise_with(tuna_pinned(), menu_m) == revised_for_tuna()
+  })
+}
+
+test "revise follows a cycle that got shorter or longer" with scenarios {
+  with_tool(() => {
+    expect revise_with(plan_q.replace(`"days": 4`, `"days": 3`), menu_m)
+      == revised_to(["Cod", "Chili", "Pie"], 0, ["day 4 lunch main: Chili -> nothing"])
+    expect revise_with(plan_q.replace(`"days": 4`, `"days": 5`), menu_m)
+      == revised_to(["Cod", "Chili", "Pie", "Chili", "Pie"], 1, [
+        "day 5 lunch main: nothing -> Pie",
+      ])
+  })
+}
+
+const two_mains = `
+  {
+    "days": 1,
+    "meals": [{"name": "lunch", "courses": ["main", "main"]}],
+    "dishes": {"Chili": {"courses": ["main"]}, "Pie": {"courses": ["main"]}}
+  }
+  `
+
+fn revise_mains(dishes: [Text], options: Str = "") -> CommandResult {
+  rows = dishes.map(dish => "1,lunch,main,{dish}\n").join("")
+  revise_with(two_mains, "day,meal,course,dish\n{rows}", options)
+}
+
+test "revise ignores the order in a course, and drops its repeated and unknown dishes"
+    with scenarios {
+  with_tool(() => {
+    expect revise_mains(["Chili", "Pie"]) == revised_to(["Chili  Pie"], 0, [])
+    expect revise_mains(["Pie", "Chili"]) == revised_to(["Pie  Chili"], 0, [])
+    expect revise_mains(["Pie", "Pie"]).stderr
+      == "New servings: 1. No menu has fewer.\n- day 1 lunch main: Pie -> Chili\n"
+    expect revise_mains(["Stew", "Ham", "Pie"])
+      == revised_to(["Pie  Chili"], 1, ["day 1 lunch main: Ham, Stew -> Chili"])
+  })
+}
+
+test "revise ends as solve does if there's no menu or no time" with scenarios {
+  options = each("", "--time-limit 0s")
+  with_tool(() => {
+    plan = tuna_pinned().replace(`"day": 4}`, `"day": 4}, {"dish": "Cod", "day": 1}`)
+    revised = revise_with(plan, menu_m, options)
+    expect revised.exit_code == if options == "" { 1 } else { 3 }
+    expect revised == run_command("solve plan.json {options}".trim())
+  })
+}
+
+test "revise refuses a menu's file just as check does" with scenarios {
+  menu = each("", menu_m.replace("dish", "Dish"), menu_m + "0,lunch,main,", menu_m + "4,lunch")
+  with_tool(() => {
+    revised = revise_with(plan_q, menu)
+    expect revised.exit_code == 2 and revised == run_command("check plan.json menu.csv")
+  })
+}
