@@ -10,9 +10,10 @@ import ./problem { Choices, Problem }
 import ./relaxation { Relaxation }
 import ./repair { Repair }
 import ./scout { Scout }
-import ./search { explore, propagate }
-import ./solver { all_caps, first_round_work }
+import ./search { propagate }
+import ./solver { all_caps, first_round_work, take_turns }
 import ./stopping { stop_if }
+import ./trimming { Trimming }
 import ./variety { Cycle, vary_among }
 
 // The best menu so far, and what's been proved about all of them.
@@ -32,9 +33,8 @@ pub fn revise(task: Task, seed: u64, should_stop: fn() -> Bool) -> Progress {
   progress
 }
 
-// Until there's a menu, the solver's three methods take turns as they do in a solve. Each round
-// also searches for a menu with the least new servings, and raises that number whenever there's
-// none.
+// Each round closes in from both sides. Trimming finds better menus, and the search within a budget
+// raises the least that any can have. Until there's a menu, the methods of a solve take turns too.
 fn Progress.advance(edit self, task: Task, seed: u64, should_stop: fn() -> Bool) {
   var rng = random.new(seed)
   caps = all_caps(task.problem, should_stop)
@@ -48,22 +48,35 @@ fn Progress.advance(edit self, task: Task, seed: u64, should_stop: fn() -> Bool)
   @least = floor_under(task.former, choices, caps, edit guide, edit scout, should_stop).least
   matrix = Matrix(choices, caps, should_stop)
   var repair = Repair(matrix, caps, rng.next(), should_stop)
+  var trimming = Trimming(matrix, caps, task.former, none, rng.next(), should_stop)
   var relaxation = Relaxation(matrix, caps, should_stop), work = first_round_work
   while not @is_fewest(task.former) {
     stop_if(should_stop)
     @rounds += 1
-    if @best is none and repair.run(matrix, caps, work, should_stop) is some(menu) {
+    if trimming.run(matrix, caps, @least, work, should_stop) is some(menu) {
       @accept(menu, task, caps, guide, should_stop)
+    } else if @best is not none {
+      // It may be stuck, or be behind a menu that another method found.
+      trimming = Trimming(matrix, caps, task.former, @best, rng.next(), should_stop)
     }
 
     if @best is none {
-      guide.work_left = work
-      @is_impossible = relaxation.run(matrix, choices, caps, work, should_stop)
+      match take_turns(
+        edit repair,
+        edit relaxation,
+        edit guide,
+        matrix,
+        edit choices,
+        caps,
+        work,
+        should_stop,
+      ) {
+        :menu(menu) => @accept(menu, task, caps, guide, should_stop)
+        :no_menu => @is_impossible = true
+        :undecided => {}
+      }
+
       if @is_impossible { return }
-      finding = explore(edit choices, caps, edit guide, should_stop)
-      @is_impossible = finding is :no_menu
-      if @is_impossible { return }
-      if finding is :menu(menu) { @accept(menu, task, caps, guide, should_stop) }
     }
 
     guide.work_left = work
@@ -91,7 +104,7 @@ pub fn Progress.is_fewest(self, former: Former) -> Bool {
   @best is some(menu) and count_new(former, menu) <= @least
 }
 
-// Makes this the best menu. It's varied at once, since there may be no time for that later.
+// Keeps the menu if it's the best so far. It's varied at once, since there may be no time later.
 fn Progress.accept(
   edit self,
   menu: [Int],
@@ -100,6 +113,7 @@ fn Progress.accept(
   guide: Guide,
   should_stop: fn() -> Bool,
 ) {
+  if @best is some(best) and count_new(task.former, best) <= count_new(task.former, menu) { return }
   varied = vary_among(
     (slot, dish) => task.replacements(slot, dish),
     caps,

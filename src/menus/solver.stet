@@ -1,10 +1,10 @@
 // Solves a problem, or names the rules that make it impossible.
 import random { Rng }
-import ./caps { Cap, caps_of, is_under_all }
+import ./caps { Cap, caps_of, is_candidate, is_under_all }
 import ./checker { is_solution }
 import ./guide { Guide }
 import ./matrix { Matrix }
-import ./problem { Problem, Rule, fills, keeps, solves }
+import ./problem { Choices, Problem, Rule, fills, keeps, solves }
 import ./relaxation { Relaxation }
 import ./repair { Repair }
 import ./rounding { rounded_caps }
@@ -88,15 +88,16 @@ fn decide(
     }
 
     rounds += 1
-    guide.work_left = work
-    finding: Finding = if repair.run(matrix, caps, work, should_stop) is some(menu) {
-      :menu(menu)
-    } else if relaxation.run(matrix, choices, caps, work, should_stop) {
-      :no_menu
-    } else {
-      explore(edit choices, caps, edit guide, should_stop)
-    }
-
+    finding = take_turns(
+      edit repair,
+      edit relaxation,
+      edit guide,
+      matrix,
+      edit choices,
+      caps,
+      work,
+      should_stop,
+    )
     if finding is :menu(menu) and not is_solution(problem, menu) {
       panic("a menu that's under every cap keeps every rule")
     }
@@ -106,6 +107,29 @@ fn decide(
   }
 
   (:undecided, rounds)
+}
+
+// One round, in which each method gets this much work until one of them has an answer.
+pub fn take_turns(
+  edit repair: Repair,
+  edit relaxation: Relaxation,
+  edit guide: Guide,
+  matrix: Matrix,
+  edit choices: List<Choices>,
+  caps: [Cap],
+  work: Int,
+  should_stop: fn() -> Bool,
+) -> Finding {
+  claim every menu: [Int] {
+    if succeeds and is_candidate(old choices, caps, menu) {
+      result is not :no_menu and fills(choices, menu)
+    }
+  }
+
+  if repair.run(matrix, caps, work, should_stop) is some(menu) { return :menu(menu) }
+  if relaxation.run(matrix, choices, caps, work, should_stop) { return :no_menu }
+  guide.work_left = work
+  explore(edit choices, caps, edit guide, should_stop)
 }
 
 pub fn all_caps(problem: Problem, should_stop: fn() -> Bool) -> List<Cap> {
