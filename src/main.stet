@@ -62,7 +62,11 @@ fn solve(plan: Plan, options: Solve) -> Answer {
 }
 
 fn revise(plan: Plan, in_use: [Serving], options: Solve) -> Answer {
-  match plan.revise(in_use, options.time_limit, options.seed) {
+  outcome = plan.revise(in_use, [], options.time_limit, options.seed) catch e {
+    fail BadInput { message: e.message }
+  }
+
+  match outcome {
     :revised(revision) => Answer {
       text: if options.csv {
         formats.menu_csv(revision.menu)

@@ -118,7 +118,7 @@ fn places_in(day: Day, meal: Meal) -> List<Place> {
   meal.courses.map(course => Place { day, meal: meal.name, course })
 }
 
-fn check_days(listed: [Day], days: Days, user: Str) {
+pub fn check_days(listed: [Day], days: Days, user: Str) {
   for day in listed {
     if day > days {
       fail Mistake { message: "{user} names day {day}, but the cycle ends on day {days}" }

@@ -7,7 +7,7 @@ part revising, lemmas/menus
 
 import json { Json }
 import random
-import ./calendar { Calendar, Place, Scope, are_places_of, max_days }
+import ./calendar { Calendar, Place, Scope, are_places_of, check_days, max_days }
 import ./changes { changes_between }
 import ./checker { Breach }
 import ./kitchen { Entry, Kitchen, Vocabulary, food_of, max_dishes }
@@ -24,6 +24,7 @@ import ./reviser { Task }
 import ./rules { Layout, NamedRule, WrittenRule }
 import ./seating { former_dishes, seated_choices, seats_of }
 import ./solver { are_needed_in, cannot_all_be_kept, keeps_others }
+import ./stopping { stop_if }
 import ./variety { Cycle, vary }
 
 pub type AllergenReport = pantry.AllergenReport
@@ -141,7 +142,7 @@ pub fn Plan.new(description: Description) -> Plan fails Mistake {
   var named = List<NamedRule>()
   for rule in written { named.push(translate(layout, rule, proof_only(description))) }
 
-  check_names_differ(named)
+  check_names_differ(named.map(rule => rule.name))
   for rule in written {
     layout.check_recipes(rule)
     proof every_menu_has_recipes(description, layout, rule)
@@ -183,16 +184,16 @@ fn translate(layout: Layout, rule: WrittenRule, description: ProofOnly<Descripti
 }
 
 // A clash is reported by its rules' names, so those have to be distinct.
-fn check_names_differ(named: [NamedRule]) {
-  claim if succeeds { named.all_distinct(rule => rule.name) }
+fn check_names_differ(names: [Text]) {
+  claim if succeeds { names.all_distinct(name => name) }
 
-  var names = Set<Text>()
-  for rule in named {
-    if names.has(rule.name) {
-      fail Mistake { message: "the rule \"{rule.name}\" is there twice" }
+  var seen = Set<Text>()
+  for name in names {
+    if seen.has(name) {
+      fail Mistake { message: "the rule \"{name}\" is there twice" }
     }
 
-    names.add(rule.name)
+    seen.add(name)
   }
 }
 
@@ -256,22 +257,30 @@ fn Plan.find_outcome(self, seed: u64, should_stop: fn() -> Bool) -> Outcome {
 }
 
 // Mends a menu that's in use, with as few new servings as possible. That menu may have any fault,
-// and a serving with an empty dish is taken as a gap.
-pub fn Plan.revise(self, in_use: [Serving], time_limit: Duration, seed: u64 = 1) -> RevisionOutcome
-    uses Clock {
+// and a serving with an empty dish is taken as a gap. The kept days stay as they are, and it fails
+// if one of them is outside the cycle, or doesn't fill its meals.
+pub fn Plan.revise(
+  self,
+  in_use: [Serving],
+  kept: [Day],
+  time_limit: Duration,
+  seed: u64 = 1,
+) -> RevisionOutcome fails Mistake uses Clock {
   start = Clock.monotonic()
-  @revise_until(in_use, () => Clock.monotonic() - start >= time_limit, seed)
+  @revise_until(in_use, kept, () => Clock.monotonic() - start >= time_limit, seed)
 }
 
 // Revises with no clock, and asks `should_stop` as `solve_until` does.
 pub fn Plan.revise_until(
   self,
   in_use: [Serving],
+  kept: [Day],
   should_stop: fn() -> Bool,
   seed: u64 = 1,
-) -> RevisionOutcome {
+) -> RevisionOutcome fails Mistake {
+  request = @request(in_use, kept)
   var is_stopped = false
-  @find_revision(in_use, seed, () => {
+  @find_revision(request, seed, () => {
     if not is_stopped { is_stopped = should_stop() }
     is_stopped
   })
@@ -311,7 +320,7 @@ pub fn Plan.check(self, servings: [Serving]) -> Verdict {
     }
   }
 
-  faults = @faults(servings)
+  faults = @faults(@layout.calendar.places, servings)
   if not faults.is_empty() { return :misfilled(faults) }
   ordered = in_order(@layout.calendar.places, servings)
 
@@ -321,13 +330,12 @@ pub fn Plan.check(self, servings: [Serving]) -> Verdict {
   if violations.is_empty() { :valid } else { :broken(violations) }
 }
 
-// Lists whatever keeps the servings from filling the slots exactly.
-fn Plan.faults(self, servings: [Serving]) -> List<Text> {
-  spec is_whole = fills_meals(@description, servings)
+// Lists whatever keeps the servings from filling these places exactly.
+fn Plan.faults(self, places: [Place], servings: [Serving]) -> List<Text> {
+  spec is_whole = fills_places(@description, places, servings)
 
   claim result.is_empty() == is_whole
 
-  places = @layout.calendar.places
   var room = count_slots(places), faults = List<Text>()
   for at, serving in servings {
     invariant if is_whole { faults.is_empty() }

@@ -227,14 +227,14 @@ test "a solve stays canceled, though the caller says so only once" {
 
 test "a menu that passes the check comes back as it was, even with no time" {
   menu = lunches(["Cod", "Beans", "Beans", "Beans"])
-  expect sample().revise(menu.reversed(), 0s)
+  expect sample().revise(menu.reversed(), [], 0s)
     == :revised(Revision { menu, changes: [], new_servings: 0, is_fewest: true })
 }
 
 test "a revision gives its changes as data, or says that time ran out" {
   in_use = lunches(["Tuna", "Beans", "Beans", "Beans"])
-  expect sample().revise(in_use, 0s) == :out_of_time
-  expect sample().revise(in_use, 1s) == :revised(Revision {
+  expect sample().revise(in_use, [], 0s) == :out_of_time
+  expect sample().revise(in_use, [], 1s) == :revised(Revision {
     menu: lunches(["Cod", "Beans", "Beans", "Beans"]),
     changes: [Change { day: 1, meal: "lunch", course: "main", going: ["Tuna"], coming: ["Cod"] }],
     new_servings: 1,
@@ -252,6 +252,34 @@ test "a dish that stays keeps its position in its course" {
   first = each("", "Eel")
   in_use =
     [first, "Pie", "Chili"].map(dish => Serving { day: 1, meal: "lunch", course: "main", dish })
-  :revised(revision) = plan.revise(in_use, 1s, u64(each(0..5))) else panic("there's a menu")
+  :revised(revision) = plan.revise(in_use, [], 1s, u64(each(0..5))) else panic("there's a menu")
   expect revision.menu.map(serving => serving.dish) == ["Cod", "Pie", "Chili"]
+}
+
+test "kept days are named in a clash once each, after the pins and in day order" {
+  in_use = lunches(["Tuna", "Lasagna", "Lasagna", "Beans"])
+  (kept, rules): (List<Day>, List<Text>) = each(
+    ([3, 2, 3], ["Beef", "Day 2 is kept", "Day 3 is kept"]),
+    ([4, 1], ["Cod is pinned to day 1", "Day 1 is kept"]),
+  )
+
+  expect sample().revise(in_use, kept, 1s)
+    == :impossible(Clash { rules, needed: rules, is_minimal: true })
+}
+
+test "a day can't be kept if it's outside the cycle, is misfilled, or has a rule's name" {
+  in_use = lunches(["Cod", "Eel", "", "Beans"])
+  time_limit = each(0s, 1s)
+  expect sample().revise(in_use, [1, 5], time_limit) fails Mistake {
+    message: "the list of kept days names day 5, but the cycle ends on day 4",
+  }
+
+  expect sample().revise(in_use, [2, 3], time_limit) fails Mistake {
+    message: `a kept day doesn't fill its meals properly: day 2 lunch main: there's no dish called "Eel"; day 3 lunch main: a dish is missing`,
+  }
+
+  plan = Plan.from_json(sample_json.replace("Fish apart", "Day 4 is kept"))
+  expect plan.revise(in_use, [4], time_limit) fails Mistake {
+    message: `the rule "Day 4 is kept" is there twice`,
+  }
 }

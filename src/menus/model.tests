@@ -674,17 +674,42 @@ fn check_changes(rows: [Serving], revision: Revision) {
     == revision.changes.size
 }
 
-// A menu to revise, and every menu that it could become, with the rules that each one breaks.
-data Trial { plan: Plan, rows: List<Serving>, menus: List<List<Serving>>, broken: List<Set<Text>> }
+fn servings_on(day: Day, rows: [Serving]) -> List<Serving> {
+  sorted_servings(rows.filter(row => row.day == day and row.dish != ""))
+}
 
+// A menu to revise, and every menu that it could become, with the rules that each one breaks.
+data Trial {
+  plan: Plan,
+  rows: List<Serving>,
+  kept: List<Day>,
+  menus: List<List<Serving>>,
+  broken: List<Set<Text>>,
+}
+
+// There's none if the description has a mistake, or if the kept days are rightly refused.
 fn random_trial(seed: u64) -> Trial? {
   description = random_description(seed)
   if has_mistake(description) { return none }
   var rng = random.new(seed)
-  menus = every_menu(description)
+  (plan, menus) = (Plan(description), every_menu(description))
   rows = random_menu_in_use(edit rng, description, menus)
-  broken = menus.map(menu => broken_rules(description, menu))
-  Trial { plan: Plan(description), rows, menus, broken }
+  kept = List.filled_by(rng.below(3), _ => Day(rng.between(1, description.days)))
+  if kept.any(day => not menus.any(menu => servings_on(day, menu) == servings_on(day, rows))) {
+    expect plan.revise_until(rows, kept, () => false) fails Mistake { .. }
+    return none
+  }
+
+  broken = menus.map(menu => {
+    var names = broken_rules(description, menu)
+    for day in kept {
+      if servings_on(day, menu) != servings_on(day, rows) { names.add("Day {day} is kept") }
+    }
+
+    names
+  })
+
+  Trial { plan, rows, kept, menus, broken }
 }
 
 fn check_revision(trial: Trial, outcome: RevisionOutcome, was_stopped: Bool) {
@@ -710,32 +735,34 @@ fn check_revision(trial: Trial, outcome: RevisionOutcome, was_stopped: Bool) {
 
 test "revising agrees with the model" {
   set_time_limit(120s)
-  var counts = List<Int>(), clashes = 0
-  for seed in u64(0)..600 {
+  var counts = List<Int>(), clashes = List<Clash>()
+  for seed in u64(0)..1000 {
     trial = random_trial(seed) else continue
-    outcome = trial.plan.revise_until(trial.rows, () => false, seed)
+    outcome = trial.plan.revise_until(trial.rows, trial.kept, () => false, seed)
     check_revision(trial, outcome, false)
-    if outcome is :revised(revision) { counts.push(revision.new_servings) } else { clashes += 1 }
+    if outcome is :revised(revision) { counts.push(revision.new_servings) }
+    if outcome is :impossible(clash) { clashes.push(clash) }
   }
 
   // Each ending has to be common, or the comparison would show little.
-  expect clashes >= 50
+  with_kept_days = clashes.count(clash => clash.rules.any(rule => rule.ends_with("is kept")))
+  expect with_kept_days >= 30 and clashes.size - with_kept_days >= 50
   for wanted in 0..3 { expect counts.count(count => min(count, 2) == wanted) >= 30 }
 }
 
 test "it agrees on new menus in use too" (seed: u64) {
   set_time_limit(120s)
   trial = random_trial(seed) else return
-  check_revision(trial, trial.plan.revise_until(trial.rows, () => false), false)
+  check_revision(trial, trial.plan.revise_until(trial.rows, trial.kept, () => false), false)
 }
 
 test "a revision that's told once to stop asks no more, and its answer is true and no worse" {
   set_time_limit(120s)
-  trial = random_trial(u64(each(0..40))) else return
+  trial = random_trial(u64(each(0..60))) else return
   var stop_at = 1, had_answer = false, fewest = Int.max_value()
   loop {
     var asked = 0
-    outcome = trial.plan.revise_until(trial.rows, () => {
+    outcome = trial.plan.revise_until(trial.rows, trial.kept, () => {
       asked += 1
       asked == stop_at
     })

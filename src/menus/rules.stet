@@ -12,6 +12,7 @@ import ./meaning {
   keeps_spacing, name_of, needs_recipe, period_total, place_of, repeats, scope_of, stay_apart,
   suits,
 }
+import ./menus { place_for }
 import ./mistake { Mistake, check_declared }
 import ./pantry { Amount }
 import ./problem {
@@ -488,6 +489,20 @@ fn Pin.place(self) -> Text {
   if @meal is some(meal) { place += " {meal}" }
   if @course is some(course) { place += " {course}" }
   place
+}
+
+// Has all of a day's servings served again. If they fill its meals, that leaves room for no others.
+pub fn Layout.kept_day(self, day: Day, in_use: [Serving]) -> Rule {
+  places = @calendar.places
+  slots = List.filled_by(places.size, slot => slot).filter(slot => places[slot].day == day)
+  servings = in_use.filter(serving => serving.day == day)
+  Rule {
+    requirements: servings.map(serving => Requirement.total(Total {
+      slots: slots.filter(slot => places[slot] == place_for(serving)),
+      amounts: @only[@kitchen.find_dish(serving.dish) else panic("a kept day's dishes are known")],
+      at_least: servings.count(other => other == serving),
+    })),
+  }
 }
 
 // Every plan has this rule, since two of the same dish aren't a choice.

@@ -84,6 +84,11 @@ spec fn count_at(servings: [Serving], place: Place) -> Int {
   servings.map(serving => place_of(serving)).count_of(place)
 }
 
+spec fn fills_places(description: Description, places: [Place], servings: [Serving]) -> Bool {
+  (every place: Place { count_at(servings, place) == places.count_of(place) })
+    and every serving in servings { is_suitable(description, serving) }
+}
+
 // The servings are listed slot by slot.
 spec fn are_in_order(places: [Place], servings: [Serving]) -> Bool {
   servings.size == places.size
