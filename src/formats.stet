@@ -51,6 +51,28 @@ fn check_headings(headings: [Text]) {
   }
 }
 
+// Reads a list such as 1-5,8. A range is checked against the cycle before its days are listed.
+pub fn read_days(list: Str, last_day: Int) -> List<Day> {
+  var days = Set<Day>()
+  for item in list.split(',') {
+    (start, end) = item.cut('-')
+    (first, last) = (read_day(start, list, last_day), read_day(end else start, list, last_day))
+    if first > last { fail Mistake { message: "the range {item} runs backward" } }
+    for day in first..=last { days.add(day) }
+  }
+
+  days.keys()
+}
+
+fn read_day(digits: Str, list: Str, last_day: Int) -> Day {
+  if digits.is_empty() or not digits.bytes.all(byte => byte.is_digit()) {
+    fail Mistake { message: "\"{list}\" isn't a list of days and ranges, such as 1-5,8" }
+  }
+
+  if digits.to_int() is some(day) and 1 <= day <= last_day { return day }
+  fail Mistake { message: "day {digits} is outside the cycle, which has days 1 to {last_day}" }
+}
+
 pub fn menu_csv(menu: [Serving]) -> Text {
   var writer = csv.Writer.for_programs(',', :lf)
   writer.write_row(["day", "meal", "course", "dish"])

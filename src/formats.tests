@@ -110,3 +110,15 @@ test "a revision is said to have the fewest only if it was shown to" {
   expect revision_text(Revision { menu: [], changes: [change], new_servings: 2, is_fewest })
     == "New servings: 2. {standing}\n- day 2 tea side: nothing -> Kale, Peas\n"
 }
+
+test "a list of days has both ends of each range, and its ranges may overlap" {
+  expect read_days("1-5,8", 8) == [1, 2, 3, 4, 5, 8]
+  expect read_days("3,2-4,4-4", 4).sorted() == [2, 3, 4]
+}
+
+test "a list of days is refused for anything but days and ranges of the cycle" {
+  list = each("", ",", "1,", "-1", "1-", "1-2-3", "+1", "1, 2", "1.5", "one")
+  expect read_days(list, 9) fails Mistake { message } and message.contains("isn't a list of days")
+  expect read_days("1-99999999999999999999", 9) fails Mistake { message }
+    and message.contains("outside the cycle")
+}

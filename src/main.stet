@@ -4,7 +4,7 @@ import io
 import system
 import ./formats
 import ./menus/meaning { is_valid_menu }
-import ./menus/menus { Plan, Serving }
+import ./menus/menus { Day, Plan, Serving }
 
 // Builds, checks and revises repeating cafeteria menus. PLAN is a JSON file, and MENU is a CSV
 // file.
@@ -13,7 +13,7 @@ data Options { command: Command }
 type Command =
   | solve(plan: cli.File, Solve)  // build a menu
   | check(plan: cli.File, menu: cli.File)  // check a menu of your own against the plan's rules
-  | revise(plan: cli.File, menu: cli.File, Solve)  // mend a menu with the fewest new servings
+  | revise(plan: cli.File, menu: cli.File, Keep, Solve)  // mend a menu with the fewest new servings
   | allergens(plan: cli.File)  // list what each dish carries
 
 data Solve {
@@ -22,8 +22,13 @@ data Solve {
   seed: u64 = 1,               // another number gives another menu
 }
 
+data Keep {
+  keep: List<Text>,  // leave these days as they are, as in 1-5,8
+}
+
 Options is cli.Cli { command as "COMMAND" }
 Solve is cli.Cli
+Keep is cli.Cli { keep as "--keep DAYS" }
 
 table Exit    | code: u8 {
   success     | 0
@@ -47,6 +52,12 @@ fn read_menu(file: cli.File) -> List<Serving> {
   formats.read_menu(text) catch e { fail BadInput { message: "{file.text()}: {e.message}" } }
 }
 
+fn read_kept(plan: Plan, lists: [Text]) -> List<Day> {
+  lists.flat_map(list => formats.read_days(list, plan.days())) catch e {
+    fail BadInput { message: "--keep: {e.message}" }
+  }
+}
+
 fn solve(plan: Plan, options: Solve) -> Answer {
   claim every menu: [Serving] {
     if result.exit is :refuted { not is_valid_menu(plan.description, menu) }
@@ -61,8 +72,8 @@ fn solve(plan: Plan, options: Solve) -> Answer {
   }
 }
 
-fn revise(plan: Plan, in_use: [Serving], options: Solve) -> Answer {
-  outcome = plan.revise(in_use, [], options.time_limit, options.seed) catch e {
+fn revise(plan: Plan, in_use: [Serving], kept: [Day], options: Solve) -> Answer {
+  outcome = plan.revise(in_use, kept, options.time_limit, options.seed) catch e {
     fail BadInput { message: e.message }
   }
 
@@ -102,7 +113,10 @@ fn run(command: Command) -> Answer {
   match command {
     :solve(plan, options) => solve(read_plan(plan), options)
     :check(plan, menu) => check(read_plan(plan), read_menu(menu))
-    :revise(plan, menu, options) => revise(read_plan(plan), read_menu(menu), options)
+    :revise(file, menu, days, options) => {
+      plan = read_plan(file)
+      revise(plan, read_menu(menu), read_kept(plan, days.keep), options)
+    }
     :allergens(plan) => Answer { text: formats.allergen_table(read_plan(plan).allergen_reports()) }
   }
 }

@@ -322,8 +322,45 @@ test "revise leaves a good menu alone, and fills in for a withdrawn dish with va
 }
 
 test "revise makes room for a pin across the end of the cycle" with scenarios {
+  options = each("", "--keep 2-3", "--keep 3,2-3")
   with_tool(() => {
-    expect revise_with(tuna_pinned(), menu_m) == revised_for_tuna()
+    expect revise_with(tuna_pinned(), menu_m, options) == revised_for_tuna()
+  })
+}
+
+test "a kept day is named in a clash, whichever --keep lists it" with scenarios {
+  options = each("--keep 1-2", "--keep 1 --keep 2", "--keep 2 --keep 1")
+  with_tool(() => {
+    expect revise_with(tuna_pinned(), menu_m, options) == CommandResult {
+      exit_code: 1,
+      stderr: """
+        No menu is possible. With these dishes, these rules can't all be kept:
+        - Fish
+        - Tuna is pinned to day 4
+        - Day 1 is kept
+
+        """,
+    }
+  })
+}
+
+test "revise refuses days that can't be kept, and says why" with scenarios {
+  outside = "is outside the cycle, which has days 1 to 4"
+  (plan, list, message): (Text, Text, Text) = each(
+    (plan_q, "5", "--keep: day 5 {outside}"),
+    (plan_q, "0", "--keep: day 0 {outside}"),
+    (plan_q, "3-2", "--keep: the range 3-2 runs backward"),
+    (plan_q, "1,,2", `--keep: "1,,2" isn't a list of days and ranges, such as 1-5,8`),
+    (plan_q, "1-1000000000", "--keep: day 1000000000 {outside}"),
+    (
+      without_pie(),
+      "3",
+      `a kept day doesn't fill its meals properly: day 3 lunch main: there's no dish called "Pie"`,
+    ),
+  )
+
+  with_tool(() => {
+    expect revise_with(plan, menu_m, "--keep {list}") == refusal(message)
   })
 }
 

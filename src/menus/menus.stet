@@ -197,6 +197,9 @@ fn check_names_differ(names: [Text]) {
   }
 }
 
+// The length of the cycle.
+pub fn Plan.days(self) -> Days { @layout.calendar.days }
+
 // Reports on each dish, in the order that they were described.
 pub fn Plan.allergen_reports(self) -> List<AllergenReport> {
   claim result.size == @description.dishes.size
