@@ -5,10 +5,23 @@ import unicode
 import ./menus/menus { AllergenReport, Change, Clash, Day, Mistake, Revision, Serving, Verdict }
 
 data Row { day: Day, meal: Text, course: Text, dish: Text }
+data NotedRow { day: Day, meal: Text, course: Text, dish: Text, notes: Text }
 
 Row is csv.Csv
+NotedRow is csv.Csv
 
-pub fn read_menu(text: Str) -> List<Serving> {
+pub type Notes = Map<Serving, Text>
+
+// A menu's file. Its notes are none if it has no column for them.
+pub data Sheet { menu: List<Serving>, notes: Notes? }
+
+pub fn read_sheet(text: Str) -> Sheet {
+  menu = read_menu(text)
+  notes = read_notes(text) catch e { fail Mistake { message: "{e}" } }
+  Sheet { menu, notes }
+}
+
+fn read_menu(text: Str) -> List<Serving> {
   rows = {
     check_columns(text)
     csv.decode<Row>(text, ',')
@@ -17,6 +30,19 @@ pub fn read_menu(text: Str) -> List<Serving> {
   }
 
   rows.map(row => Serving { day: row.day, meal: row.meal, course: row.course, dish: row.dish })
+}
+
+// A serving that's listed twice has its first note.
+fn read_notes(text: Str) -> Notes? {
+  var reader = csv.reader(text, ',')
+  if not (reader.next() and reader.row.has("notes")) { return none }
+  var notes = Map<Serving, Text>()
+  for row in csv.decode<NotedRow>(text, ',') {
+    serving = Serving { day: row.day, meal: row.meal, course: row.course, dish: row.dish }
+    if not notes.has(serving) { notes[serving] = row.notes }
+  }
+
+  notes
 }
 
 // Decoding skips any column that Row lacks, so a dish that's written there would go unchecked.
@@ -73,11 +99,15 @@ fn read_day(digits: Str, list: Str, last_day: Int) -> Day {
   fail Mistake { message: "day {digits} is outside the cycle, which has days 1 to {last_day}" }
 }
 
-pub fn menu_csv(menu: [Serving]) -> Text {
+pub fn menu_csv(menu: [Serving], notes: Notes? = none) -> Text {
   var writer = csv.Writer.for_programs(',', :lf)
-  writer.write_row(["day", "meal", "course", "dish"])
+  writer.write_row(
+    if notes is none { csv.column_names<Row>() } else { csv.column_names<NotedRow>() }
+  )
   for serving in menu {
-    writer.write_row(["{serving.day}", serving.meal, serving.course, serving.dish])
+    var cells: List<Text> = ["{serving.day}", serving.meal, serving.course, serving.dish]
+    if notes is some(written) { cells.push(written.get(serving) else "") }
+    writer.write_row(cells)
   }
 
   writer.take_text()

@@ -2,7 +2,7 @@
 import cli
 import io
 import system
-import ./formats
+import ./formats { Sheet }
 import ./menus/meaning { is_valid_menu }
 import ./menus/menus { Day, Plan, Serving }
 
@@ -47,9 +47,9 @@ fn read_plan(file: cli.File) -> Plan {
   Plan.from_json(text) catch e { fail BadInput { message: "{file.text()}: {e.message}" } }
 }
 
-fn read_menu(file: cli.File) -> List<Serving> {
+fn read_sheet(file: cli.File) -> Sheet {
   text = io.read_text(file.path()) catch e { fail BadInput { message: e.unquoted() } }
-  formats.read_menu(text) catch e { fail BadInput { message: "{file.text()}: {e.message}" } }
+  formats.read_sheet(text) catch e { fail BadInput { message: "{file.text()}: {e.message}" } }
 }
 
 fn read_kept(plan: Plan, lists: [Text]) -> List<Day> {
@@ -72,15 +72,15 @@ fn solve(plan: Plan, options: Solve) -> Answer {
   }
 }
 
-fn revise(plan: Plan, in_use: [Serving], kept: [Day], options: Solve) -> Answer {
-  outcome = plan.revise(in_use, kept, options.time_limit, options.seed) catch e {
+fn revise(plan: Plan, in_use: Sheet, kept: [Day], options: Solve) -> Answer {
+  outcome = plan.revise(in_use.menu, kept, options.time_limit, options.seed) catch e {
     fail BadInput { message: e.message }
   }
 
   match outcome {
     :revised(revision) => Answer {
       text: if options.csv {
-        formats.menu_csv(revision.menu)
+        formats.menu_csv(revision.menu, in_use.notes)
       } else {
         formats.menu_table(revision.menu)
       },
@@ -112,10 +112,10 @@ fn check(plan: Plan, menu: [Serving]) -> Answer {
 fn run(command: Command) -> Answer {
   match command {
     :solve(plan, options) => solve(read_plan(plan), options)
-    :check(plan, menu) => check(read_plan(plan), read_menu(menu))
+    :check(plan, menu) => check(read_plan(plan), read_sheet(menu).menu)
     :revise(file, menu, days, options) => {
       plan = read_plan(file)
-      revise(plan, read_menu(menu), read_kept(plan, days.keep), options)
+      revise(plan, read_sheet(menu), read_kept(plan, days.keep), options)
     }
     :allergens(plan) => Answer { text: formats.allergen_table(read_plan(plan).allergen_reports()) }
   }

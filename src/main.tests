@@ -417,3 +417,33 @@ test "revise refuses a menu's file just as check does" with scenarios {
     expect revised.exit_code == 2 and revised == run_command("check plan.json menu.csv")
   })
 }
+
+test "a serving that stays keeps its note, in a file that check passes" with scenarios {
+  noted = """
+    notes,day,meal,course,dish
+    a,1,lunch,main,Cod
+    b,2,lunch,main,Chili
+    c,3,lunch,main,Pie
+    d,4,lunch,main,Chili
+    """
+
+  with_tool(() => {
+    expect revise_with(tuna_pinned(), noted) == revised_for_tuna()
+    revised = revise_with(tuna_pinned(), noted, "--csv")
+    expect revised == CommandResult {
+      ..revised_for_tuna(),
+      stdout: """
+        day,meal,course,dish,notes
+        1,lunch,main,Pie,
+        2,lunch,main,Chili,b
+        3,lunch,main,Pie,c
+        4,lunch,main,Tuna,
+
+        """,
+    }
+
+    write_file("menu.csv", revised.stdout)
+    expect run_command("check plan.json menu.csv").exit_code == 0
+    expect revise_with(plan_q, menu_m, "--csv").stdout == menu_m
+  })
+}
