@@ -170,3 +170,12 @@ for seed, days_apart in [(1, 5), (2, 7), (3, 8)]:
     revision = revise(cut, menu, "--time-limit", "2s")
     print(f"With less oven time, {revision.new} are new, and {afresh} are when solved afresh")
     assert 4 < revision.new < afresh / 2, (seed, revision.new, afresh)
+
+    # A third main is dropped, so on each day any two of three dishes could stay.
+    two_mains = school(seed, days_apart=5)
+    three_mains = school(seed, days_apart=4)
+    three_mains["meals"][0]["courses"].insert(0, "main")
+    three_mains["limits"][0]["at_most"] = 6
+    three_mains["limits"].pop()  # There would be too much salt.
+    revision = revise(two_mains, run(three_mains, "solve", "--csv").stdout)
+    assert revision.is_fewest, (seed, revision)

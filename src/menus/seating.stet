@@ -43,9 +43,8 @@ pub fn seats_of(layout: Layout, menu: [Serving], former: Former) -> List<Serving
       names = former[slots[0]].map(dish => layout.kitchen.entries[dish].name)
     }
 
-    // If too many could stay, it's for the search to choose among them.
-    if names.size > slots.size { continue }
-    for at, name in names { seats[slots[at]].dish = name }
+    // If too many could stay, those that get no seat may go in any of the slots.
+    for at, name in names.first_items(slots.size) { seats[slots[at]].dish = name }
   }
 
   seats
