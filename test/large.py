@@ -1,7 +1,7 @@
 #!/usr/bin/env python3
 """Runs the built program on a hospital's cycle: 280 dishes and 12 slots a day.
 
-It also times how soon a solve stops, on that and on other cycles of up to 1,000 days.
+It also times how soon a solve or a revision stops, on that and on other cycles of up to 1,000 days.
 """
 import json
 import os
@@ -87,6 +87,17 @@ for days in [28, 364]:
     run(0, "check", "plan.json", "menu.csv")
     assert len(run(0, "allergens", "plan.json").stdout.splitlines()) == 1 + 280
 
+    # A dish is withdrawn, and only a small part of the menu has to change.
+    plan = hospital(days)
+    del plan["dishes"]["main 40"]
+    with open("plan.json", "w") as file:
+        json.dump(plan, file)
+    revised = run(0, "revise", "plan.json", "menu.csv", "--csv", "--time-limit", "10s").stdout
+    assert len(set(revised.splitlines()) - set(menu.splitlines())) < 12 * days / 20
+    with open("menu.csv", "w") as file:
+        file.write(revised)
+    run(0, "check", "plan.json", "menu.csv")
+
 # Four weeks need fish 8 times, and at 4 days apart there's room for 7.
 plan = hospital(28)
 plan["spacings"][0]["days_apart"] = 4
@@ -106,14 +117,14 @@ def seconds_to_run(expected_code, *arguments):
     return seconds_so_far() - before
 
 
-def expect_on_time(plan, limit_ms, expected_code):
+def expect_on_time(plan, limit_ms, expected_code, command=("solve", "plan.json")):
     with open("plan.json", "w") as file:
         json.dump(plan, file)
 
     # The limit starts once the plan has been read, so that's timed apart. Allowing as much again
     # covers freeing the solver's memory, on a slow machine too.
     reading = seconds_to_run(0, "allergens", "plan.json")
-    seconds = seconds_to_run(expected_code, "solve", "plan.json", "--time-limit", f"{limit_ms}ms")
+    seconds = seconds_to_run(expected_code, *command, "--time-limit", f"{limit_ms}ms")
     assert seconds < limit_ms / 1000 + 2 * reading + 0.2, (plan["days"], limit_ms, reading, seconds)
 
 
@@ -151,6 +162,10 @@ for limit_ms in [20, 100]:
 for limit_ms in [20, 300, 1000]:
     expect_on_time(hospital(994), limit_ms, 3)
     expect_on_time(no_repeats(days=1000, dishes=200, days_apart=300), limit_ms, 3)
+
+# The same goes for a revision. The year's menu covers only part of this cycle.
+for limit_ms in [20, 300, 1000]:
+    expect_on_time(hospital(994), limit_ms, 3, ("revise", "plan.json", "menu.csv", "--keep", "1-300"))
 
 # Time runs out while a menu is being improved, so that menu is given.
 expect_on_time(long_demo(10), 5000, 0)

@@ -1,7 +1,8 @@
-// Times every stretch between two of a solve's questions about stopping, since a time limit can run
-// out in any of them. Each is compared with the whole solve, so the machine's speed doesn't matter.
+// Times every stretch between two questions about stopping, since a time limit can run out in any
+// of them. Each is compared with the whole solve or revision, so the machine's speed doesn't
+// matter.
 import unix { Process }
-import /src/menus/menus { Description, Dish, Meal, Plan, SpacingRule }
+import /src/menus/menus { Description, Dish, Meal, Plan, Serving, SpacingRule }
 
 data Shape { days: Int, meals: Size = 1, dishes: Size, days_apart: Int, is_possible: Bool }
 
@@ -34,20 +35,41 @@ fn plan_of(shape: Shape) -> Plan {
 // This is processor time, which a busy machine doesn't add to.
 fn nanoseconds_so_far() -> Int { Process.read_clock(:thread) }
 
+type Stopwatch { start: Int, last: Int, longest: Int = 0 }
+
+fn Stopwatch.new() -> Stopwatch {
+  now = nanoseconds_so_far()
+  Stopwatch { start: now, last: now }
+}
+
+// Ends a stretch, and never says to stop.
+fn Stopwatch.lap(edit self) -> Bool {
+  now = nanoseconds_so_far()
+  (@last, @longest) = (now, max(@longest, now - @last))
+  false
+}
+
+fn Stopwatch.was_prompt(edit self, label: Str) -> Bool {
+  _ = @lap()
+  percent = 100 * @longest / (@last - @start)
+  Console.print("{label}: the longest stretch was {percent}% of {(@last - @start) / 1_000_000} ms")
+  percent < 15
+}
+
 fn is_prompt(shape: Shape) -> Bool {
   plan = plan_of(shape)
-  start = nanoseconds_so_far()
-  var last = start, longest = 0
-  outcome = plan.solve_until(() => {
-    now = nanoseconds_so_far()
-    (last, longest) = (now, max(longest, now - last))
-    false
-  })
+  var stopwatch = Stopwatch()
+  outcome = plan.solve_until(() => stopwatch.lap())
+  if not stopwatch.was_prompt("solving {shape}") { return false }
+  if (outcome is :solved(_)) != shape.is_possible { return false }
 
-  end = nanoseconds_so_far()
-  percent = 100 * max(longest, end - last) / (end - start)
-  Console.print("{shape}: the longest stretch was {percent}% of {(end - start) / 1_000_000} ms")
-  percent < 15 and (outcome is :solved(_)) == shape.is_possible
+  // The first half of the menu is kept, and every tenth day of the rest has to be filled again.
+  menu: List<Serving> = if outcome is :solved(solved) { solved } else { [] }
+  kept = menu.map(serving => serving.day).filter(day => day <= shape.days / 2)
+  in_use = menu.filter(serving => serving.day <= shape.days / 2 or serving.day % 10 != 0)
+  stopwatch = Stopwatch()
+  revised = plan.revise_until(in_use, kept, () => stopwatch.lap())
+  stopwatch.was_prompt("revising {shape}") and (revised is :revised(_)) == shape.is_possible
 }
 
 fn main() -> u8 {
