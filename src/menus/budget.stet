@@ -1,8 +1,9 @@
-// An exhaustive search of the menus that have at most `budget` new servings.
-import ./caps { Cap }
+// An exhaustive search of the menus that have at most `budget` new servings. It's proved to
+// skip none of them.
+import ./caps { Cap, is_candidate }
 import ./guide { Guide }
-import ./novelty { Floor, Former }
-import ./problem { Choices }
+import ./novelty { Floor, Former, is_new, new_in, spare_new }
+import ./problem { Choices, fills }
 import ./scout { Scout, best_step }
 import ./search { Finding, propagate }
 import ./stopping { stop_if }
@@ -18,7 +19,19 @@ pub fn explore_within(
   edit scout: Scout,
   should_stop: fn() -> Bool,
 ) -> Finding {
+  claim every menu: [Int] {
+    if is_candidate(old choices, caps, menu) and new_in(former, menu) <= budget {
+      fills(choices, menu) and if succeeds { result is not :no_menu }
+    }
+  }
+
   loop {
+    invariant every menu: [Int] {
+      if is_candidate(old choices, caps, menu) and new_in(former, menu) <= budget {
+        fills(choices, menu)
+      }
+    }
+
     if propagate(edit choices, caps, edit guide, should_stop) is some(finding) { return finding }
     floor = floor_under(former, choices, caps, edit guide, edit scout, should_stop)
     if floor.least > budget { return :no_menu }
@@ -48,9 +61,17 @@ pub fn floor_under(
   edit scout: Scout,
   should_stop: fn() -> Bool,
 ) -> Floor {
+  claim every menu: [Int] {
+    if succeeds and is_candidate(choices, caps, menu) { result.holds(former, menu) }
+  }
+
   scout.look(former, choices, edit guide, should_stop)
   var floor = Floor(former, choices)
   for index in scout.passed_caps() {
+    invariant every menu: [Int] {
+      if is_candidate(choices, caps, menu) { floor.holds(former, menu) }
+    }
+
     stop_if(should_stop)
     step = best_step(former, choices, caps[index], floor) else continue
     floor.raise(former, choices, caps[index], step)
@@ -67,8 +88,20 @@ fn hold_spare(
   edit choices: List<Choices>,
   edit guide: Guide,
 ) -> Bool {
+  claim every menu: [Int] {
+    if fills(old choices, menu) and spare_new(floor.is_spare, former, menu) == 0 {
+      fills(choices, menu)
+    }
+  }
+
   var has_narrowed = false
   for slot, dishes in former {
+    invariant every menu: [Int] {
+      if fills(old choices, menu) and spare_new(floor.is_spare, former, menu) == 0 {
+        fills(choices, menu)
+      }
+    }
+
     if not floor.is_spare[slot] or choices[slot].value.all(dish => dishes.has(dish)) { continue }
     choices[slot] = Frozen.of(choices[slot].value.filter(dish => dishes.has(dish)))
     guide.note_narrowed(slot, choices[slot].value)

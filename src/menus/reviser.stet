@@ -1,12 +1,12 @@
 // Solves a problem with as few new servings as it can.
 import random
 import ./budget { explore_within, floor_under }
-import ./caps { Cap }
+import ./caps { Cap, is_candidate }
 import ./checker { is_solution }
 import ./guide { Guide }
 import ./matrix { Matrix }
-import ./novelty { Former, count_new }
-import ./problem { Choices, Problem }
+import ./novelty { Former, count_new, new_in }
+import ./problem { Choices, Problem, fills, solves }
 import ./relaxation { Relaxation }
 import ./repair { Repair }
 import ./scout { Scout }
@@ -26,8 +26,16 @@ pub data Progress {
 
 pub data Task { problem: Problem, former: Former, cycle: Cycle }
 
+pub spec fn Progress.is_true_of(self, task: Task) -> Bool {
+  (if @best is some(menu) { solves(task.problem, menu) }) and every menu: [Int] {
+    if solves(task.problem, menu) { not @is_impossible and @least <= new_in(task.former, menu) }
+  }
+}
+
 // Goes on until the best menu has the least new servings, there's no menu, or it's told to stop.
 pub fn revise(task: Task, seed: u64, should_stop: fn() -> Bool) -> Progress {
+  claim result.is_true_of(task)
+
   var progress = Progress {}
   progress.advance(task, seed, should_stop) catch _ {}
   progress
@@ -36,6 +44,9 @@ pub fn revise(task: Task, seed: u64, should_stop: fn() -> Bool) -> Progress {
 // Each round closes in from both sides. Trimming finds better menus, and the search within a budget
 // raises the least that any can have. Until there's a menu, the methods of a solve take turns too.
 fn Progress.advance(edit self, task: Task, seed: u64, should_stop: fn() -> Bool) {
+  proved require @is_true_of(task)
+  claim @is_true_of(task)
+
   var rng = random.new(seed)
   caps = all_caps(task.problem, should_stop)
   var choices = copy task.problem.choices, guide = Guide(choices, caps, rng.next(), should_stop)
@@ -51,6 +62,10 @@ fn Progress.advance(edit self, task: Task, seed: u64, should_stop: fn() -> Bool)
   var trimming = Trimming(matrix, caps, task.former, none, rng.next(), should_stop)
   var relaxation = Relaxation(matrix, caps, should_stop), work = first_round_work
   while not @is_fewest(task.former) {
+    invariant @is_true_of(task)
+      and has_all(task, choices, none)
+      and has_all(task, affordable, @least)
+
     stop_if(should_stop)
     @rounds += 1
     if trimming.run(matrix, caps, @least, work, should_stop) is some(menu) {
@@ -81,6 +96,8 @@ fn Progress.advance(edit self, task: Task, seed: u64, should_stop: fn() -> Bool)
 
     guide.work_left = work
     while guide.work_left > 0 and not @is_fewest(task.former) {
+      invariant @is_true_of(task) and has_all(task, affordable, @least)
+
       match explore_within(
         task.former,
         @least,
@@ -100,6 +117,16 @@ fn Progress.advance(edit self, task: Task, seed: u64, should_stop: fn() -> Bool)
   }
 }
 
+// The choices leave out no menu that solves the problem within the budget.
+spec fn has_all(task: Task, choices: [Choices], budget: Int?) -> Bool {
+  every menu: [Int] {
+    if solves(task.problem, menu)
+        and (if budget is some(most) { new_in(task.former, menu) <= most }) {
+      fills(choices, menu)
+    }
+  }
+}
+
 pub fn Progress.is_fewest(self, former: Former) -> Bool {
   @best is some(menu) and count_new(former, menu) <= @least
 }
@@ -113,6 +140,8 @@ fn Progress.accept(
   guide: Guide,
   should_stop: fn() -> Bool,
 ) {
+  claim identical(@best, old @best) or (@best is some(best) and solves(task.problem, best))
+
   if @best is some(best) and count_new(task.former, best) <= count_new(task.former, menu) { return }
   varied = vary_among(
     (slot, dish) => task.replacements(slot, dish),
