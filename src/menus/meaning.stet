@@ -3,6 +3,7 @@
 // These are the definitions that the library's claims are about. They're never run, and they know
 // nothing of slots or of how the solver counts.
 import ./calendar { Day, Place, Scope, are_places_of, is_covered, share_a_period }
+import ./changes { Change }
 import ./kitchen { Dish, Selection, is_selected }
 import ./menus { Description }
 import ./pantry { Amount, Ingredients, amount_in, deepest }
@@ -60,6 +61,35 @@ pub spec fn keeps_all_but(
       keeps_rule(description, rule, menu)
     }
   }
+}
+
+// The changes take off just the servings that `before` has more of, and add those that it lacks.
+pub spec fn are_changes(before: [Serving], changes: [Change], after: [Serving]) -> Bool {
+  every serving: Serving {
+    times_going(changes, serving) == max(before.count_of(serving) - after.count_of(serving), 0)
+      and times_coming(changes, serving)
+        == max(after.count_of(serving) - before.count_of(serving), 0)
+  }
+}
+
+pub spec fn times_going(changes: [Change], serving: Serving) -> Int {
+  changes.sum(change => if is_about(change, serving) {
+    change.going.count_of(serving.dish)
+  } else {
+    0
+  })
+}
+
+pub spec fn times_coming(changes: [Change], serving: Serving) -> Int {
+  changes.sum(change => if is_about(change, serving) {
+    change.coming.count_of(serving.dish)
+  } else {
+    0
+  })
+}
+
+spec fn is_about(change: Change, serving: Serving) -> Bool {
+  change.day == serving.day and change.meal == serving.meal and change.course == serving.course
 }
 
 // However the meals are filled, the rule never has to guess what's in a dish.
