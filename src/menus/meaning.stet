@@ -5,7 +5,7 @@
 import ./calendar { Day, Place, Scope, are_places_of, is_covered, share_a_period }
 import ./changes { Change }
 import ./kitchen { Dish, Selection, is_selected }
-import ./menus { Description }
+import ./menus { Clash, Description, Revision }
 import ./pantry { Amount, Ingredients, amount_in, deepest }
 import ./problem { Days }
 import ./rules { LimitRule, Measure, Pin, SpacingRule, WrittenRule }
@@ -61,6 +61,97 @@ pub spec fn keeps_all_but(
       keeps_rule(description, rule, menu)
     }
   }
+}
+
+// A row with an empty dish is no serving.
+pub spec fn servings_in(rows: [Serving]) -> [Serving] { rows.filter(row => row.dish.size > 0) }
+
+pub spec fn is_revision(
+  description: Description,
+  in_use: [Serving],
+  kept: [Day],
+  menu: [Serving],
+) -> Bool {
+  is_valid_menu(description, menu) and every day in kept { keeps_day(in_use, day, menu) }
+}
+
+pub spec fn keeps_day(in_use: [Serving], day: Day, menu: [Serving]) -> Bool {
+  opaque
+  every serving: Serving {
+    if serving.day == day { menu.count_of(serving) == in_use.count_of(serving) }
+  }
+}
+
+pub spec fn new_servings(in_use: [Serving], menu: [Serving]) -> Int {
+  menu.count(serving => not in_use.has(serving))
+}
+
+pub spec fn none_has_fewer(
+  description: Description,
+  in_use: [Serving],
+  kept: [Day],
+  count: Int,
+) -> Bool {
+  every menu: [Serving] {
+    if is_revision(description, in_use, kept, menu) { new_servings(in_use, menu) >= count }
+  }
+}
+
+pub spec fn name_of_kept(day: Day) -> [u8] {
+  opaque
+  "Day " + signed_decimal(day) + " is kept"
+}
+
+// The menu fills the meals, and keeps each of the rules and kept days that has one of these names.
+pub spec fn keeps_named(
+  description: Description,
+  in_use: [Serving],
+  kept: [Day],
+  names: [Text],
+  menu: [Serving],
+) -> Bool {
+  opaque
+  fills_meals(description, menu)
+    and not breaks_one_of(description, names, menu)
+    and every day in kept {
+      if any name in names { name == name_of_kept(day) } { keeps_day(in_use, day, menu) }
+    }
+}
+
+// No menu keeps all that's named, but whichever needed name is left out, some menu keeps the rest.
+pub spec fn is_revision_clash(
+  description: Description,
+  in_use: [Serving],
+  kept: [Day],
+  clash: Clash,
+) -> Bool {
+  (every menu: [Serving] {
+    not keeps_named(description, in_use, kept, clash.rules, menu)
+  })
+    and every left_out in clash.needed {
+      clash.rules.has(left_out) and any menu: [Serving] {
+        keeps_named(description, in_use, kept, all_but(clash.rules, left_out), menu)
+      }
+    }
+}
+
+pub spec fn all_but(names: [Text], left_out: Text) -> [Text] {
+  names.filter(name => name != left_out)
+}
+
+// All that a revision says is so.
+pub spec fn is_true_revision(
+  description: Description,
+  in_use: [Serving],
+  kept: [Day],
+  revision: Revision,
+) -> Bool {
+  is_revision(description, in_use, kept, revision.menu)
+    and are_changes(in_use, revision.changes, revision.menu)
+    and revision.new_servings == new_servings(in_use, revision.menu)
+    and if revision.is_fewest {
+      none_has_fewer(description, in_use, kept, revision.new_servings)
+    }
 }
 
 // The changes take off just the servings that `before` has more of, and add those that it lacks.

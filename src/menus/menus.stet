@@ -3,7 +3,7 @@
 // Write a Description, or read one from JSON, and make a Plan of it.
 pub module
 
-part revising, lemmas/menus
+part revising, lemmas/menus, lemmas/revising
 
 import json { Json }
 import random
@@ -12,17 +12,20 @@ import ./changes { changes_between }
 import ./checker { Breach }
 import ./kitchen { Entry, Kitchen, Vocabulary, food_of, max_dishes }
 import ./meaning {
-  are_needed, breaks_one_of, cookbook_of, fills_meals, has_recipe, has_recipes_for, is_clash,
-  is_suitable, is_valid_menu, keeps_all_but, keeps_rule, name_of, needs_recipe, period_total,
-  place_of, repeats, rules_of,
+  all_but, are_needed, breaks_one_of, cookbook_of, fills_meals, has_recipe, has_recipes_for,
+  is_clash, is_suitable, is_valid_menu, keeps_all_but, keeps_rule, name_of, needs_recipe,
+  period_total, place_of, repeats, rules_of, is_revision, is_revision_clash, is_true_revision,
+  keeps_day, keeps_named, name_of_kept, new_servings, none_has_fewer, servings_in,
 }
 import ./mistake
-import ./novelty { count_new }
+import ./novelty { count_new, new_in }
 import ./pantry { is_report_of }
 import ./problem { Problem, Rule, fills, keeps, meets, solves }
-import ./reviser { Task }
-import ./rules { Layout, NamedRule, WrittenRule }
-import ./seating { former_dishes, seated_choices, seats_of }
+import ./reviser { Progress, Task }
+import ./rules { Layout, NamedRule, WrittenRule, serves_again }
+import ./seating {
+  are_seated, can_be_seated, former_dishes, is_seating_of, seated_choices, seats_of,
+}
 import ./solver { are_needed_in, cannot_all_be_kept, keeps_others }
 import ./stopping { stop_if }
 import ./variety { Cycle, vary }
@@ -269,6 +272,14 @@ pub fn Plan.revise(
   time_limit: Duration,
   seed: u64 = 1,
 ) -> RevisionOutcome fails Mistake uses Clock {
+  claim if succeeds and result is :revised(revision) {
+    is_true_revision(@description, servings_in(in_use), kept, revision)
+  }
+
+  claim if succeeds and result is :impossible(clash) {
+    is_revision_clash(@description, servings_in(in_use), kept, clash)
+  }
+
   start = Clock.monotonic()
   @revise_until(in_use, kept, () => Clock.monotonic() - start >= time_limit, seed)
 }
@@ -281,6 +292,14 @@ pub fn Plan.revise_until(
   should_stop: fn() -> Bool,
   seed: u64 = 1,
 ) -> RevisionOutcome fails Mistake {
+  claim if succeeds and result is :revised(revision) {
+    is_true_revision(@description, servings_in(in_use), kept, revision)
+  }
+
+  claim if succeeds and result is :impossible(clash) {
+    is_revision_clash(@description, servings_in(in_use), kept, clash)
+  }
+
   request = @request(in_use, kept)
   var is_stopped = false
   @find_revision(request, seed, () => {

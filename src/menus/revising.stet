@@ -3,14 +3,19 @@ part of menus
 
 // What to revise, once it has been found to have no mistakes.
 type Request {
-  rows: List<Serving>,    // as they were given
-  in_use: List<Serving>,  // without the gaps
-  kept: List<Day>,        // in order, once each
+  rows: List<Serving>,         // as they were given
+  in_use: List<Serving>,       // without the gaps
+  days: ProofOnly<List<Day>>,  // the kept days, as they were given
+  kept: List<Day>,             // in order, once each
   on_kept_days: List<Serving>,
   names: List<Text>,  // of the plan's rules, and then of the kept days
 }
 
 fn Plan.request(self, rows: [Serving], days: [Day]) -> Request {
+  claim if succeeds {
+    is_request_for(self, result) and result.in_use == servings_in(rows) and result.days == days
+  }
+
   check_days(days, @layout.calendar.days, "the list of kept days")
   is_kept = Set.of(days)
   in_use = rows.filter(row => not row.dish.is_empty())
@@ -23,7 +28,7 @@ fn Plan.request(self, rows: [Serving], days: [Day]) -> Request {
   kept = is_kept.keys().sorted()
   names = @rules.map(named => named.name) + kept.map(day => "Day {day} is kept")
   check_names_differ(names)
-  Request { rows, in_use, kept, on_kept_days, names }
+  Request { rows, in_use, days: proof_only(days), kept, on_kept_days, names }
 }
 
 // Each part of the reviser asks `should_stop` for itself, so once that's true it has to stay true.
@@ -33,8 +38,18 @@ fn Plan.find_revision(
   seed: u64,
   should_stop: fn() -> Bool,
 ) -> RevisionOutcome {
+  proved require is_request_for(self, request)
+  claim if result is :revised(revision) {
+    is_true_revision(@description, request.in_use, request.days, revision)
+  }
+
+  claim if result is :impossible(clash) {
+    is_revision_clash(@description, request.in_use, request.days, clash)
+  }
+
   if @check(request.in_use) is :valid {
     menu = in_order(@layout.calendar.places, request.in_use)
+    proof same_menu_is_best(@description, request.in_use, request.days, menu)
     return :revised(Revision { menu, changes: [], new_servings: 0, is_fewest: true })
   }
 
@@ -42,18 +57,25 @@ fn Plan.find_revision(
   progress = reviser.revise(task, seed, should_stop)
   if progress.is_impossible {
     // Seats are only harmless under all of the rules, so the clash is narrowed without them.
+    spec seated = task
     unseated = Problem { choices: @layout.choices, rules: task.problem.rules }
+    proof seats_are_not_to_blame(self, request, seated, unseated)
     var rng = random.new(seed)
     clash = solver.find_clash(unseated, progress.rounds + 1, edit rng, should_stop)
-    return :impossible(Clash {
+    named = Clash {
       rules: clash.rules.map(index => request.names[index]),
       needed: clash.needed.map(index => request.names[index]),
       is_minimal: clash.is_minimal,
-    })
+    }
+
+    proof revision_clash_is_real(self, request, unseated, clash, named)
+    return :impossible(named)
   }
 
   best = progress.best else return :out_of_time
   menu = @servings(best)
+  proof solution_is_revision(self, request, task, best, menu)
+  proof least_is_real(self, request, task, progress.least)
   :revised(Revision {
     menu,
     changes: changes_between(request.in_use, menu),
@@ -63,13 +85,28 @@ fn Plan.find_revision(
 }
 
 fn Plan.task(self, request: Request, should_stop: fn() -> Bool) -> Task {
-  var rules = @rules.map(named => named.rule)
-  for day in request.kept {
+  proved require is_request_for(self, request)
+  claim if succeeds { is_task_for(self, request, result) }
+
+  var days = List<Rule>()
+  for at, day in request.kept {
+    invariant days.size == at and every done, rule in days {
+      translates_day(@layout, rule, request.in_use, request.kept[done])
+    }
+
     stop_if(should_stop)
-    rules.push(@layout.kept_day(day, request.on_kept_days))
+    rule = @layout.kept_day(day, request.on_kept_days)
+    proof day_is_translated(self, request, rule, day)
+    days.push(rule)
   }
 
+  rules = @rules.map(named => named.rule) + days
+  prove are_rules_for(self, request, rules)
+
   former = former_dishes(@layout, request.in_use, should_stop)
-  choices = seated_choices(@layout, seats_of(@layout, request.rows, former), should_stop)
-  Task { problem: Problem { choices, rules }, former, cycle: @cycle() }
+  seats = seats_of(@layout, request.rows, former)
+  choices = seated_choices(@layout, seats, should_stop)
+  task = Task { problem: Problem { choices, rules }, former, cycle: @cycle() }
+  proof task_has_every_revision(self, request, task, seats)
+  task
 }

@@ -493,16 +493,58 @@ fn Pin.place(self) -> Text {
 
 // Has all of a day's servings served again. If they fill its meals, that leaves room for no others.
 pub fn Layout.kept_day(self, day: Day, in_use: [Serving]) -> Rule {
-  places = @calendar.places
-  slots = List.filled_by(places.size, slot => slot).filter(slot => places[slot].day == day)
-  servings = in_use.filter(serving => serving.day == day)
-  Rule {
-    requirements: servings.map(serving => Requirement.total(Total {
-      slots: slots.filter(slot => places[slot] == place_for(serving)),
-      amounts: @only[@kitchen.find_dish(serving.dish) else panic("a kept day's dishes are known")],
-      at_least: servings.count(other => other == serving),
-    })),
+  claim every menu: [Int] {
+    every servings: [Serving] {
+      if @spells(menu, servings) { keeps(result, menu) == serves_again(in_use, day, servings) }
+    }
   }
+
+  slots =
+    List.filled_by(@choices.size, slot => slot).filter(slot => @calendar.places[slot].day == day)
+  prove slots == @slots_on(day)
+  ordered = in_use.filter(serving => serving.day == day)
+  var requirements = List<Requirement>()
+  for at, serving in ordered {
+    invariant every menu: [Int] {
+      every servings: [Serving] {
+        if @spells(menu, servings) {
+          requirements.all(requirement => meets(requirement, menu))
+            == ordered[..at].all(done => servings.count_of(done) >= ordered.count_of(done))
+        }
+      }
+    }
+
+    requirements.push(
+      :total(@served_again(serving, ordered.count(other => other == serving), slots))
+    )
+  }
+
+  Rule { requirements }
+}
+
+fn Layout.served_again(self, serving: Serving, times: Int, day_slots: [Int]) -> Total {
+  proved require day_slots == @slots_on(serving.day)
+  claim every menu: [Int] {
+    every servings: [Serving] {
+      if @spells(menu, servings) {
+        is_within(result, menu) == (servings.count_of(serving) >= times)
+      }
+    }
+  }
+
+  dish = @kitchen.find_dish(serving.dish) else panic("a kept day's dishes are known")
+  slots = day_slots.filter(slot => @calendar.places[slot] == place_for(serving))
+  prove every menu: [Int] {
+    every servings: [Serving] {
+      if @spells(menu, servings) {
+        sum_over(slots, @only[dish].value, menu) == servings.count_of(serving)
+      }
+    }
+  } by {
+    serving_is_counted(self, serving, dish, slots, menu, servings)
+  }
+
+  Total { slots, amounts: @only[dish], at_least: times }
 }
 
 // Every plan has this rule, since two of the same dish aren't a choice.

@@ -90,7 +90,7 @@ spec fn fills_places(description: Description, places: [Place], servings: [Servi
 }
 
 // The servings are listed slot by slot.
-spec fn are_in_order(places: [Place], servings: [Serving]) -> Bool {
+internal spec fn are_in_order(places: [Place], servings: [Serving]) -> Bool {
   servings.size == places.size
     and every slot, serving in servings { place_of(serving) == places[slot] }
 }

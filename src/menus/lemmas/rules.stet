@@ -481,3 +481,52 @@ proof fn totals_agree(
     )
   }
 }
+
+// The menu has each of this day's servings at least as often as the menu in use does.
+pub spec fn serves_again(in_use: [Serving], day: Day, menu: [Serving]) -> Bool {
+  every serving in in_use {
+    if serving.day == day { menu.count_of(serving) >= in_use.count_of(serving) }
+  }
+}
+
+spec fn Layout.slots_on(self, day: Day) -> [Int] {
+  range_list(0, @choices.size).filter(slot => @day_of(slot) == day)
+}
+
+proof fn serving_is_counted(
+  layout: Layout,
+  serving: Serving,
+  dish: Int,
+  slots: [Int],
+  menu: [Int],
+  servings: [Serving],
+) {
+  require layout.spells(menu, servings)
+  require 0 <= dish < layout.kitchen.entries.size
+    and layout.kitchen.entries[dish].name == serving.dish
+  require slots == layout.slots_on(serving.day)
+    .filter(slot => layout.calendar.places.get(slot) == place_of(serving))
+  claim sum_over(slots, layout.only[dish].value, menu) == servings.count_of(serving)
+
+  sum_counts_dish(slots, layout.only[dish].value, dish, menu)
+  prove every slot in 0..menu.size {
+    (menu[slot] == dish) == (servings[slot].dish == serving.dish)
+  }
+
+  place_is_on_its_day(layout, place_of(serving), menu.size)
+  count_by_slot(
+    servings,
+    other => other == serving,
+    slot => layout.calendar.places.get(slot) == place_of(serving),
+    slot => menu.get(slot) == dish,
+  )
+}
+
+proof fn place_is_on_its_day(layout: Layout, place: Place, end: Int) {
+  claim range_list(0, end)
+      .filter(slot => layout.day_of(slot) == place.day)
+      .filter(slot => layout.calendar.places.get(slot) == place)
+    == range_list(0, end).filter(slot => layout.calendar.places.get(slot) == place)
+
+  if end > 0 { place_is_on_its_day(layout, place, end - 1) }
+}
