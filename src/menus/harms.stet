@@ -1,12 +1,13 @@
 // What must never happen to a diner, shown to follow from the definitions in meaning.stet. A
 // definition that missed the point of its rule would fail here, though the code agreed with it.
-import ./calendar { is_covered, share_a_period }
+import ./calendar { Day, is_covered, share_a_period }
 import ./kitchen { Selection, food_of }
 import ./meaning {
   Serving, amount_of, cookbook_of, has_recipes_for, is_picked, is_valid_menu, keeps_limit,
-  keeps_rule, period_total, place_of, scope_of, stay_apart,
+  keeps_rule, period_total, place_of, scope_of, stay_apart, is_revision, is_revision_clash,
+  is_true_revision, keeps_day, keeps_named, times_coming, times_going,
 }
-import ./menus { Description, Plan }
+import ./menus { Clash, Description, Plan, Revision }
 import ./pantry { is_in, is_safe }
 import ./rules { LimitRule, SpacingRule }
 
@@ -134,6 +135,52 @@ pub proof fn the_wraparound_is_no_loophole(
   prove keeps_rule(description, :spacing(spacing), menu)
 
   next_cycle_counts(last.day, last == first and menu.count_of(last) == 1, spacing.days_apart, 1)
+}
+
+// A cook who makes the listed changes is never told to take off a dish that isn't there, and ends
+// up with the new menu.
+pub proof fn the_changes_can_be_made(
+  description: Description,
+  in_use: [Serving],
+  kept: [Day],
+  revision: Revision,
+  serving: Serving,
+) {
+  require is_true_revision(description, in_use, kept, revision)
+  claim times_going(revision.changes, serving) <= in_use.count_of(serving)
+  claim in_use.count_of(serving)
+      - times_going(revision.changes, serving)
+      + times_coming(revision.changes, serving)
+    == revision.menu.count_of(serving)
+}
+
+// No food that's been ordered for a kept day is wasted, and no more has to be ordered for it.
+pub proof fn an_order_is_never_changed(
+  description: Description,
+  in_use: [Serving],
+  kept: [Day],
+  revision: Revision,
+  serving: Serving,
+) {
+  require is_true_revision(description, in_use, kept, revision), kept.has(serving.day)
+  claim revision.menu.has(serving) == in_use.has(serving)
+  claim times_going(revision.changes, serving) == 0 and times_coming(revision.changes, serving) == 0
+
+  prove keeps_day(in_use, serving.day, revision.menu)
+}
+
+// Nobody gives up on a menu that could have been revised.
+pub proof fn a_clash_hides_no_revision(
+  description: Description,
+  in_use: [Serving],
+  kept: [Day],
+  clash: Clash,
+  menu: [Serving],
+) {
+  require is_revision_clash(description, in_use, kept, clash)
+  claim not is_revision(description, in_use, kept, menu)
+
+  prove not keeps_named(description, in_use, kept, clash.rules, menu)
 }
 
 proof fn next_cycle_counts(days: Int, is_one_serving: Bool, days_apart: Int, cycles_later: Int) {

@@ -272,6 +272,10 @@ pub fn Plan.revise(
   time_limit: Duration,
   seed: u64 = 1,
 ) -> RevisionOutcome fails Mistake uses Clock {
+  claim if succeeds and is_valid_menu(@description, servings_in(in_use)) {
+    result is :revised(revision) and is_permutation(revision.menu, servings_in(in_use))
+  }
+
   claim if succeeds and result is :revised(revision) {
     is_true_revision(@description, servings_in(in_use), kept, revision)
   }
@@ -292,6 +296,10 @@ pub fn Plan.revise_until(
   should_stop: fn() -> Bool,
   seed: u64 = 1,
 ) -> RevisionOutcome fails Mistake {
+  claim if succeeds and is_valid_menu(@description, servings_in(in_use)) {
+    result is :revised(revision) and is_permutation(revision.menu, servings_in(in_use))
+  }
+
   claim if succeeds and result is :revised(revision) {
     is_true_revision(@description, servings_in(in_use), kept, revision)
   }

@@ -81,9 +81,10 @@ pub fn Floor.raise(edit self, former: Former, choices: [Choices], cap: Cap, step
       }
     }
 
-    excess += least_amount(choices[slot], amounts)
+    lightest = least_amount(choices[slot], amounts)
+    excess += lightest
     if not @is_spare[slot] { continue }
-    saving = saving_in(former[slot], choices[slot], amounts)
+    saving = (least_former(former[slot], choices[slot], amounts) else lightest) - lightest
     if saving > 0 {
       excess += min(saving, step)
       spec before = @is_spare
@@ -100,27 +101,26 @@ pub fn Floor.raise(edit self, former: Former, choices: [Choices], cap: Cap, step
   if excess > 0 { @least += excess.ceil_div(step) }
 }
 
-// The most that a new dish can take off a cap, compared with the lightest former dish on offer.
-pub fn saving_in(former: [Int], dishes: Choices, amounts: [Int]) -> Int {
-  claim every dish in former {
-    if dishes.value.has(dish) {
-      0 <= dish < amounts.size and least_amount(dishes, amounts) + result <= amounts[dish]
-    }
-  }
+// The smallest amount among the former dishes that are still on offer.
+pub fn least_former(former: [Int], dishes: Choices, amounts: [Int]) -> Int? {
+  claim are_at_least(former, dishes, amounts, result)
 
-  var staying: Int? = none
+  var least: Int? = none
   for at, dish in former {
-    invariant every done in former[..at] {
-      if dishes.value.has(done) {
-        0 <= done < amounts.size and staying is some(least) and least <= amounts[done]
-      }
-    }
+    invariant are_at_least(former[..at], dishes, amounts, least)
 
-    if dishes.value.has(dish) { staying = min(staying else amounts[dish], amounts[dish]) }
+    if dishes.value.has(dish) { least = min(least else amounts[dish], amounts[dish]) }
   }
 
-  lightest = staying else return 0
-  lightest - least_amount(dishes, amounts)
+  least
+}
+
+spec fn are_at_least(former: [Int], dishes: Choices, amounts: [Int], least: Int?) -> Bool {
+  every dish in former {
+    if dishes.value.has(dish) {
+      0 <= dish < amounts.size and least is some(amount) and amount <= amounts[dish]
+    }
+  }
 }
 
 proof fn new_is_spare_or_not(is_spare: [Bool], former: Former, menu: [Int], end: Int) {

@@ -39,6 +39,10 @@ fn Plan.find_revision(
   should_stop: fn() -> Bool,
 ) -> RevisionOutcome {
   proved require is_request_for(self, request)
+  claim if is_valid_menu(@description, request.in_use) {
+    result is :revised(revision) and is_permutation(revision.menu, request.in_use)
+  }
+
   claim if result is :revised(revision) {
     is_true_revision(@description, request.in_use, request.days, revision)
   }

@@ -3,7 +3,7 @@
 import ./caps { Cap, least_amount }
 import ./guide { Guide }
 import ./matrix { Bundle }
-import ./novelty { Floor, Former, saving_in }
+import ./novelty { Floor, Former, least_former }
 import ./problem { Choices }
 import ./stopping { stop_if }
 
@@ -115,10 +115,16 @@ pub fn Scout.menu(self) -> List<Int> { @hopes.map(dishes => dishes.value[0]) }
 // the largest first. With none, the slots that are no longer spare may be enough.
 pub fn best_step(former: Former, choices: [Choices], cap: Cap, floor: Floor) -> Int? {
   amounts = cap.amounts.value
-  savings = cap.slots
-    .filter(slot => floor.is_spare[slot])
-    .map(slot => saving_in(former[slot], choices[slot], amounts))
-  var room = cap.most - cap.slots.sum(slot => least_amount(choices[slot], amounts))
+  var room = cap.most, savings = List<Int>()
+  for slot in cap.slots {
+    lightest = least_amount(choices[slot], amounts)
+    room -= lightest
+    if floor.is_spare[slot]
+        and least_former(former[slot], choices[slot], amounts) is some(staying) {
+      savings.push(staying - lightest)
+    }
+  }
+
   for saving in savings.sorted() {
     if saving > room { return saving }
     room -= saving
