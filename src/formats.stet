@@ -21,7 +21,7 @@ pub fn read_sheet(text: Str) -> Sheet {
   Sheet { menu, notes }
 }
 
-fn read_menu(text: Str) -> List<Serving> {
+pub fn read_menu(text: Str) -> List<Serving> {
   rows = {
     check_columns(text)
     csv.decode<Row>(text, ',')

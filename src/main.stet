@@ -4,7 +4,7 @@ import io
 import system
 import ./formats { Sheet }
 import ./menus/meaning { is_valid_menu }
-import ./menus/menus { Day, Plan, Serving }
+import ./menus/menus { Day, Mistake, Plan, Serving }
 
 // Builds, checks and revises repeating cafeteria menus. PLAN is a JSON file, and MENU is a CSV
 // file.
@@ -47,9 +47,9 @@ fn read_plan(file: cli.File) -> Plan {
   Plan.from_json(text) catch e { fail BadInput { message: "{file.text()}: {e.message}" } }
 }
 
-fn read_sheet(file: cli.File) -> Sheet {
+fn read_csv<T: Owned>(file: cli.File, decode: fn(Str) -> T fails Mistake) -> T {
   text = io.read_text(file.path()) catch e { fail BadInput { message: e.unquoted() } }
-  formats.read_sheet(text) catch e { fail BadInput { message: "{file.text()}: {e.message}" } }
+  decode(text) catch e { fail BadInput { message: "{file.text()}: {e.message}" } }
 }
 
 fn read_kept(plan: Plan, lists: [Text]) -> List<Day> {
@@ -112,10 +112,10 @@ fn check(plan: Plan, menu: [Serving]) -> Answer {
 fn run(command: Command) -> Answer {
   match command {
     :solve(plan, options) => solve(read_plan(plan), options)
-    :check(plan, menu) => check(read_plan(plan), read_sheet(menu).menu)
+    :check(plan, menu) => check(read_plan(plan), read_csv(menu, formats.read_menu))
     :revise(file, menu, days, options) => {
       plan = read_plan(file)
-      revise(plan, read_sheet(menu), read_kept(plan, days.keep), options)
+      revise(plan, read_csv(menu, formats.read_sheet), read_kept(plan, days.keep), options)
     }
     :allergens(plan) => Answer { text: formats.allergen_table(read_plan(plan).allergen_reports()) }
   }
