@@ -55,7 +55,7 @@ None.
 - A menu that passes `check` comes back from `revise` as it was, even with no time at all.
 - To `revise`, a row with an empty dish is no serving, even if the plan has a dish with an empty name.
   Its note is dropped. To `check`, it's still an unknown dish.
-- A dish that stays keeps its position in its course, unless the course had too many dishes.
+- A dish that stays usually keeps its position in its course, but that isn't promised.
 - A dish that's listed twice in a course and stays once is listed as going once. The names in a
   change are sorted by their bytes, so capitals come first.
 - A list of kept days has only digits, `-` and `,`, with no spaces. If `--keep` is given more than

@@ -21,7 +21,7 @@ import ./mistake
 import ./novelty { count_new, new_in }
 import ./pantry { is_report_of }
 import ./problem { Problem, Rule, fills, keeps, meets, solves }
-import ./reviser { Progress, Task }
+import ./reviser { Task, is_seated_solution }
 import ./rules { Layout, NamedRule, WrittenRule, serves_again }
 import ./seating {
   are_seated, can_be_seated, former_dishes, is_seating_of, seated_choices, seats_of,

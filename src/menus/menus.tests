@@ -242,7 +242,7 @@ test "a revision gives its changes as data, or says that time ran out" {
   })
 }
 
-test "a dish that stays keeps its position in its course" {
+test "a gap is filled where it is, and the dishes around it stay in their positions" {
   plan = Plan(Description {
     days: 1,
     meals: [Meal { name: "lunch", courses: ["main", "main", "main"] }],

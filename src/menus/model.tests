@@ -780,3 +780,39 @@ test "a revision that's told once to stop asks no more, and its answer is true a
     stop_at += 1 + stop_at / 8
   }
 }
+
+// Every two servings of one dish count, and those that are close together count more.
+fn repetition(menu: [Serving], days: Int) -> Int {
+  var total = 0
+  for at, a in menu {
+    for b in menu[..at].filter(other => other.dish == a.dish) {
+      gap = (a.day - b.day).abs()
+      total += 1_000_000 / (1 + min(gap, days - gap))
+    }
+  }
+
+  total
+}
+
+test "no one replacement makes a revision less repetitive without another new serving" {
+  set_time_limit(120s)
+  seed = u64(each(0..300))
+  description = Description { ..random_description(seed), limits: [], spacings: [], pins: [] }
+  if has_mistake(description) { return }
+  (plan, menus) = (Plan(description), every_menu(description))
+
+  // Two menus are mixed, so that a course often has more dishes than can stay.
+  var rng = random.new(seed)
+  rows = random_menu_in_use(edit rng, description, menus)
+    + random_menu_in_use(edit rng, description, menus)
+  :revised(revision) = plan.revise_until(rows, [], () => false, seed) else return
+  for menu in menus {
+    is_one_apart =
+      List.filled_by(menu.size, at => menu[at] != revision.menu[at]).count(differs => differs) == 1
+    if is_one_apart
+        and new_servings(rows, menu) == revision.new_servings
+        and broken_rules(description, menu).is_empty() {
+      expect repetition(menu, description.days) >= repetition(revision.menu, description.days)
+    }
+  }
+}

@@ -19,16 +19,22 @@ import ./variety { Cycle, vary_among }
 // The best menu so far, and what's been proved about all of them.
 pub data Progress {
   best: List<Int>? = none,
-  least: Int = 0,  // No menu has fewer new servings.
+  unvaried: List<Int>? = none,  // The best menu as it was found, which is a seated one.
+  least: Int = 0,               // No seated menu has fewer new servings.
   is_impossible: Bool = false,
   rounds: Int = 0,
 }
 
-pub data Task { problem: Problem, former: Former, cycle: Cycle }
+// The search keeps to the seated choices, and only variety may use the problem's others.
+pub data Task { problem: Problem, seated: List<Choices>, former: Former, cycle: Cycle }
+
+pub spec fn is_seated_solution(task: Task, menu: [Int]) -> Bool {
+  solves(task.problem, menu) and fills(task.seated, menu)
+}
 
 pub spec fn Progress.is_true_of(self, task: Task) -> Bool {
   (if @best is some(menu) { solves(task.problem, menu) }) and every menu: [Int] {
-    if solves(task.problem, menu) { not @is_impossible and @least <= new_in(task.former, menu) }
+    if is_seated_solution(task, menu) { not @is_impossible and @least <= new_in(task.former, menu) }
   }
 }
 
@@ -49,7 +55,7 @@ fn Progress.advance(edit self, task: Task, seed: u64, should_stop: fn() -> Bool)
 
   var rng = random.new(seed)
   caps = all_caps(task.problem, should_stop)
-  var choices = copy task.problem.choices, guide = Guide(choices, caps, rng.next(), should_stop)
+  var choices = copy task.seated, guide = Guide(choices, caps, rng.next(), should_stop)
   if propagate(edit choices, caps, edit guide, should_stop) is some(finding) {
     @is_impossible = finding is :no_menu
     return
@@ -72,7 +78,7 @@ fn Progress.advance(edit self, task: Task, seed: u64, should_stop: fn() -> Bool)
       @accept(menu, task, caps, guide, should_stop)
     } else if @best is not none {
       // It may be stuck, or be behind a menu that another method found.
-      trimming = Trimming(matrix, caps, task.former, @best, rng.next(), should_stop)
+      trimming = Trimming(matrix, caps, task.former, @unvaried, rng.next(), should_stop)
     }
 
     if @best is none {
@@ -117,10 +123,10 @@ fn Progress.advance(edit self, task: Task, seed: u64, should_stop: fn() -> Bool)
   }
 }
 
-// The choices leave out no menu that solves the problem within the budget.
+// The choices leave out no seated solution that is within the budget.
 spec fn has_all(task: Task, choices: [Choices], budget: Int?) -> Bool {
   every menu: [Int] {
-    if solves(task.problem, menu)
+    if is_seated_solution(task, menu)
         and (if budget is some(most) { new_in(task.former, menu) <= most }) {
       fills(choices, menu)
     }
@@ -155,7 +161,7 @@ fn Progress.accept(
     panic("a menu that's under every cap keeps every rule")
   }
 
-  @best = varied
+  (@best, @unvaried) = (varied, copy menu)
 }
 
 // A former dish may only give way to another, so that variety never costs a new serving.

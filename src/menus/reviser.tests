@@ -8,6 +8,7 @@ fn task_of(choices: [Choices], caps: [Cap], former: Former) -> Task {
 
   Task {
     problem: Problem { choices, rules },
+    seated: choices,
     former,
     cycle: Cycle { days: List.filled_by(choices.size, day => day), length: choices.size },
   }

@@ -61,18 +61,16 @@ fn Plan.find_revision(
   progress = reviser.revise(task, seed, should_stop)
   if progress.is_impossible {
     // Seats are only harmless under all of the rules, so the clash is narrowed without them.
-    spec seated = task
-    unseated = Problem { choices: @layout.choices, rules: task.problem.rules }
-    proof seats_are_not_to_blame(self, request, seated, unseated)
+    proof seats_are_not_to_blame(self, request, task)
     var rng = random.new(seed)
-    clash = solver.find_clash(unseated, progress.rounds + 1, edit rng, should_stop)
+    clash = solver.find_clash(task.problem, progress.rounds + 1, edit rng, should_stop)
     named = Clash {
       rules: clash.rules.map(index => request.names[index]),
       needed: clash.needed.map(index => request.names[index]),
       is_minimal: clash.is_minimal,
     }
 
-    proof revision_clash_is_real(self, request, unseated, clash, named)
+    proof revision_clash_is_real(self, request, task.problem, clash, named)
     return :impossible(named)
   }
 
@@ -109,8 +107,14 @@ fn Plan.task(self, request: Request, should_stop: fn() -> Bool) -> Task {
 
   former = former_dishes(@layout, request.in_use, should_stop)
   seats = seats_of(@layout, request.rows, former)
-  choices = seated_choices(@layout, seats, should_stop)
-  task = Task { problem: Problem { choices, rules }, former, cycle: @cycle() }
+  seated = seated_choices(@layout, seats, should_stop)
+  task = Task {
+    problem: Problem { choices: @layout.choices, rules },
+    seated,
+    former,
+    cycle: @cycle(),
+  }
+
   proof task_has_every_revision(self, request, task, seats)
   task
 }

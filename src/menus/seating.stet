@@ -94,10 +94,6 @@ pub fn seated_choices(
 ) -> List<Choices> {
   proved require are_in_order(layout.calendar.places, seats)
   claim every menu: [Int] {
-    if succeeds and fills(result, menu) { fills(layout.choices, menu) }
-  }
-
-  claim every menu: [Int] {
     every servings: [Serving] {
       if succeeds and layout.spells(menu, servings) and are_seated(seats, servings) {
         fills(result, menu)
@@ -109,10 +105,6 @@ pub fn seated_choices(
   var choices = List<Choices>()
   for slot, place in layout.calendar.places {
     invariant choices.size == slot and every done, offered in choices {
-      every dish in offered.value { layout.choices[done].value.has(dish) }
-    }
-
-    invariant every done, offered in choices {
       every dish in layout.choices[done].value {
         every serving: Serving {
           if is_at(layout, done, dish, serving) and may_sit(seats, done, serving) {

@@ -42,24 +42,24 @@ spec fn are_rules_for(plan: Plan, request: Request, rules: [Rule]) -> Bool {
     }
 }
 
-// Each of the task's menus is one of the plan's, and has the new servings that it counts.
+spec fn is_problem_for(plan: Plan, request: Request, problem: Problem) -> Bool {
+  identical(problem.choices, plan.layout.choices) and are_rules_for(plan, request, problem.rules)
+}
+
+// The task has the plan's menus and rules, and counts their new servings rightly.
 spec fn is_posed(plan: Plan, request: Request, task: Task) -> Bool {
-  are_rules_for(plan, request, task.problem.rules)
-    and (every menu: [Int] {
-      if fills(task.problem.choices, menu) { fills(plan.layout.choices, menu) }
-    })
-    and every menu: [Int] {
-      every servings: [Serving] {
-        if plan.layout.spells(menu, servings) {
-          new_in(task.former, menu) == new_servings(request.in_use, servings)
-        }
+  is_problem_for(plan, request, task.problem) and every menu: [Int] {
+    every servings: [Serving] {
+      if plan.layout.spells(menu, servings) {
+        new_in(task.former, menu) == new_servings(request.in_use, servings)
       }
     }
+  }
 }
 
 spec fn has_solution_with(task: Task, new: Int) -> Bool {
   any menu: [Int] {
-    solves(task.problem, menu) and new_in(task.former, menu) == new
+    is_seated_solution(task, menu) and new_in(task.former, menu) == new
   }
 }
 
@@ -213,7 +213,7 @@ spec fn offers_seated(layout: Layout, choices: [problem.Choices], seats: [Servin
 
 proof fn task_has_every_revision(plan: Plan, request: Request, task: Task, seats: [Serving]) {
   require is_request_for(plan, request), is_posed(plan, request, task)
-  require offers_seated(plan.layout, task.problem.choices, seats)
+  require offers_seated(plan.layout, task.seated, seats)
   claim every servings: [Serving] {
     if is_revision(plan.description, request.in_use, request.days, servings) {
       has_solution_with(task, new_servings(request.in_use, servings))
@@ -262,7 +262,7 @@ proof fn seating_is_solution(
   seated: [Serving],
 ) {
   require is_request_for(plan, request), is_posed(plan, request, task)
-  require offers_seated(plan.layout, task.problem.choices, seats)
+  require offers_seated(plan.layout, task.seated, seats)
   require is_revision(plan.description, request.in_use, request.days, servings)
   require is_seating_of(plan.layout.calendar.places, seats, servings, seated)
   claim has_solution_with(task, new_servings(request.in_use, servings))
@@ -271,14 +271,14 @@ proof fn seating_is_solution(
   numbers_spell(plan, seated)
   all_rules_agree(plan, request, task.problem.rules, menu, seated, servings)
   revision_keeps_all(plan, request, servings)
-  prove solves(task.problem, menu)
+  prove is_seated_solution(task, menu)
   prove new_in(task.former, menu) == new_servings(request.in_use, servings)
 }
 
 proof fn least_is_real(plan: Plan, request: Request, task: Task, least: Int) {
   require is_task_for(plan, request, task)
   require every menu: [Int] {
-    if solves(task.problem, menu) { least <= new_in(task.former, menu) }
+    if is_seated_solution(task, menu) { least <= new_in(task.former, menu) }
   }
 
   claim none_has_fewer(plan.description, request.in_use, request.days, least)
@@ -298,17 +298,11 @@ proof fn same_menu_is_best(
   }
 }
 
-spec fn is_unseated(plan: Plan, request: Request, problem: Problem) -> Bool {
-  identical(problem.choices, plan.layout.choices) and are_rules_for(plan, request, problem.rules)
-}
-
-proof fn seats_are_not_to_blame(plan: Plan, request: Request, task: Task, unseated: Problem) {
+proof fn seats_are_not_to_blame(plan: Plan, request: Request, task: Task) {
   require is_request_for(plan, request), is_task_for(plan, request, task)
-  require identical(unseated.choices, plan.layout.choices),
-    identical(unseated.rules, task.problem.rules)
-  require every menu: [Int] { not solves(task.problem, menu) }
+  require every menu: [Int] { not is_seated_solution(task, menu) }
   claim every menu: [Int] {
-    if solves(unseated, menu) { false }
+    if solves(task.problem, menu) { false }
   } by {
     servings = spelled(plan.layout, menu)
     prove plan.layout.spells(menu, servings)
@@ -348,7 +342,7 @@ proof fn revision_clash_is_real(
   clash: solver.Clash,
   named: Clash,
 ) {
-  require is_request_for(plan, request), is_unseated(plan, request, problem)
+  require is_request_for(plan, request), is_problem_for(plan, request, problem)
   require cannot_all_be_kept(problem, clash.rules), are_needed_in(problem, clash)
   require are_named(request, clash.rules, named.rules),
     are_named(request, clash.needed, named.needed)
@@ -387,7 +381,7 @@ proof fn menu_breaks_named(
   names: [Text],
   servings: [Serving],
 ) {
-  require is_request_for(plan, request), is_unseated(plan, request, problem)
+  require is_request_for(plan, request), is_problem_for(plan, request, problem)
   require cannot_all_be_kept(problem, rules),
     are_named(request, rules, names),
     fills_meals(plan.description, servings)
@@ -411,7 +405,7 @@ proof fn menu_keeps_other_names(
   menu: [Int],
 ) {
   require is_request_for(plan, request),
-    is_unseated(plan, request, problem),
+    is_problem_for(plan, request, problem),
     are_named(request, rules, names)
   require 0 <= left_out < request.names.size, keeps_others(problem, rules, left_out, menu)
   claim keeps_named(
