@@ -68,10 +68,6 @@ pub fn floor_under(
   scout.look(former, choices, edit guide, should_stop)
   var floor = Floor(former, choices)
   for index in scout.passed_caps() {
-    invariant every menu: [Int] {
-      if is_candidate(choices, caps, menu) { floor.holds(former, menu) }
-    }
-
     stop_if(should_stop)
     step = best_step(former, choices, caps[index], floor) else continue
     floor.raise(former, choices, caps[index], step)

@@ -165,8 +165,6 @@ pub proof fn an_order_is_never_changed(
   require is_true_revision(description, in_use, kept, revision), kept.has(serving.day)
   claim revision.menu.has(serving) == in_use.has(serving)
   claim times_going(revision.changes, serving) == 0 and times_coming(revision.changes, serving) == 0
-
-  prove keeps_day(in_use, serving.day, revision.menu)
 }
 
 // Nobody gives up on a menu that could have been revised.
@@ -179,8 +177,6 @@ pub proof fn a_clash_hides_no_revision(
 ) {
   require is_revision_clash(description, in_use, kept, clash)
   claim not is_revision(description, in_use, kept, menu)
-
-  prove not keeps_named(description, in_use, kept, clash.rules, menu)
 }
 
 proof fn next_cycle_counts(days: Int, is_one_serving: Bool, days_apart: Int, cycles_later: Int) {

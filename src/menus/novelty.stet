@@ -17,11 +17,7 @@ pub fn count_new(former: Former, menu: [Int]) -> Int {
   claim result == new_in(former, menu)
 
   var count = 0
-  for slot, dish in menu {
-    invariant count == range_list(0, slot).count(done => is_new(former, menu, done))
-
-    count += Int(not former[slot].has(dish))
-  }
+  for slot, dish in menu { count += Int(not former[slot].has(dish)) }
 
   count
 }
@@ -72,7 +68,6 @@ pub fn Floor.raise(edit self, former: Former, choices: [Choices], cap: Cap, step
   amounts = cap.amounts.value
   var excess = -cap.most
   for at, slot in cap.slots {
-    invariant @is_spare.size == (old @is_spare).size
     invariant every menu: [Int] {
       if fills(choices, menu) {
         changes = spare_new(old @is_spare, former, menu) - spare_new(@is_spare, former, menu)
@@ -106,9 +101,7 @@ pub fn least_former(former: [Int], dishes: Choices, amounts: [Int]) -> Int? {
   claim are_at_least(former, dishes, amounts, result)
 
   var least: Int? = none
-  for at, dish in former {
-    invariant are_at_least(former[..at], dishes, amounts, least)
-
+  for dish in former {
     if dishes.value.has(dish) { least = min(least else amounts[dish], amounts[dish]) }
   }
 

@@ -102,6 +102,7 @@ fn Progress.advance(edit self, task: Task, seed: u64, should_stop: fn() -> Bool)
 
     guide.work_left = work
     while guide.work_left > 0 and not @is_fewest(task.former) {
+      // No seated menu has fewer than the least, so if none has that many, it goes up by one.
       invariant @is_true_of(task) and has_all(task, affordable, @least)
 
       match explore_within(

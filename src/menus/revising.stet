@@ -103,7 +103,6 @@ fn Plan.task(self, request: Request, should_stop: fn() -> Bool) -> Task {
   }
 
   rules = @rules.map(named => named.rule) + days
-  prove are_rules_for(self, request, rules)
 
   former = former_dishes(@layout, request.in_use, should_stop)
   seats = seats_of(@layout, request.rows, former)

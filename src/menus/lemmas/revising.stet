@@ -91,13 +91,6 @@ proof fn day_is_translated(plan: Plan, request: Request, rule: Rule, day: Day) {
       }
     }
   } by {
-    prove servings.map(serving => place_of(serving)) == plan.layout.calendar.places
-    prove every serving: Serving {
-      if serving.day == day {
-        request.on_kept_days.count_of(serving) == request.in_use.count_of(serving)
-      }
-    }
-
     full_day_has_no_more(request.on_kept_days, day, servings)
   }
 }
@@ -163,8 +156,6 @@ proof fn all_rules_agree(
   rules_agree(plan, menu, ordered, servings)
   prove every at, day in request.kept {
     keeps(rules[plan.rules.size + at], menu) == keeps_day(request.in_use, day, servings)
-  } by {
-    prove keeps_day(request.in_use, day, ordered) == keeps_day(request.in_use, day, servings)
   }
 }
 
@@ -175,15 +166,6 @@ proof fn revision_keeps_all(plan: Plan, request: Request, servings: [Serving]) {
       and every at in 0..plan.rules.size + request.kept.size {
         keeps_at(plan, request, at, servings)
       })
-
-  prove every at, day in request.kept {
-    keeps_at(plan, request, plan.rules.size + at, servings)
-      == keeps_day(request.in_use, day, servings)
-  }
-
-  prove every at, rule in rules_of(plan.description) {
-    keeps_at(plan, request, at, servings) == keeps_rule(plan.description, rule, servings)
-  }
 }
 
 proof fn solution_is_revision(
@@ -246,11 +228,6 @@ proof fn valid_menu_can_be_seated(plan: Plan, seats: [Serving], servings: [Servi
   }
 
   can_be_seated(places, seats, ordered)
-  prove every seated: [Serving] {
-    if is_seating_of(places, seats, ordered, seated) {
-      is_seating_of(places, seats, servings, seated)
-    }
-  }
 }
 
 proof fn seating_is_solution(
@@ -271,7 +248,6 @@ proof fn seating_is_solution(
   numbers_spell(plan, seated)
   all_rules_agree(plan, request, task.problem.rules, menu, seated, servings)
   revision_keeps_all(plan, request, servings)
-  prove is_seated_solution(task, menu)
   prove new_in(task.former, menu) == new_servings(request.in_use, servings)
 }
 
@@ -305,7 +281,6 @@ proof fn seats_are_not_to_blame(plan: Plan, request: Request, task: Task) {
     if solves(task.problem, menu) { false }
   } by {
     servings = spelled(plan.layout, menu)
-    prove plan.layout.spells(menu, servings)
     solution_is_revision(plan, request, task, menu, servings)
   }
 }
@@ -323,11 +298,6 @@ proof fn names_agree(plan: Plan, request: Request, names: [Text], servings: [Ser
     == (fills_meals(plan.description, servings) and every at, name in request.names {
       if names.has(name) { keeps_at(plan, request, at, servings) }
     })
-
-  prove every at, day in request.kept {
-    keeps_at(plan, request, plan.rules.size + at, servings)
-      == keeps_day(request.in_use, day, servings)
-  }
 
   prove every at, rule in rules_of(plan.description) {
     request.names[at] == name_of(rule)
