@@ -63,7 +63,17 @@ pub proof fn can_be_seated(places: [Place], seats: [Serving], servings: [Serving
       swap_seats_one(seats, servings, slot, seat)
       permutation_swapped(servings, slot, seat)
       can_be_seated(places, seats, swapped)
+
+      // Whatever seats the swapped servings also seats these.
+      prove every seated: [Serving] {
+        if is_seating_of(places, seats, swapped, seated) {
+          is_seating_of(places, seats, servings, seated)
+        }
+      }
     }
+  } else {
+    // None is in the wrong slot, so they are their own seating.
+    prove is_seating_of(places, seats, servings, servings)
   }
 }
 
