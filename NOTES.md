@@ -1,7 +1,11 @@
 # Notes
 
 ## Open questions about the spec
-None.
+- Should `swap` ever print a menu that fails `check`? Its ticket says that it prints the swapped menu
+  and exits 0, and doesn't mention the plan's rules. But a swap can put fish on neighboring days, move
+  a pinned dish or leave a meal empty, and rule 1 says that I'm never given such a menu. Rule 1 is
+  kept, so that swap prints no menu, says what would be wrong, and exits 1. If a late delivery should
+  be able to override the rules, rule 1 needs an exception.
 
 ## Rules that must always hold
 1. A menu that I'm given fills every meal and keeps every one of my rules and pins.
@@ -19,6 +23,9 @@ None.
 10. A revised menu fills every meal, keeps every rule and pin, and leaves my kept days as they were.
 11. I'm told "No menu has fewer" only if no such menu has fewer new servings.
 12. Making the listed changes to my old menu gives exactly the new one.
+13. A swapped menu has exactly my dishes and notes, and only those of the two days have moved.
+14. Swapping the same two days again gives me back the servings and notes that I began with, so long
+    as those pass `check`. If they don't, rule 1 comes first.
 
 ## Other rules that a user would notice
 - A meal never offers the same dish twice. This rule is always there, and can be named in a clash.
@@ -62,3 +69,6 @@ None.
   once, all of its lists are kept.
 - A kept day with a dish twice in one meal fills its meals, so it's a clash and not a refusal. A day
   with no meals may be kept. A day can't be kept if a rule already has its name, as `Day 3 is kept`.
+- A swap is judged by the menu that it would give. So it may mend a menu that fails `check`, but it's
+  turned down for a fault that remains, even on a day that didn't move.
+- A day to swap is written in digits alone, so `+1` and `1.0` are refused, and `01` is day 1.
