@@ -96,6 +96,9 @@ pub data Revision {
   is_fewest: Bool,  // If not, time ran out, and a menu with fewer may exist.
 }
 
+// Unless the days were swapped, this says what `check` would find wrong if they were.
+pub type SwapOutcome = swapped(List<Serving>) | misfilled(List<Text>) | broken(List<Violation>)
+
 // A description whose names and numbers all make sense. Its rules may still clash.
 pub type Plan {
   pub readonly description: ProofOnly<Description>,
@@ -314,6 +317,28 @@ pub fn Plan.revise_until(
     if not is_stopped { is_stopped = should_stop() }
     is_stopped
   })
+}
+
+// Exchanges the servings of two days, and lists the menu in `solve`'s order. Dishes that share a
+// course keep their order. Like any other menu, it's only given if it passes `check`. It fails if a
+// day is outside the cycle, or if the two are the same.
+pub fn Plan.swap(self, menu: [Serving], a: Day, b: Day) -> SwapOutcome fails Mistake {
+  check_days([a, b], @layout.calendar.days, "the swap")
+  if a == b { fail Mistake { message: "the swap names day {a} twice" } }
+
+  swapped = menu.map(serving => after_swap(serving, a, b))
+  match @check(swapped) {
+    :valid => :swapped(in_order(@layout.calendar.places, swapped))
+    :misfilled(faults) => :misfilled(faults)
+    :broken(violations) => :broken(violations)
+  }
+}
+
+// What a swap makes of one serving, so that a caller can move whatever goes with it, such as a
+// note.
+pub fn after_swap(serving: Serving, a: Day, b: Day) -> Serving {
+  day = if serving.day == a { b } else if serving.day == b { a } else { serving.day }
+  Serving { ..serving, day }
 }
 
 fn Plan.cycle(self) -> Cycle {

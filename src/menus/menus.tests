@@ -283,3 +283,40 @@ test "a day can't be kept if it's outside the cycle, is misfilled, or has a rule
     message: `the rule "Day 4 is kept" is there twice`,
   }
 }
+
+test "a swap exchanges two days, whichever is named first and however the menu is ordered" {
+  (a, b): (Day, Day) = each((2, 4), (4, 2))
+  menu = lunches(["Cod", "Lasagna", "Tuna", "Beans"])
+  swapped = SwapOutcome.swapped(lunches(["Cod", "Beans", "Tuna", "Lasagna"]))
+  expect sample().swap(menu, a, b) == swapped
+  expect sample().swap(menu.reversed(), a, b) == swapped
+}
+
+test "a swap gives no menu that moves a pin, or brings fish together as the cycle starts over" {
+  menu = lunches(["Cod", "Lasagna", "Tuna", "Beans"])
+  expect sample().swap(menu, 1, 3) == :broken([
+    Violation { rule: "Cod is pinned to day 1", detail: "day 1 has 0, but needs at least 1" },
+  ])
+
+  expect sample().swap(menu, 3, 4) == :broken([
+    Violation {
+      rule: "Fish apart",
+      detail: "Tuna on day 4 and Cod on day 1 of the next cycle are 1 day apart",
+    },
+  ])
+}
+
+test "a swap may mend a menu, but gives none that still has a fault" {
+  expect sample().swap(lunches(["Cod", "Beans", "Lasagna", "Tuna"]), 3, 4)
+    == :swapped(lunches(["Cod", "Beans", "Tuna", "Lasagna"]))
+  expect sample().swap(lunches(["Cod", "Beans", "Lasagna"]), 2, 3)
+    == :misfilled(["day 4 lunch main: a dish is missing"])
+}
+
+test "a swap needs two different days of the cycle" {
+  expect sample().swap([], 2, 2) fails Mistake { message: "the swap names day 2 twice" }
+  (a, b): (Day, Day) = each((1, 5), (5, 1))
+  expect sample().swap([], a, b) fails Mistake {
+    message: "the swap names day 5, but the cycle ends on day 4",
+  }
+}

@@ -3,7 +3,7 @@
 import random { Rng }
 import ./menus {
   Amount, Clash, Day, Description, Dish, Food, LimitRule, Meal, Measure, Mistake, Names, Per, Pin,
-  Plan, Revision, RevisionOutcome, Selection, Serving, SpacingRule,
+  Plan, Revision, RevisionOutcome, Selection, Serving, SpacingRule, SwapOutcome,
 }
 
 fn ingredient(description: Description, name: Str) -> Food {
@@ -815,4 +815,80 @@ test "no one replacement makes a revision less repetitive without another new se
       expect repetition(menu, description.days) >= repetition(revision.menu, description.days)
     }
   }
+}
+
+// Renumbers the rows, and writes each in the first blank for its course. There's none if a row has
+// no blank, or a blank has no row.
+fn swapped_by_hand(description: Description, rows: [Serving], a: Day, b: Day) -> List<Serving>? {
+  var left = rows.filter(row => row.day != a and row.day != b)
+  for row in rows.filter(each => each.day == a) { left.push(Serving { ..row, day: b }) }
+  for row in rows.filter(each => each.day == b) { left.push(Serving { ..row, day: a }) }
+
+  var menu = List<Serving>()
+  for blank in blank_menu(description) {
+    menu.push(left.remove(try left.find_where(row => Serving { ..row, dish: "" } == blank)))
+  }
+
+  if left.is_empty() { menu } else { none }
+}
+
+// Tries each pair of days. `menus` is every menu that fills the meals.
+fn check_swaps(
+  description: Description,
+  menus: [List<Serving>],
+  rows: [Serving],
+) -> List<SwapOutcome> {
+  plan = Plan(description)
+  var outcomes = List<SwapOutcome>()
+  for a in 1..=description.days {
+    for b in a + 1..=description.days {
+      outcome = plan.swap(rows, a, b)
+      expect plan.swap(rows, b, a) == outcome
+      if swapped_by_hand(description, rows, a, b) is some(menu) and menus.has(menu) {
+        names = broken_rules(description, menu)
+        if names.is_empty() {
+          expect outcome == :swapped(menu)
+        } else {
+          expect outcome is :broken(found) and Set.of(found.map(each => each.rule)) == names
+        }
+      } else {
+        expect outcome is :misfilled(faults) and not faults.is_empty()
+      }
+
+      if outcome is :swapped(menu) and plan.check(rows) == :valid {
+        expect plan.swap(menu, a, b) is :swapped(back)
+          and sorted_servings(back) == sorted_servings(rows)
+      }
+
+      outcomes.push(outcome)
+    }
+  }
+
+  outcomes
+}
+
+test "swapping agrees with the model, and swapping again undoes it" {
+  set_time_limit(120s)
+  var moved = 0, broken = 0, misfilled = 0
+  for seed in u64(0)..1000 {
+    description = random_description(seed)
+    if has_mistake(description) { continue }
+    var rng = random.new(seed)
+    menus = every_menu(description)
+    _ = check_swaps(description, menus, random_menu_in_use(edit rng, description, menus))
+
+    var good =
+      rng.choice(menus.filter(menu => broken_rules(description, menu).is_empty())) else continue
+    rng.shuffle(edit good)
+    for outcome in check_swaps(description, menus, good) {
+      match outcome {
+        :swapped(menu) => moved += Int(sorted_servings(menu) != sorted_servings(good))
+        :broken(_) => broken += 1
+        :misfilled(_) => misfilled += 1
+      }
+    }
+  }
+
+  // A good menu has to meet each ending often, or the comparison would show little.
+  expect moved >= 30 and broken >= 30 and misfilled >= 30
 }
