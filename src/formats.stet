@@ -2,7 +2,9 @@
 import csv
 import printf
 import unicode
-import ./menus/menus { AllergenReport, Change, Clash, Day, Mistake, Revision, Serving, Verdict }
+import ./menus/menus {
+  AllergenReport, Change, Clash, Day, Mistake, Revision, Serving, Verdict, Violation, after_swap,
+}
 
 data Row { day: Day, meal: Text, course: Text, dish: Text }
 data NotedRow { day: Day, meal: Text, course: Text, dish: Text, notes: Text }
@@ -45,6 +47,13 @@ fn read_notes(text: Str) -> Notes? {
   notes
 }
 
+// Each note moves with its serving.
+pub fn notes_after_swap(notes: Notes, a: Day, b: Day) -> Notes {
+  var moved = Map<Serving, Text>()
+  for serving, note in notes { moved[after_swap(serving, a, b)] = note }
+  moved
+}
+
 // Decoding skips any column that Row lacks, so a dish that's written there would go unchecked.
 fn check_columns(text: Str) {
   var reader = csv.reader(text, ',')
@@ -82,7 +91,7 @@ pub fn read_days(list: Str, last_day: Int) -> List<Day> {
   var days = Set<Day>()
   for item in list.split(',') {
     (start, end) = item.cut('-')
-    (first, last) = (read_day(start, list, last_day), read_day(end else start, list, last_day))
+    (first, last) = (read_end(start, list, last_day), read_end(end else start, list, last_day))
     if first > last { fail Mistake { message: "the range {item} runs backward" } }
     for day in first..=last { days.add(day) }
   }
@@ -90,13 +99,27 @@ pub fn read_days(list: Str, last_day: Int) -> List<Day> {
   days.keys()
 }
 
-fn read_day(digits: Str, list: Str, last_day: Int) -> Day {
-  if digits.is_empty() or not digits.bytes.all(byte => byte.is_digit()) {
+fn read_end(digits: Str, list: Str, last_day: Int) -> Day {
+  if not is_digits(digits) {
     fail Mistake { message: "\"{list}\" isn't a list of days and ranges, such as 1-5,8" }
+  }
+
+  read_day(digits, last_day)
+}
+
+pub fn read_day(digits: Str, last_day: Int) -> Day {
+  if not is_digits(digits) {
+    fail Mistake {
+      message: "\"{digits}\" isn't a day, which is a whole number from 1 to {last_day}",
+    }
   }
 
   if digits.to_int() is some(day) and 1 <= day <= last_day { return day }
   fail Mistake { message: "day {digits} is outside the cycle, which has days 1 to {last_day}" }
+}
+
+fn is_digits(word: Str) -> Bool {
+  not word.is_empty() and word.bytes.all(byte => byte.is_digit())
 }
 
 pub fn menu_csv(menu: [Serving], notes: Notes? = none) -> Text {
@@ -160,12 +183,22 @@ pub fn verdict_text(verdict: Verdict) -> Text {
     :valid => "The menu keeps every rule.\n"
     :misfilled(faults) =>
       listing("The menu doesn't fill the meals properly, so its rules weren't checked:", faults)
-    :broken(violations) => listing(
-      "The menu breaks these rules:",
-      violations.map(violation => "{violation.rule}: {violation.detail}"),
-    )
+    :broken(violations) => listing("The menu breaks these rules:", violations.map(violation_text))
   }
 }
+
+pub fn misfilled_swap_text(faults: [Text]) -> Text {
+  listing("The days weren't swapped, since the menu wouldn't fill the meals properly:", faults)
+}
+
+pub fn broken_swap_text(violations: [Violation]) -> Text {
+  listing(
+    "The days weren't swapped, since the menu would break these rules:",
+    violations.map(violation_text),
+  )
+}
+
+fn violation_text(violation: Violation) -> Text { "{violation.rule}: {violation.detail}" }
 
 fn listing(heading: Str, items: [Text]) -> Text {
   "{heading}\n" + items.map(item => "- {printf.replace_control_chars(item)}\n").join("")

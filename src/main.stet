@@ -14,6 +14,7 @@ type Command =
   | solve(plan: cli.File, Solve)  // build a menu
   | check(plan: cli.File, menu: cli.File)  // check a menu of your own against the plan's rules
   | revise(plan: cli.File, menu: cli.File, Keep, Solve)  // mend a menu with the fewest new servings
+  | swap(plan: cli.File, menu: cli.File, day_a: Text, day_b: Text, Swap)  // exchange two days
   | allergens(plan: cli.File)  // list what each dish carries
 
 data Solve {
@@ -26,9 +27,14 @@ data Keep {
   keep: List<Text>,  // leave these days as they are, as in 1-5,8
 }
 
+data Swap {
+  csv: Bool,  // print the menu in the form that check reads
+}
+
 Options is cli.Cli { command as "COMMAND" }
 Solve is cli.Cli
 Keep is cli.Cli { keep as "--keep DAYS" }
+Swap is cli.Cli
 
 table Exit    | code: u8 {
   success     | 0
@@ -56,6 +62,10 @@ fn read_kept(plan: Plan, lists: [Text]) -> List<Day> {
   lists.flat_map(list => formats.read_days(list, plan.days())) catch e {
     fail BadInput { message: "--keep: {e.message}" }
   }
+}
+
+fn read_day(plan: Plan, digits: Str) -> Day {
+  formats.read_day(digits, plan.days()) catch e { fail BadInput { message: e.message } }
 }
 
 fn solve(plan: Plan, options: Solve) -> Answer {
@@ -91,6 +101,21 @@ fn revise(plan: Plan, in_use: Sheet, kept: [Day], options: Solve) -> Answer {
   }
 }
 
+fn swap_days(plan: Plan, sheet: Sheet, a: Day, b: Day, options: Swap) -> Answer {
+  outcome = plan.swap(sheet.menu, a, b) catch e { fail BadInput { message: e.message } }
+  match outcome {
+    :swapped(menu) => Answer {
+      text: if options.csv {
+        formats.menu_csv(menu, sheet.notes.map(notes => formats.notes_after_swap(notes, a, b)))
+      } else {
+        formats.menu_table(menu)
+      },
+    }
+    :misfilled(faults) => Answer { remark: formats.misfilled_swap_text(faults), exit: :refuted }
+    :broken(violations) => Answer { remark: formats.broken_swap_text(violations), exit: :refuted }
+  }
+}
+
 fn out_of_time(options: Solve) -> Answer {
   Answer {
     remark: "Time ran out after {options.time_limit}. A menu may still exist, so try a longer --time-limit.",
@@ -116,6 +141,11 @@ fn run(command: Command) -> Answer {
     :revise(file, menu, days, options) => {
       plan = read_plan(file)
       revise(plan, read_csv(menu, formats.read_sheet), read_kept(plan, days.keep), options)
+    }
+    :swap(file, menu, a, b, options) => {
+      plan = read_plan(file)
+      sheet = read_csv(menu, formats.read_sheet)
+      swap_days(plan, sheet, read_day(plan, a), read_day(plan, b), options)
     }
     :allergens(plan) => Answer { text: formats.allergen_table(read_plan(plan).allergen_reports()) }
   }
