@@ -2,6 +2,7 @@
 import csv
 import printf
 import unicode
+import ./menus/meaning { exchanged }
 import ./menus/menus {
   AllergenReport, Change, Clash, Day, Mistake, Revision, Serving, Verdict, Violation, after_swap,
 }
@@ -49,6 +50,8 @@ fn read_notes(text: Str) -> Notes? {
 
 // Each note moves with its serving.
 pub fn notes_after_swap(notes: Notes, a: Day, b: Day) -> Notes {
+  claim every serving: Serving { result.get(exchanged(serving, a, b)) == notes.get(serving) }
+
   var moved = Map<Serving, Text>()
   for serving, note in notes { moved[after_swap(serving, a, b)] = note }
   moved

@@ -3,7 +3,7 @@ import cli
 import io
 import system
 import ./formats { Sheet }
-import ./menus/meaning { is_valid_menu }
+import ./menus/meaning { is_valid_menu, with_days_exchanged }
 import ./menus/menus { Day, Mistake, Plan, Serving }
 
 // Builds, checks and revises repeating cafeteria menus. PLAN is a JSON file, and MENU is a CSV
@@ -102,6 +102,14 @@ fn revise(plan: Plan, in_use: Sheet, kept: [Day], options: Solve) -> Answer {
 }
 
 fn swap_days(plan: Plan, sheet: Sheet, a: Day, b: Day, options: Swap) -> Answer {
+  claim if succeeds {
+    if is_valid_menu(plan.description, with_days_exchanged(sheet.menu, a, b)) {
+      result.exit is :success and result.remark is none
+    } else {
+      result.exit is :refuted and result.text.is_empty()
+    }
+  }
+
   outcome = plan.swap(sheet.menu, a, b) catch e { fail BadInput { message: e.message } }
   match outcome {
     :swapped(menu) => Answer {

@@ -5,9 +5,13 @@ import ./kitchen { Selection, food_of }
 import ./meaning {
   Serving, amount_of, cookbook_of, has_recipes_for, is_picked, is_valid_menu, keeps_limit,
   keeps_rule, period_total, place_of, scope_of, stay_apart, is_revision, is_revision_clash,
-  is_true_revision, keeps_day, keeps_named, times_coming, times_going,
+  is_true_revision, keeps_day, keeps_named, times_coming, times_going, exchanged,
+  with_days_exchanged,
 }
-import ./menus { Clash, Description, Plan, Revision }
+import ./menus {
+  Clash, Description, Plan, Revision, any_order_is_valid, counts_are_exchanged,
+  exchanging_again_undoes,
+}
 import ./pantry { is_in, is_safe }
 import ./rules { LimitRule, SpacingRule }
 
@@ -177,6 +181,45 @@ pub proof fn a_clash_hides_no_revision(
 ) {
   require is_revision_clash(description, in_use, kept, clash)
   claim not is_revision(description, in_use, kept, menu)
+}
+
+// Each of the two days gets just the other's dishes, and no other day gains or loses one.
+pub proof fn a_swap_moves_only_its_days(
+  plan: Plan,
+  menu: [Serving],
+  a: Day,
+  b: Day,
+  swapped: [Serving],
+  serving: Serving,
+) {
+  require plan.swap(menu, a, b) is :swapped(given) and given == swapped
+  claim swapped.count_of(Serving { ..serving, day: a })
+    == menu.count_of(Serving { ..serving, day: b })
+  claim swapped.count_of(Serving { ..serving, day: b })
+    == menu.count_of(Serving { ..serving, day: a })
+  claim if serving.day != a and serving.day != b {
+    swapped.count_of(serving) == menu.count_of(serving)
+  }
+
+  prove every each: Serving {
+    swapped.count_of(each) == menu.count_of(exchanged(each, a, b))
+  } by {
+    counts_are_exchanged(menu, a, b, each)
+    permutation_count_of(swapped, with_days_exchanged(menu, a, b), each)
+  }
+}
+
+// Nobody who swaps two days of a good menu is stuck with the result. The second swap can't fail
+// with a Mistake, since `Plan.swap` claims that only the days decide that.
+pub proof fn a_swap_can_be_undone(plan: Plan, menu: [Serving], a: Day, b: Day, swapped: [Serving]) {
+  require is_valid_menu(plan.description, menu)
+  require plan.swap(menu, a, b) is :swapped(given) and given == swapped
+  claim if plan.swap(swapped, a, b) returns outcome {
+    outcome is :swapped(back) and is_permutation(back, menu)
+  }
+
+  exchanging_again_undoes(menu, a, b, swapped)
+  any_order_is_valid(plan.description, menu, with_days_exchanged(swapped, a, b))
 }
 
 proof fn next_cycle_counts(days: Int, is_one_serving: Bool, days_apart: Int, cycles_later: Int) {

@@ -183,6 +183,17 @@ spec fn is_about(change: Change, serving: Serving) -> Bool {
   change.day == serving.day and change.meal == serving.meal and change.course == serving.course
 }
 
+// Each serving of day a is on day b, and each of day b is on day a.
+pub spec fn with_days_exchanged(menu: [Serving], a: Day, b: Day) -> [Serving] {
+  menu.map(serving => exchanged(serving, a, b))
+}
+
+pub spec fn exchanged(serving: Serving, a: Day, b: Day) -> Serving {
+  if serving.day == a { return Serving { ..serving, day: b } }
+  if serving.day == b { return Serving { ..serving, day: a } }
+  serving
+}
+
 // However the meals are filled, the rule never has to guess what's in a dish.
 pub spec fn has_recipes_for(description: Description, rule: WrittenRule) -> Bool {
   opaque

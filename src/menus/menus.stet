@@ -3,7 +3,7 @@
 // Write a Description, or read one from JSON, and make a Plan of it.
 pub module
 
-part revising, lemmas/menus, lemmas/revising
+part revising, lemmas/menus, lemmas/revising, lemmas/swapping
 
 import json { Json }
 import random
@@ -15,7 +15,8 @@ import ./meaning {
   all_but, are_needed, breaks_one_of, cookbook_of, fills_meals, has_recipe, has_recipes_for,
   is_clash, is_suitable, is_valid_menu, keeps_all_but, keeps_rule, name_of, needs_recipe,
   period_total, place_of, repeats, rules_of, is_revision, is_revision_clash, is_true_revision,
-  keeps_day, keeps_named, name_of_kept, new_servings, none_has_fewer, servings_in,
+  keeps_day, keeps_named, name_of_kept, new_servings, none_has_fewer, servings_in, exchanged,
+  with_days_exchanged,
 }
 import ./mistake
 import ./novelty { count_new, new_in }
@@ -323,12 +324,39 @@ pub fn Plan.revise_until(
 // course keep their order. Like any other menu, it's only given if it passes `check`. It fails if a
 // day is outside the cycle, or if the two are the same.
 pub fn Plan.swap(self, menu: [Serving], a: Day, b: Day) -> SwapOutcome fails Mistake {
+  spec wanted = with_days_exchanged(menu, a, b)
+
+  claim fails == (a == b or a > @description.days or b > @description.days)
+  claim if succeeds {
+    (result is :swapped(_)) == is_valid_menu(@description, wanted)
+  }
+
+  claim if succeeds {
+    (result is :misfilled(_)) == not fills_meals(@description, wanted)
+  }
+
+  claim if succeeds and result is :swapped(given) {
+    is_permutation(given, wanted) and is_valid_menu(@description, given)
+  }
+
+  // Each rule that would be broken is named, and no rule that would be kept.
+  claim if succeeds and result is :broken(violations) {
+    every rule in rules_of(@description) {
+      violations.any(violation => violation.rule == name_of(rule))
+        == not keeps_rule(@description, rule, wanted)
+    }
+  }
+
   check_days([a, b], @layout.calendar.days, "the swap")
   if a == b { fail Mistake { message: "the swap names day {a} twice" } }
 
   swapped = menu.map(serving => after_swap(serving, a, b))
   match @check(swapped) {
-    :valid => :swapped(in_order(@layout.calendar.places, swapped))
+    :valid => {
+      ordered = in_order(@layout.calendar.places, swapped)
+      proof any_order_is_valid(@description, swapped, ordered)
+      :swapped(ordered)
+    }
     :misfilled(faults) => :misfilled(faults)
     :broken(violations) => :broken(violations)
   }
@@ -337,6 +365,8 @@ pub fn Plan.swap(self, menu: [Serving], a: Day, b: Day) -> SwapOutcome fails Mis
 // What a swap makes of one serving, so that a caller can move whatever goes with it, such as a
 // note.
 pub fn after_swap(serving: Serving, a: Day, b: Day) -> Serving {
+  claim result == exchanged(serving, a, b)
+
   day = if serving.day == a { b } else if serving.day == b { a } else { serving.day }
   Serving { ..serving, day }
 }
