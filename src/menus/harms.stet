@@ -205,7 +205,6 @@ pub proof fn a_swap_moves_only_its_days(
     swapped.count_of(each) == menu.count_of(exchanged(each, a, b))
   } by {
     counts_are_exchanged(menu, a, b, each)
-    permutation_count_of(swapped, with_days_exchanged(menu, a, b), each)
   }
 }
 

@@ -14,9 +14,9 @@ internal proof fn exchanging_again_undoes(menu: [Serving], a: Day, b: Day, swapp
   prove every serving: Serving {
     with_days_exchanged(swapped, a, b).count_of(serving) == menu.count_of(serving)
   } by {
+    // Each exchange has as many of a serving as the menu before it had on the other day.
     counts_are_exchanged(swapped, a, b, serving)
     counts_are_exchanged(menu, a, b, exchanged(serving, a, b))
-    permutation_count_of(swapped, with_days_exchanged(menu, a, b), exchanged(serving, a, b))
   }
 }
 
