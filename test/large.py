@@ -104,8 +104,35 @@ plan["spacings"][0]["days_apart"] = 4
 assert solve(1, plan).stderr.splitlines()[1:] == ["- Fish weekly", "- Fish apart"]
 
 
+class Late(AssertionError):
+    pass
+
+
+def expect_under(seconds, allowed, *case):
+    if seconds >= allowed:
+        raise Late(f"{case} took {seconds:.2f} s, and is allowed {allowed:.2f} s")
+
+
+def timed_again_if_late(check):
+    """Gives a check three tries at being on time. Any other failure counts at once.
+
+    When a virtual machine's host is busy, the same work can briefly take six times the processor
+    time. That passes, but a solver that doesn't ask whether to stop is late again.
+    """
+
+    def tries(*arguments):
+        for _ in range(2):
+            try:
+                return check(*arguments)
+            except Late as late:
+                print(f"Timing it again, since {late}")
+        return check(*arguments)
+
+    return tries
+
+
 def seconds_so_far():
-    """Returns the processor time of all the runs, which a busy machine doesn't add to."""
+    """Returns the processor time of all the runs, which leaves out their waits for a core."""
     usage = resource.getrusage(resource.RUSAGE_CHILDREN)
     return usage.ru_utime + usage.ru_stime
 
@@ -117,6 +144,7 @@ def seconds_to_run(expected_code, *arguments):
     return seconds_so_far() - before
 
 
+@timed_again_if_late
 def expect_on_time(plan, limit_ms, expected_code, command=("solve", "plan.json")):
     with open("plan.json", "w") as file:
         json.dump(plan, file)
@@ -125,7 +153,24 @@ def expect_on_time(plan, limit_ms, expected_code, command=("solve", "plan.json")
     # covers freeing the solver's memory, on a slow machine too.
     reading = seconds_to_run(0, "allergens", "plan.json")
     seconds = seconds_to_run(expected_code, *command, "--time-limit", f"{limit_ms}ms")
-    assert seconds < limit_ms / 1000 + 2 * reading + 0.2, (plan["days"], limit_ms, reading, seconds)
+    expect_under(seconds, limit_ms / 1000 + 2 * reading + 0.2, command[0], plan["days"], limit_ms)
+
+
+@timed_again_if_late
+def refutes_in(limit_ms):
+    before = seconds_so_far()
+    command = [os.environ["PROGRAM"], "solve", "plan.json", "--time-limit", f"{limit_ms}ms"]
+    code = subprocess.run(command, capture_output=True, timeout=150).returncode
+    assert code in [1, 3], (limit_ms, code)
+    expect_under(seconds_so_far() - before, limit_ms / 1000 + 0.3, "refuting", limit_ms)
+    return code == 1
+
+
+@timed_again_if_late
+def expect_refused_at_once(plan):
+    before = seconds_so_far()
+    assert "at most 1,000" in solve(2, plan).stderr
+    expect_under(seconds_so_far() - before, 1, "refusing", plan["days"])
 
 
 def long_demo(sittings):
@@ -163,6 +208,11 @@ for limit_ms in [20, 300, 1000]:
     expect_on_time(hospital(994), limit_ms, 3)
     expect_on_time(no_repeats(days=1000, dishes=200, days_apart=300), limit_ms, 3)
 
+# Listing this one's caps takes long, and so does making their matrix. If either didn't ask whether
+# to stop, every try would be late.
+for limit_ms in [20, 750, 1500]:
+    expect_on_time(no_repeats(days=1000, dishes=400, days_apart=500), limit_ms, 3)
+
 # The same goes for a revision. The year's menu covers only part of this cycle.
 for limit_ms in [20, 300, 1000]:
     expect_on_time(hospital(994), limit_ms, 3, ("revise", "plan.json", "menu.csv", "--keep", "1-300"))
@@ -174,18 +224,8 @@ expect_on_time(long_demo(10), 5000, 0)
 # on any machine one of these limits runs out during that count.
 with open("plan.json", "w") as file:
     json.dump(no_repeats(days=364, dishes=50, days_apart=180), file)
-for limit_ms in [250 << doublings for doublings in range(8)]:
-    before = seconds_so_far()
-    command = [os.environ["PROGRAM"], "solve", "plan.json", "--time-limit", f"{limit_ms}ms"]
-    code = subprocess.run(command, capture_output=True, timeout=150).returncode
-    seconds = seconds_so_far() - before
-    assert seconds < limit_ms / 1000 + 0.3, (limit_ms, seconds)
-    if code != 3:
-        break
-assert code == 1
+assert any(refutes_in(250 << doublings) for doublings in range(8))
 
 # A slip in the days is refused before any time or memory goes on them.
 for days in [1001, 1_000_000_000]:
-    before = seconds_so_far()
-    assert "at most 1,000" in solve(2, no_repeats(days, dishes=1, days_apart=1)).stderr
-    assert seconds_so_far() - before < 1
+    expect_refused_at_once(no_repeats(days, dishes=1, days_apart=1))
