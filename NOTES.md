@@ -1,11 +1,7 @@
 # Notes
 
 ## Open questions about the spec
-- Should `swap` ever print a menu that fails `check`? Its ticket says that it prints the swapped menu
-  and exits 0, and doesn't mention the plan's rules. But a swap can put fish on neighboring days, move
-  a pinned dish or leave a meal empty, and rule 1 says that I'm never given such a menu. Rule 1 is
-  kept, so that swap prints no menu, says what would be wrong, and exits 1. If a late delivery should
-  be able to override the rules, rule 1 needs an exception.
+None.
 
 ## Rules that must always hold
 1. A menu that I'm given fills every meal and keeps every one of my rules and pins.
