@@ -625,3 +625,39 @@ test "swap never drops a row that's repeated, empty or outside the cycle" with s
     expect swapped.exit_code == 1 and swapped.stdout == ""
   })
 }
+
+const demo: Str = embed "../demo/school.json"
+
+fn is_refusal_of(field: Str, ended: CommandResult) -> Bool {
+  ended.exit_code == 2 and ended.stdout == "" and ended.stderr.contains("\"{field}\"")
+}
+
+test "every command refuses a null in an allergen rule, and names its field" with scenarios {
+  plan = demo.replace(`"free_of": ["peanut", "tree nut"]`, `"free_of": null`)
+  command = each(
+    "solve plan.json",
+    "check plan.json menu.csv",
+    "revise plan.json menu.csv",
+    "swap plan.json menu.csv 7 8",
+    "allergens plan.json",
+  )
+
+  with_tool(() => {
+    write_file("menu.csv", menu_m)
+    expect is_refusal_of("limits[0].dishes.free_of", run_on(plan, command))
+  })
+}
+
+test "a null isn't taken for a field that's left out" with scenarios {
+  (written, with_null, field) = each(
+    (`["fish"]}, "days_apart"`, `null}, "days_apart"`, "spacings[0].dishes.tagged"),
+    (`"cod": {"allergens": ["fish"]`, `"cod": {"allergens": null`, "ingredients.cod.allergens"),
+    (`["main"], "per"`, `["main"], "at_most": null, "per"`, "limits[0].at_most"),
+    (`"name": "lunch"`, `"name": "lunch", "days": null`, "meals[0].days"),
+    (`"day": 5`, `"day": 5, "meal": null`, "pins[0].meal"),
+  )
+
+  with_tool(() => {
+    expect is_refusal_of(field, run_on(demo.replace(written, with_null)))
+  })
+}
