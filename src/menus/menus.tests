@@ -82,6 +82,54 @@ test "a misspelled field or a repeated rule is refused" {
   }
 }
 
+// Every way to put a null in place of this value, or of one that's anywhere inside it.
+fn with_a_null(tree: json.Tree) -> List<json.Tree> {
+  var trees: List<json.Tree> = [:null]
+  match tree {
+    :list(items) => for at, item in items {
+      for changed in with_a_null(item) {
+        trees.push(:list(items[..at] + [changed] + items[at + 1..]))
+      }
+    }
+    :object(fields) => for at, name in fields.names {
+      for changed in with_a_null(fields.values[at]) {
+        var object = copy tree
+        _ = object.put(name, changed)
+        trees.push(object)
+      }
+    }
+    else => {}
+  }
+
+  trees
+}
+
+// The parts are generated from their types, so a field that's added later is tried too.
+test "a null is refused in place of any value of a description" (
+  rest: Description,
+  meal: Meal,
+  food: Food,
+  dish: Dish,
+  limit: LimitRule,
+  spacing: SpacingRule,
+  pin: Pin,
+) {
+  set_time_limit(120s)
+  description = Description {
+    ..rest,
+    meals: [meal],
+    ingredients: Map.of_pairs([("stock", food)]),
+    dishes: Map.of_pairs([("Pie", dish)]),
+    limits: [limit],
+    spacings: [spacing],
+    pins: [pin],
+  }
+
+  for tree in with_a_null(json.parse(json.encode(description)).tree()) {
+    expect Plan.from_json(tree.json()) fails Mistake { message } and message.contains("is null")
+  }
+}
+
 test "a damaged description is read or refused, with no panic" (position: u16, new_byte: u8?) {
   var text = copy sample_json.bytes
   at = Int(position) % text.size
