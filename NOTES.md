@@ -22,6 +22,7 @@ None.
 13. A swapped menu has exactly my dishes and notes, and only those of the two days have moved.
 14. Swapping the same two days again gives me back the servings and notes that I began with, so long
     as those pass `check`. If they don't, rule 1 comes first.
+15. No `null` ever loosens one of my rules.
 
 ## Other rules that a user would notice
 - A meal never offers the same dish twice. This rule is always there, and can be named in a clash.

@@ -11,11 +11,13 @@ pub const max_days = 1000
 pub type Day = Int where it >= 1
 pub type DayList = List<Day> where not it.is_empty(), "can't be empty"
 
-pub data Meal is Json {
+pub data Meal {
   name: Text,
   courses: Names,         // A course that's listed twice offers a choice of two dishes.
   days: DayList? = none,  // With none, it's served every day.
 }
+
+Meal is Json { null_is_none = false }
 
 // Where a slot is on the menu.
 pub data Place { day: Day, meal: Text, course: Text }

@@ -12,7 +12,7 @@ pub const max_dishes = 2000
 pub type Names = List<Text> where not it.is_empty(), "can't be empty"
 
 // The amounts are what the kitchen uses each time that the dish is on the menu.
-pub data Dish is Json {
+pub data Dish {
   courses: Names,
   meals: Names? = none,  // With none, it suits any meal.
   tags: List<Text> = [],
@@ -21,14 +21,18 @@ pub data Dish is Json {
   equipment: Map<Text, Amount> = Map(),
 }
 
+Dish is Json { null_is_none = false }
+
 // Picks the dishes that pass every test that's given, so with no tests it picks them all.
-pub data Selection is Json {
+pub data Selection {
   named: Names? = none,        // is one of these
   tagged: Names? = none,       // has any of these tags
   containing: Names? = none,   // has any of these ingredients, at any depth
   free_of: Names? = none,      // is known to have none of these allergens
   may_contain: Names? = none,  // isn't known to be free of all of these
 }
+
+Selection is Json { null_is_none = false }
 
 // The words that a description declares before it uses them.
 pub data Vocabulary { allergens: List<Text>, tags: List<Text>, equipment: List<Text> }

@@ -51,7 +51,7 @@ pub type Serving = meaning.Serving
 pub type SpacingRule = rules.SpacingRule
 
 // All that a dietitian says about her kitchen and her cycle.
-pub data Description is Json {
+pub data Description {
   days: Days,
   days_per_week: Days = 7,
   meals: List<Meal>,
@@ -64,6 +64,8 @@ pub data Description is Json {
   spacings: List<SpacingRule> = [],
   pins: List<Pin> = [],
 }
+
+Description is Json { null_is_none = false }
 
 pub data Violation { rule: Text, detail: Text }
 
@@ -111,7 +113,8 @@ pub type Plan {
   claim @rules.all_distinct(named => named.name)
   claim every rule in rules_of(@description) { has_recipes_for(@description, rule) }
 
-// An unknown field is refused, since a misspelled one would drop an allergen or a bound.
+// An unknown field is refused, since a misspelled one would drop an allergen or a bound. So is a
+// null, which is why each part of a description says `null_is_none = false`.
 pub fn Plan.from_json(text: [u8]) -> Plan fails Mistake {
   description = json.decode_strict<Description>(text) catch e { fail json_mistake(e, text) }
   Plan(description)

@@ -13,11 +13,13 @@ pub type Amount = Decimal(6) where it >= 0, "can't be negative"
 pub type Recipe = Map<Text, Amount>
 
 // A plain ingredient, a sauce or a dish.
-pub data Food is Json {
+pub data Food {
   // The whole allergen label. An empty list says that there are none, and none says nothing.
   allergens: List<Text>? = none,
   made_of: Recipe = Map(),
 }
+
+Food is Json { null_is_none = false }
 
 pub type Ingredients = Map<Text, Food>
 

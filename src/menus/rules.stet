@@ -24,7 +24,7 @@ import ./quantity { Quantity, in_finer_units }
 pub type Measure = servings | equipment(Text) | ingredient(Text)
 
 // Bounds what the selected dishes add up to in each period.
-pub data LimitRule is Json {
+pub data LimitRule {
   name: Text,
   of: Measure = :servings,
   dishes: Selection = Selection {},
@@ -36,8 +36,10 @@ pub data LimitRule is Json {
   courses: Names? = none,
 }
 
+LimitRule is Json { null_is_none = false }
+
 // Keeps the selected dishes apart. Neighboring days are 1 apart.
-pub data SpacingRule is Json {
+pub data SpacingRule {
   name: Text,
   dishes: Selection = Selection {},
   days_apart: Days,
@@ -46,8 +48,12 @@ pub data SpacingRule is Json {
   courses: Names? = none,
 }
 
+SpacingRule is Json { null_is_none = false }
+
 // Has a dish served on a day.
-pub data Pin is Json { dish: Text, day: Day, meal: Text? = none, course: Text? = none }
+pub data Pin { dish: Text, day: Day, meal: Text? = none, course: Text? = none }
+
+Pin is Json { null_is_none = false }
 
 pub type WrittenRule = no_dish_twice | limit(LimitRule) | spacing(SpacingRule) | pin(Pin)
 
