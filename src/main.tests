@@ -661,3 +661,84 @@ test "a null isn't taken for a field that's left out" with scenarios {
     expect is_refusal_of(field, run_on(demo.replace(written, with_null)))
   })
 }
+
+const plan_p = `
+  {
+    "days": 2,
+    "meals": [{"name": "lunch", "courses": ["main"]}],
+    "dishes": {"Chili": {"courses": ["main"]}, "Pie": {"courses": ["main"]}},
+    "pins": []
+  }
+  `
+
+fn pinned_to_day_1(dish: Str) -> Text {
+  plan_p.replace(`"pins": []`, `"pins": [{"dish": "DISH", "day": 1}]`).replace("DISH", dish)
+}
+
+fn noted_rows(rows: [Text]) -> Text { "day,meal,course,dish,notes\n" + rows.join("\n") }
+
+test "revise lists the notes of a gap and of a day that's gone, in the order of their rows"
+    with scenarios {
+  menu = noted_rows([
+    "3,lunch,main,Pie,last day",
+    "1,lunch,main,,nut-allergic visitor",
+    "2,lunch,main,Pie,x",
+  ])
+
+  stderr = """
+    New servings: 1. No menu has fewer.
+    - day 1 lunch main: nothing -> Chili
+    - day 3 lunch main: Pie -> nothing
+    Note dropped from day 3 lunch main: last day
+    Note dropped from day 1 lunch main: nut-allergic visitor
+
+    """
+
+  with_tool(() => {
+    expect revise_with(pinned_to_day_1("Chili"), menu, "--csv")
+      == CommandResult { ..noted_lunches(["Chili,", "Pie,x"]), stderr }
+    expect revise_with(pinned_to_day_1("Chili"), menu).stderr == stderr
+  })
+}
+
+test "a serving that's listed twice keeps its first note that isn't empty" with scenarios {
+  (first, kept, dropped) = each(
+    ("", "no cheese", ""),
+    ("no cheese", "no cheese", ""),
+    ("mild", "mild", "Note dropped from day 1 lunch main: no cheese\n"),
+  )
+
+  menu =
+    noted_rows(["1,lunch,main,Chili,{first}", "1,lunch,main,Chili,no cheese", "2,lunch,main,Pie,x"])
+  with_tool(() => {
+    expect revise_with(plan_p, menu, "--csv") == CommandResult {
+      ..noted_lunches(["Chili,{kept}", "Pie,x"]),
+      stderr: "New servings: 0. No menu has fewer.\n- day 1 lunch main: Chili -> nothing\n{dropped}",
+    }
+  })
+}
+
+test "a replaced dish's note is listed as dropped, but only if a menu is given" with scenarios {
+  menu = noted_rows(["1,lunch,main,Chili,no cheese", "2,lunch,main,Pie,"])
+  with_tool(() => {
+    expect revise_with(pinned_to_day_1("Pie"), menu, "--csv") == CommandResult {
+      ..noted_lunches(["Pie,", "Pie,"]),
+      stderr: """
+        New servings: 1. No menu has fewer.
+        - day 1 lunch main: Chili -> Pie
+        Note dropped from day 1 lunch main: no cheese
+
+        """,
+    }
+
+    expect revise_with(pinned_to_day_1("Pie"), menu, "--csv --keep 1") == CommandResult {
+      exit_code: 1,
+      stderr: """
+        No menu is possible. With these dishes, these rules can't all be kept:
+        - Pie is pinned to day 1
+        - Day 1 is kept
+
+        """,
+    }
+  })
+}
