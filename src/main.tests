@@ -1,4 +1,5 @@
 // These tests run the real main on a simulated machine.
+import csv
 import server/scenarios { CommandResult, run_command, start_command, write_file }
 
 const plan_json = `
@@ -740,5 +741,55 @@ test "a replaced dish's note is listed as dropped, but only if a menu is given" 
 
         """,
     }
+  })
+}
+
+type DrawnDish = chili | pie | unknown | gap
+type DrawnNote = empty | mild | late | space | two_lines
+type DrawnDay = Int where 1 <= it <= 3
+data DrawnRow { day: DrawnDay, dish: DrawnDish, note: DrawnNote }
+type DrawnRows = List<DrawnRow> where it.size <= 8
+
+table name_of_drawn(dish: DrawnDish) -> Str {
+  :chili   => "Chili"
+  :pie     => "Pie"
+  :unknown => "Eel"
+  :gap     => ""
+}
+
+table text_of_drawn(note: DrawnNote) -> Str {
+  :empty     => ""
+  :mild      => "mild"
+  :late      => "late, maybe "
+  :space     => " "
+  :two_lines => "no\nnuts"
+}
+
+test "each note in any menu stays with its own serving, or is listed as dropped" (
+  drawn: DrawnRows,
+  is_pinned: Bool,
+) with scenarios {
+  set_time_limit(120s)
+  plan = if is_pinned { pinned_to_day_1("Pie") } else { plan_p }
+  rows: List<List<Text>> = drawn.map(row => {
+    ["{row.day}", "lunch", "main", name_of_drawn(row.dish), text_of_drawn(row.note)]
+  })
+
+  menu = noted_rows(rows.map(row => "\"{row.join("\",\"")}\""))
+  with_tool(() => {
+    revised = revise_with(plan, menu, "--csv")
+    given = csv.rows(revised.stdout, ',')[1..]
+    expect revised.exit_code == 0 and given.size == 2
+    for served in given {
+      first = rows.first_where(row => row[..4] == served[..4] and row[4] != "")
+      expect served[4] == (first.map(row => row[4]) else "")
+    }
+
+    lost = rows.filter(row => row[4] != "" and not given.has(row))
+    expect revised.stderr.lines()[1..]
+        .filter(line => not line.starts_with("- "))
+        .map(line => copy line)
+      == lost.map(row => "Note dropped from day {row[0]} lunch main: {row[4].replace("\n", "�")}")
+    expect revise_with(plan, menu).stderr == revised.stderr
   })
 }
