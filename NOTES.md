@@ -23,6 +23,7 @@ None.
 14. Swapping the same two days again gives me back the servings and notes that I began with, so long
     as those pass `check`. If they don't, rule 1 comes first.
 15. No `null` ever loosens one of my rules.
+16. When `revise` gives a menu, each of my notes stays with its serving or is listed as dropped.
 
 ## Other rules that a user would notice
 - A meal never offers the same dish twice. This rule is always there, and can be named in a clash.
@@ -58,7 +59,9 @@ None.
 - A revision has as few new servings as can be found, and seeks variety only among equally few.
 - A menu that passes `check` comes back from `revise` as it was, even with no time at all.
 - To `revise`, a row with an empty dish is no serving, even if the plan has a dish with an empty name.
-  Its note is dropped. To `check`, it's still an unknown dish.
+  Its note is listed as dropped. To `check`, it's still an unknown dish.
+- A dropped note is listed once for each row that has it, on one line. As in a list of changes, a
+  line break or another control character is shown as `�`.
 - A dish that stays usually keeps its position in its course, but that isn't promised.
 - A dish that's listed twice in a course and stays once is listed as going once. The names in a
   change are sorted by their bytes, so capitals come first.

@@ -13,10 +13,14 @@ data NotedRow { day: Day, meal: Text, course: Text, dish: Text, notes: Text }
 Row is csv.Csv
 NotedRow is csv.Csv
 
+// What one row has in its column of notes.
+pub data Note { serving: Serving, text: Text }
+
+// The one note that each serving is printed with.
 pub type Notes = Map<Serving, Text>
 
-// A menu's file. Its notes are none if it has no column for them.
-pub data Sheet { menu: List<Serving>, notes: Notes? }
+// A menu's file. Its notes are in the order of its rows, and are none if it has no column for them.
+pub data Sheet { menu: List<Serving>, notes: List<Note>? }
 
 pub fn read_sheet(text: Str) -> Sheet {
   menu = read_menu(text)
@@ -35,17 +39,43 @@ pub fn read_menu(text: Str) -> List<Serving> {
   rows.map(row => Serving { day: row.day, meal: row.meal, course: row.course, dish: row.dish })
 }
 
-// A serving that's listed twice has its first note.
-fn read_notes(text: Str) -> Notes? {
+fn read_notes(text: Str) -> List<Note>? {
   var reader = csv.reader(text, ',')
   if not (reader.next() and reader.row.has("notes")) { return none }
-  var notes = Map<Serving, Text>()
-  for row in csv.decode<NotedRow>(text, ',') {
-    serving = Serving { day: row.day, meal: row.meal, course: row.course, dish: row.dish }
-    if not notes.has(serving) { notes[serving] = row.notes }
+  csv.decode<NotedRow>(text, ',').map(row => Note {
+    serving: Serving { day: row.day, meal: row.meal, course: row.course, dish: row.dish },
+    text: row.notes,
+  })
+}
+
+// Each serving has the first of its notes that isn't empty.
+pub fn first_notes(notes: [Note]) -> Notes {
+  // A note never moves to another serving.
+  claim every serving, text in result {
+    any note in notes { note.serving == serving and note.text == text }
   }
 
-  notes
+  var first = Map<Serving, Text>()
+  for note in notes {
+    if not note.text.is_empty() and not first.has(note.serving) { first[note.serving] = note.text }
+  }
+
+  first
+}
+
+// The notes that this menu's file won't have, in their order.
+pub fn dropped_notes(notes: [Note], menu: [Serving]) -> List<Note> {
+  // Each note either stays with its serving or is listed, and never both.
+  claim every note in notes {
+    stays = menu.has(note.serving) and first_notes(notes).get(note.serving) == note.text
+    note.text.is_empty() or stays != result.has(note)
+  }
+
+  (served, first) = (Set.of(menu), first_notes(notes))
+  notes.filter(note => {
+    not note.text.is_empty()
+      and not (served.has(note.serving) and first.get(note.serving) == note.text)
+  })
 }
 
 // Each note moves with its serving.
@@ -179,6 +209,15 @@ fn change_text(change: Change) -> Text {
 
 fn dish_list(dishes: [Text]) -> Text {
   if dishes.is_empty() { "nothing" } else { dishes.join(", ") }
+}
+
+pub fn dropped_notes_text(dropped: [Note]) -> Text {
+  dropped
+    .map(note => {
+      place = "day {note.serving.day} {note.serving.meal} {note.serving.course}"
+      printf.replace_control_chars("Note dropped from {place}: {note.text}") + "\n"
+    })
+    .join("")
 }
 
 pub fn verdict_text(verdict: Verdict) -> Text {

@@ -124,21 +124,25 @@ test "a list of days is refused for anything but days and ranges of the cycle" {
 }
 
 test "notes read back as they were written, whatever they hold" (first: Text, second: Text) {
-  notes = Map.of_pairs([(two_servings[0], first), (two_servings[1], second)])
-  expect read_sheet(menu_csv(two_servings, notes)) == Sheet { menu: two_servings, notes }
+  notes: List<Note> = [
+    Note { serving: two_servings[0], text: first },
+    Note { serving: two_servings[1], text: second },
+  ]
+  expect read_sheet(menu_csv(two_servings, first_notes(notes)))
+    == Sheet { menu: two_servings, notes }
 }
 
-test "a serving that's listed twice has its first note, even an empty one" {
-  first = each("early", "")
+test "a serving that's listed twice has its first note that isn't empty" {
+  (first, kept) = each(("early", "early"), ("", "late"))
   sheet = read_sheet(
     "day,meal,notes,course,dish,,\n1,lunch,{first},main,Cod,,\n,,,,,,\n1,lunch,late,main,Cod,,"
   )
 
-  expect menu_csv(two_servings, sheet.notes)
-    == "day,meal,course,dish,notes\n1,lunch,main,Cod,{first}\n2,tea,side,Peas,\n"
+  expect menu_csv(two_servings, first_notes(sheet.notes else []))
+    == "day,meal,course,dish,notes\n1,lunch,main,Cod,{kept}\n2,tea,side,Peas,\n"
 }
 
 test "a menu has a column of notes just if the file that it came from did" {
   header = each("day,meal,course,dish\n", "day,meal,course,dish,notes\n")
-  expect menu_csv([], read_sheet(header).notes) == header
+  expect menu_csv([], read_sheet(header).notes.map(notes => first_notes(notes))) == header
 }

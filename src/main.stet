@@ -90,11 +90,12 @@ fn revise(plan: Plan, in_use: Sheet, kept: [Day], options: Solve) -> Answer {
   match outcome {
     :revised(revision) => Answer {
       text: if options.csv {
-        formats.menu_csv(revision.menu, in_use.notes)
+        formats.menu_csv(revision.menu, in_use.notes.map(notes => formats.first_notes(notes)))
       } else {
         formats.menu_table(revision.menu)
       },
-      remark: formats.revision_text(revision),
+      remark: formats.revision_text(revision)
+        + formats.dropped_notes_text(formats.dropped_notes(in_use.notes else [], revision.menu)),
     }
     :impossible(clash) => Answer { remark: formats.clash_text(clash), exit: :refuted }
     :out_of_time => out_of_time(options)
@@ -114,7 +115,10 @@ fn swap_days(plan: Plan, sheet: Sheet, a: Day, b: Day, options: Swap) -> Answer 
   match outcome {
     :swapped(menu) => Answer {
       text: if options.csv {
-        formats.menu_csv(menu, sheet.notes.map(notes => formats.notes_after_swap(notes, a, b)))
+        formats.menu_csv(
+          menu,
+          sheet.notes.map(notes => formats.notes_after_swap(formats.first_notes(notes), a, b)),
+        )
       } else {
         formats.menu_table(menu)
       },
@@ -166,7 +170,7 @@ fn report(exit: Exit, message: Str) -> u8 {
 fn main() -> u8 {
   options = cli.read<Options>("menus") catch e { return cli.report(e) }
   answer = run(options.command) catch e { return report(:bad_input, e.message) }
-  if answer.remark is some(remark) { io.print_error(remark.trim_end()) }
+  if answer.remark is some(remark) { io.print_error(remark.trim_suffix("\n")) }
   io.write_stdout(answer.text) catch e { return report(:lost_output, "the output was lost: {e}") }
   answer.exit.code
 }

@@ -428,11 +428,13 @@ test "a serving that stays keeps its note, in a file that check passes" with sce
     d,4,lunch,main,Chili
     """
 
+  stderr = revised_for_tuna().stderr
+    + "Note dropped from day 1 lunch main: a\nNote dropped from day 4 lunch main: d\n"
   with_tool(() => {
-    expect revise_with(tuna_pinned(), noted) == revised_for_tuna()
+    expect revise_with(tuna_pinned(), noted) == CommandResult { ..revised_for_tuna(), stderr }
     revised = revise_with(tuna_pinned(), noted, "--csv")
     expect revised == CommandResult {
-      ..revised_for_tuna(),
+      stderr,
       stdout: """
         day,meal,course,dish,notes
         1,lunch,main,Pie,
