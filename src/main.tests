@@ -795,3 +795,16 @@ test "each note in any menu stays with its own serving, or is listed as dropped"
     expect revise_with(plan, menu).stderr == revised.stderr
   })
 }
+
+test "a dish with no name is refused, since a menu's file would show it as a gap" with scenarios {
+  command = each("solve plan.json", "check plan.json menu.csv", "revise plan.json menu.csv")
+  with_tool(() => {
+    write_file("menu.csv", "day,meal,course,dish\n1,lunch,main,\n1,lunch,main,Pie\n")
+    expect run_on(two_mains.replace("Chili", ""), command)
+      == refusal("plan.json: a dish's name is empty")
+    expect revise_with(
+      two_mains.replace("Chili", "Stew"),
+      "day,meal,course,dish\n1,lunch,main,Stew\n1,lunch,main,Pie\n",
+    ) == revised_to(["Stew  Pie"], 0, [])
+  })
+}

@@ -82,6 +82,14 @@ test "a misspelled field or a repeated rule is refused" {
   }
 }
 
+test "a description that's built in code can't have a dish with no name" {
+  expect Plan(Description {
+    days: 1,
+    meals: [Meal { name: "lunch", courses: ["main", "main"] }],
+    dishes: Map.of(["", "Pie"], name => (name, Dish { courses: ["main"] })),
+  }) fails Mistake { message: "a dish's name is empty" }
+}
+
 // Every way to put a null in place of this value, or of one that's anywhere inside it.
 fn with_a_null(tree: json.Tree) -> List<json.Tree> {
   var trees: List<json.Tree> = [:null]
