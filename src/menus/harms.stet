@@ -6,7 +6,7 @@ import ./meaning {
   Serving, amount_of, cookbook_of, has_recipes_for, is_picked, is_valid_menu, keeps_limit,
   keeps_rule, period_total, place_of, scope_of, stay_apart, is_revision, is_revision_clash,
   is_true_revision, keeps_day, keeps_named, times_coming, times_going, exchanged,
-  with_days_exchanged,
+  with_days_exchanged, servings_in,
 }
 import ./menus {
   Clash, Description, Plan, Revision, any_order_is_valid, counts_are_exchanged,
@@ -156,6 +156,12 @@ pub proof fn the_changes_can_be_made(
       - times_going(revision.changes, serving)
       + times_coming(revision.changes, serving)
     == revision.menu.count_of(serving)
+}
+
+// A revision never takes a real serving for a gap, and so never counts it as new.
+pub proof fn no_serving_is_taken_for_a_gap(plan: Plan, menu: [Serving]) {
+  require is_valid_menu(plan.description, menu)
+  claim servings_in(menu) == menu
 }
 
 // No food that's been ordered for a kept day is wasted, and no more has to be ordered for it.
