@@ -58,8 +58,8 @@ None.
 - The time limit starts once the description has been read and found to have no mistakes.
 - A revision has as few new servings as can be found, and seeks variety only among equally few.
 - A menu that passes `check` comes back from `revise` as it was, even with no time at all.
-- To `revise`, a row with an empty dish is no serving, even if the plan has a dish with an empty name.
-  Its note is listed as dropped. To `check`, it's still an unknown dish.
+- To `revise`, a row with an empty dish is no serving, and its note is listed as dropped. To `check`,
+  it's an unknown dish.
 - A dropped note is listed once for each row that has it, on one line. As in a list of changes, a
   line break or another control character is shown as `�`.
 - A dish that stays usually keeps its position in its course, but that isn't promised.

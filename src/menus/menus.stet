@@ -112,6 +112,7 @@ pub type Plan {
   claim are_translations(@description, @layout, @rules, rules_of(@description))
   claim @rules.all_distinct(named => named.name)
   claim every rule in rules_of(@description) { has_recipes_for(@description, rule) }
+  claim not @description.dishes.has("")
 
 // An unknown field is refused, since a misspelled one would drop an allergen or a bound. So is a
 // null, which is why each part of a description says `null_is_none = false`.
@@ -136,6 +137,9 @@ pub fn Plan.new(description: Description) -> Plan fails Mistake {
 
   check_size(description.days, max_days, "days")
   check_size(description.dishes.size, max_dishes, "dishes")
+
+  // In a menu, an empty dish marks a gap.
+  if description.dishes.has("") { fail Mistake { message: "a dish's name is empty" } }
 
   vocabulary = Vocabulary {
     allergens: description.allergens,
