@@ -229,3 +229,19 @@ assert any(refutes_in(250 << doublings) for doublings in range(8))
 # A slip in the days is refused before any time or memory goes on them.
 for days in [1001, 1_000_000_000]:
     expect_refused_at_once(no_repeats(days, dishes=1, days_apart=1))
+
+# A pin's clash with a kept day is narrowed down to just those two within 10 s.
+for days in [84, 182]:
+    plan = hospital(days)
+    menu = solve(0, plan).stdout
+    assert not {"2,lunch,main,main 1", "2,supper,main,main 1"} & set(menu.splitlines())
+    with open("menu.csv", "w") as file:
+        file.write(menu)
+    plan["pins"].append({"dish": "main 1", "day": 2})
+    with open("plan.json", "w") as file:
+        json.dump(plan, file)
+    for kept in ["1-28", "2"]:
+        before = seconds_so_far()
+        lines = run(1, "revise", "plan.json", "menu.csv", "--keep", kept).stderr.splitlines()
+        assert lines[1:] == ["- main 1 is pinned to day 2", "- Day 2 is kept"], (days, kept, lines)
+        expect_under(seconds_so_far() - before, 10, "naming a kept day", days, kept)
