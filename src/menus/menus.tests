@@ -376,3 +376,74 @@ test "a swap needs two different days of the cycle" {
     message: "the swap names day 5, but the cycle ends on day 4",
   }
 }
+
+// Two weeks with a choice of mains at two meals, which is too much to settle in one round.
+fn two_weeks() -> Description {
+  Description {
+    days: 14,
+    meals: ["lunch", "supper"].map(name => Meal { name, courses: ["main", "main"] }),
+    dishes: Map.of_pairs(List.filled_by(80, n => ("dish {n}", Dish { courses: ["main"] }))),
+    spacings: [SpacingRule { name: "No repeats", each_dish: true, days_apart: 7 }],
+  }
+}
+
+type Slip = pin_on_the_day | pin_on_the_next | ban | demand
+
+// Adds a rule that can't be kept together with this serving's day.
+fn with_slip(
+  take description: Description,
+  slip: Slip,
+  served: Serving,
+  absent: Text,
+) -> Description {
+  limit = LimitRule { name: "Slip", per: :day, days: [served.day] }
+  match slip {
+    :pin_on_the_day => description.pins.push(Pin { dish: absent, day: served.day })
+    :pin_on_the_next => description.pins.push(Pin { dish: served.dish, day: served.day % 14 + 1 })
+    :ban => description.limits.push(LimitRule {
+      ..limit,
+      dishes: Selection { named: [served.dish] },
+      at_most: Amount(0),
+    })
+    :demand => description.limits.push(LimitRule {
+      ..limit,
+      dishes: Selection { named: [absent] },
+      at_least: Amount(1),
+    })
+  }
+
+  description
+}
+
+// Work is measured by the questions about stopping, which no machine's speed affects.
+test "a revision names a clash about as soon as a solve does with its kept days as pins" {
+  set_time_limit(120s)
+  seed = u64(each(0..3))
+  var rng = random.new(seed)
+  :solved(menu) = Plan(two_weeks()).solve(1s, seed) else panic("there's a menu")
+  served = menu[rng.below(menu.size)]
+  absent = two_weeks().dishes.keys().first_where(dish => {
+    not menu.any(serving => serving.day == served.day and serving.dish == dish)
+  }) else panic("a day has only four dishes")
+
+  kept = List.filled_by(rng.below(8), _ => Day(rng.between(1, 14))) + [served.day]
+  changed = with_slip(two_weeks(), each(Slip.all), served, absent)
+
+  var pinned = copy changed, solving = 0, revising = 0
+  for serving in menu.filter(serving => kept.has(serving.day)) {
+    pinned.pins.push(Pin { dish: serving.dish, day: serving.day, meal: serving.meal })
+  }
+
+  solved = Plan(pinned).solve_until(() => {
+    solving += 1
+    false
+  })
+
+  revised = Plan(changed).revise_until(menu, kept, () => {
+    revising += 1
+    revising > 2 * solving
+  })
+
+  expect solved is :impossible(_)
+  expect revised is :impossible(clash) and clash.is_minimal
+}
