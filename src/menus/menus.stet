@@ -6,7 +6,6 @@ pub module
 part revising, lemmas/menus, lemmas/revising, lemmas/swapping
 
 import json { Json }
-import random
 import ./calendar { Calendar, Place, Scope, are_places_of, check_days, max_days }
 import ./changes { changes_between }
 import ./checker { Breach }

@@ -1,3 +1,5 @@
+import random
+
 const sample_json = `
   {
     "days": 4,

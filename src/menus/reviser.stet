@@ -22,7 +22,6 @@ pub data Progress {
   unvaried: List<Int>? = none,  // The best menu as it was found, which is a seated one.
   least: Int = 0,               // No seated menu has fewer new servings.
   is_impossible: Bool = false,
-  rounds: Int = 0,
 }
 
 // The search keeps to the seated choices, and only variety may use the problem's others.
@@ -73,7 +72,6 @@ fn Progress.advance(edit self, task: Task, seed: u64, should_stop: fn() -> Bool)
       and has_all(task, affordable, @least)
 
     stop_if(should_stop)
-    @rounds += 1
     if trimming.run(matrix, caps, @least, work, should_stop) is some(menu) {
       @accept(menu, task, caps, guide, should_stop)
     } else if @best is not none {

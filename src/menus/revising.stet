@@ -62,8 +62,7 @@ fn Plan.find_revision(
   if progress.is_impossible {
     // Seats are only harmless under all of the rules, so the clash is narrowed without them.
     proof seats_are_not_to_blame(self, request, task)
-    var rng = random.new(seed)
-    clash = solver.find_clash(task.problem, progress.rounds + 1, edit rng, should_stop)
+    clash = solver.explain(task.problem, seed, should_stop)
     named = Clash {
       rules: clash.rules.map(index => request.names[index]),
       needed: clash.needed.map(index => request.names[index]),

@@ -60,6 +60,17 @@ pub fn solve(problem: Problem, seed: u64, should_stop: fn() -> Bool) -> Outcome 
   }
 }
 
+// Names the clash in a problem that was refuted in some other way. It's refuted here again, to
+// learn how much work that takes. With too little, every try at dropping a rule would be wasted.
+pub fn explain(problem: Problem, seed: u64, should_stop: fn() -> Bool) -> Clash {
+  proved require every menu: [Int] { not solves(problem, menu) }
+  claim cannot_all_be_kept(problem, result.rules)
+  claim are_needed_in(problem, result)
+
+  if solve(problem, seed, should_stop) is :impossible(clash) { return clash }
+  Clash { rules: List.filled_by(problem.rules.size, index => index), needed: [], is_minimal: false }
+}
+
 // Three methods take turns: repair finds most menus, counting refutes most impossible problems, and
 // the exhaustive search settles the rest. Each round is twice as long as the last. Returns the
 // finding, and how many rounds it took. If it's stopped, it either fails or is undecided.
@@ -152,7 +163,7 @@ pub fn all_caps(problem: Problem, should_stop: fn() -> Bool) -> List<Cap> {
 // Drops rules from an impossible problem for as long as it's still proved impossible. The largest
 // go first, since the later tries are quicker without them, and the groups grow while they succeed.
 // A rule that's hard to settle is tried again at the end, with more work.
-pub fn find_clash(
+fn find_clash(
   problem: Problem,
   first_rounds: Int,
   edit rng: Rng,
