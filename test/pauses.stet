@@ -2,11 +2,19 @@
 // of them. Each is compared with the whole solve or revision, so the machine's speed doesn't
 // matter.
 import unix { Process }
-import /src/menus/menus { Description, Dish, Meal, Plan, Serving, SpacingRule }
+import /src/menus/menus { Day, Description, Dish, Meal, Plan, Serving, SpacingRule }
 
-data Shape { days: Int, meals: Size = 1, dishes: Size, days_apart: Int, is_possible: Bool }
+data Shape {
+  days: Int,
+  open_days: Int = 7,
+  meals: Size = 1,
+  dishes: Size,
+  days_apart: Int,
+  is_possible: Bool,
+}
 
-// A long cycle, many dishes and a wide spacing, each with a menu and without one.
+// A long cycle, many dishes and a wide spacing, each with a menu and without one. The last is a
+// dish short only because its weekends are closed.
 const shapes = [
   Shape { days: 1000, meals: 5, dishes: 8, days_apart: 3, is_possible: true },
   Shape { days: 1000, meals: 5, dishes: 8, days_apart: 9, is_possible: false },
@@ -14,14 +22,17 @@ const shapes = [
   Shape { days: 301, dishes: 300, days_apart: 200, is_possible: false },
   Shape { days: 150, dishes: 70, days_apart: 50, is_possible: true },
   Shape { days: 200, dishes: 40, days_apart: 90, is_possible: false },
+  Shape { days: 364, open_days: 5, dishes: 103, days_apart: 121, is_possible: false },
 ]
 
 fn plan_of(shape: Shape) -> Plan {
   dishes = List.filled_by(shape.dishes, number => ("dish {number}", Dish { courses: ["main"] }))
   meals = List.filled_by(shape.meals, number => "meal {number}")
+  days =
+    List.filled_by(shape.days, day => Day(day + 1)).filter(day => (day - 1) % 7 < shape.open_days)
   Plan(Description {
     days: shape.days,
-    meals: meals.map(name => Meal { name, courses: ["main"] }),
+    meals: meals.map(name => Meal { name, courses: ["main"], days }),
     dishes: Map.of_pairs(dishes),
     spacings: meals.map(meal => SpacingRule {
       name: "No repeats at {meal}",

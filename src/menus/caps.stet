@@ -129,7 +129,7 @@ fn run_cap(spacing: Spacing, first: Int) -> Cap {
 }
 
 // A run that reaches the end of the cycle goes on at its start.
-fn is_in_run(spacing: Spacing, start: Int, day: Int) -> Bool {
+pub fn is_in_run(spacing: Spacing, start: Int, day: Int) -> Bool {
   days_in = if day >= start { day - start } else { spacing.cycle_days - start + day }
   days_in < spacing.days_apart
 }

@@ -11,6 +11,7 @@ import ./relaxation { Relaxation }
 import ./repair { Repair }
 import ./scout { Scout }
 import ./search { propagate }
+import ./shortage { is_short_of_dishes }
 import ./solver { all_caps, first_round_work, take_turns }
 import ./stopping { stop_if }
 import ./trimming { Trimming }
@@ -59,6 +60,9 @@ fn Progress.advance(edit self, task: Task, seed: u64, should_stop: fn() -> Bool)
     @is_impossible = finding is :no_menu
     return
   }
+
+  @is_impossible = is_short_of_dishes(task.problem, choices, should_stop)
+  if @is_impossible { return }
 
   var scout = Scout(caps), affordable = copy choices
   @least = floor_under(task.former, choices, caps, edit guide, edit scout, should_stop).least

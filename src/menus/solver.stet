@@ -9,6 +9,7 @@ import ./relaxation { Relaxation }
 import ./repair { Repair }
 import ./rounding { rounded_caps }
 import ./search { Finding, explore, propagate }
+import ./shortage { is_short_of_dishes }
 import ./stopping { stop_if }
 
 pub type Outcome = solved(List<Int>) | impossible(Clash) | out_of_time
@@ -89,6 +90,7 @@ fn decide(
   stop_if(should_stop)
   var choices = copy problem.choices, guide = Guide(choices, caps, rng.next(), should_stop)
   if propagate(edit choices, caps, edit guide, should_stop) is some(early) { return (early, 0) }
+  if is_short_of_dishes(problem, choices, should_stop) { return (:no_menu, 0) }
   matrix = Matrix(choices, caps, should_stop)
   var repair = Repair(matrix, caps, rng.next(), should_stop)
   var relaxation = Relaxation(matrix, caps, should_stop)

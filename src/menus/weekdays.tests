@@ -75,7 +75,9 @@ fn expect_clash_one_dish_short(cycle: Cycle) {
   dishes = dishes_needed(cycle) - 1
   if dishes == 0 { return }
   plan = plan_of(cycle, dishes)
-  clash = Clash { rules: ["No repeats"], needed: ["No repeats"], is_minimal: true }
+  fills_a_lunch = cycle.mains.all(mains => mains <= dishes)
+  rules: List<Text> = [if fills_a_lunch { "No repeats" } else { "No dish twice in one meal" }]
+  clash = Clash { rules, needed: rules, is_minimal: true }
   var asked = 0
   expect plan.solve_until(() => {
     asked += 1

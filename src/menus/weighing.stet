@@ -4,7 +4,7 @@
 // has to stay under. If the lightest dish in every slot already passes it, there's no menu. The
 // weights are only a guess, and the sum is worked out here in exact arithmetic.
 import ./caps { Cap, is_candidate, is_under }
-import ./problem { Choices, amount_at, fills, sum_over }
+import ./problem { Amounts, Choices, amount_at, fills, sum_over }
 import ./stopping { stop_if }
 
 pub type Weight = i128 where it >= 0
@@ -40,6 +40,54 @@ pub fn rules_out_every_menu(
   least_load(loads, choices) > most
 }
 
+// A cap whose slots each have a weight of their own, by which their amounts are multiplied.
+pub data WeightedCap { terms: List<Term>, amounts: Amounts, most: Int }
+pub data Term { slot: Int, weight: Weight }
+
+pub spec fn weighted_sum(terms: [Term], amounts: [Int], menu: [Int]) -> Int {
+  terms.sum(term => term.weight * amount_at(amounts, menu, term.slot))
+}
+
+pub spec fn is_under_weighted(cap: WeightedCap, menu: [Int]) -> Bool {
+  weighted_sum(cap.terms, cap.amounts.value, menu) <= cap.most
+}
+
+// The same proof, for caps that already have their weights.
+pub fn outweighs_caps(choices: [Choices], caps: [WeightedCap], should_stop: fn() -> Bool) -> Bool {
+  claim every menu: [Int] {
+    if succeeds and result and fills(choices, menu) {
+      not caps.all(cap => is_under_weighted(cap, menu))
+    }
+  }
+
+  var loads: Loads = choices.map(dishes => dishes.value.map(_ => i128(0))), most = i128(0)
+  for cap in caps {
+    invariant has_shape(loads, choices) and every menu: [Int] {
+      if fills(choices, menu) and caps.all(each => is_under_weighted(each, menu)) {
+        total_load(loads, choices, menu, choices.size) <= most
+      }
+    }
+
+    stop_if(should_stop)
+    spec before = loads
+    for at, term in cap.terms {
+      invariant has_shape(loads, choices) and every menu: [Int] {
+        if fills(choices, menu) {
+          total_load(loads, choices, menu, choices.size)
+            == total_load(before, choices, menu, choices.size)
+              + weighted_sum(cap.terms[..at], cap.amounts.value, menu)
+        }
+      }
+
+      add_term(edit loads, choices, term, cap.amounts.value)
+    }
+
+    most += cap.most
+  }
+
+  least_load(loads, choices) > most
+}
+
 fn add_cap(edit loads: Loads, choices: [Choices], cap: Cap, weight: Weight) {
   proved require has_shape(loads, choices)
   claim has_shape(loads, choices)
@@ -52,18 +100,24 @@ fn add_cap(edit loads: Loads, choices: [Choices], cap: Cap, weight: Weight) {
   }
 
   for slot in cap.slots {
-    spec before = loads
-    add_to_slot(edit loads[slot], choices[slot].value, cap.amounts.value, weight)
-    prove every menu: [Int] {
-      if fills(choices, menu) {
-        total_load(loads, choices, menu, choices.size)
-          == total_load(before, choices, menu, choices.size)
-            + weight * amount_at(cap.amounts.value, menu, slot)
-      }
-    } by {
-      one_slot_changed(before, loads, choices, menu, slot, choices.size)
-    }
+    add_term(edit loads, choices, Term { slot, weight }, cap.amounts.value)
   }
+}
+
+fn add_term(edit loads: Loads, choices: [Choices], term: Term, amounts: [Int]) {
+  proved require has_shape(loads, choices)
+  claim has_shape(loads, choices)
+  claim every menu: [Int] {
+    if fills(choices, menu) {
+      total_load(loads, choices, menu, choices.size)
+        == total_load(old loads, choices, menu, choices.size)
+          + term.weight * amount_at(amounts, menu, term.slot)
+    }
+  } by {
+    one_slot_changed(old loads, loads, choices, menu, term.slot, choices.size)
+  }
+
+  add_to_slot(edit loads[term.slot], choices[term.slot].value, amounts, term.weight)
 }
 
 fn add_to_slot(edit loads: List<i128>, dishes: [Int], amounts: [Int], weight: Weight) {
