@@ -4,10 +4,12 @@
 It also times how soon a solve or a revision stops, on that and on other cycles of up to 1,000 days.
 """
 import json
+import mmap
 import os
 import random
 import resource
 import subprocess
+import time
 
 
 def hospital(days):
@@ -104,47 +106,73 @@ plan["spacings"][0]["days_apart"] = 4
 assert solve(1, plan).stderr.splitlines()[1:] == ["- Fish weekly", "- Fish apart"]
 
 
-class Late(AssertionError):
-    pass
+# Each run below is timed once, and fails if it's late. It's timed by the processor, which leaves out
+# its waits for a core. But when a virtual machine's host is busy, the same work can briefly take six
+# times the processor time. So this script shares the run's core, and keeps timing a small job of its
+# own there. A run is let off only what the machine is seen to cost it, at the moment that it does.
+os.sched_setaffinity(0, {max(os.sched_getaffinity(0))})
 
 
-def expect_under(seconds, allowed, *case):
-    if seconds >= allowed:
-        raise Late(f"{case} took {seconds:.2f} s, and is allowed {allowed:.2f} s")
+def time_small_job():
+    """Like the program, it both computes and takes new memory."""
+    start = time.thread_time()
+    sum(range(20_000))
+    with mmap.mmap(-1, 1 << 17, mmap.MAP_PRIVATE) as memory:
+        memory.write(bytes(len(memory)))
+    return time.thread_time() - start
 
 
-def timed_again_if_late(check):
-    """Gives a check three tries at being on time. Any other failure counts at once.
+QUICK_JOB_SECONDS = min(time_small_job() for _ in range(2000))
 
-    When a virtual machine's host is busy, the same work can briefly take six times the processor
-    time. That passes, but a solver that doesn't ask whether to stop is late again.
-    """
 
-    def tries(*arguments):
-        for _ in range(2):
-            try:
-                return check(*arguments)
-            except Late as late:
-                print(f"Timing it again, since {late}")
-        return check(*arguments)
+def seconds_used_by(process):
+    with open(f"/proc/{process.pid}/stat") as file:
+        user, system = file.read().rpartition(")")[2].split()[11:13]
+    return (int(user) + int(system)) / os.sysconf("SC_CLK_TCK")
 
-    return tries
+
+def seconds_lost_by(process):
+    """Waits for a run to end, and returns the processor time that a slow machine added to it."""
+    lost, used, deadline = 0, 0, time.monotonic() + 150
+    while process.poll() is None and time.monotonic() < deadline:
+        time.sleep(0.02)
+        before, used = used, seconds_used_by(process)
+
+        # A run that seems to go on for far longer than that sleep was stalled, and so was this
+        # script. The job takes up to twice its quickest time even on an idle machine.
+        pace = min(1, 2 * QUICK_JOB_SECONDS / time_small_job())
+        lost += used - before - pace * min(used - before, 0.06)
+    process.kill()
+    return lost
 
 
 def seconds_so_far():
-    """Returns the processor time of all the runs, which leaves out their waits for a core."""
     usage = resource.getrusage(resource.RUSAGE_CHILDREN)
     return usage.ru_utime + usage.ru_stime
 
 
-def seconds_to_run(expected_code, *arguments):
+def timed_run(*arguments):
+    """Returns the exit code, standard error, and the seconds that were the run's own doing."""
     before = seconds_so_far()
-    done = run(expected_code, *arguments)
-    assert done.stderr.startswith("Time ran out") == (expected_code == 3), done.stderr
-    return seconds_so_far() - before
+    with open("stderr.txt", "w+") as stderr:
+        command = [os.environ["PROGRAM"], *arguments]
+        with subprocess.Popen(command, stdout=subprocess.DEVNULL, stderr=stderr) as process:
+            lost = seconds_lost_by(process)
+        stderr.seek(0)
+        return process.returncode, stderr.read(), seconds_so_far() - before - lost
 
 
-@timed_again_if_late
+def expect_under(seconds, allowed, *case):
+    assert seconds < allowed, f"{case} took {seconds:.2f} s, and is allowed {allowed:.2f} s"
+
+
+def seconds_to_run(expected_code, *arguments):
+    code, stderr, seconds = timed_run(*arguments)
+    assert code == expected_code, (arguments, code, stderr)
+    assert stderr.startswith("Time ran out") == (expected_code == 3), stderr
+    return seconds
+
+
 def expect_on_time(plan, limit_ms, expected_code, command=("solve", "plan.json")):
     with open("plan.json", "w") as file:
         json.dump(plan, file)
@@ -156,21 +184,19 @@ def expect_on_time(plan, limit_ms, expected_code, command=("solve", "plan.json")
     expect_under(seconds, limit_ms / 1000 + 2 * reading + 0.2, command[0], plan["days"], limit_ms)
 
 
-@timed_again_if_late
 def refutes_in(limit_ms):
-    before = seconds_so_far()
-    command = [os.environ["PROGRAM"], "solve", "plan.json", "--time-limit", f"{limit_ms}ms"]
-    code = subprocess.run(command, capture_output=True, timeout=150).returncode
+    code, _, seconds = timed_run("solve", "plan.json", "--time-limit", f"{limit_ms}ms")
     assert code in [1, 3], (limit_ms, code)
-    expect_under(seconds_so_far() - before, limit_ms / 1000 + 0.3, "refuting", limit_ms)
+    expect_under(seconds, limit_ms / 1000 + 0.3, "refuting", limit_ms)
     return code == 1
 
 
-@timed_again_if_late
 def expect_refused_at_once(plan):
-    before = seconds_so_far()
-    assert "at most 1,000" in solve(2, plan).stderr
-    expect_under(seconds_so_far() - before, 1, "refusing", plan["days"])
+    with open("plan.json", "w") as file:
+        json.dump(plan, file)
+    code, stderr, seconds = timed_run("solve", "plan.json")
+    assert code == 2 and "at most 1,000" in stderr, (code, stderr)
+    expect_under(seconds, 1, "refusing", plan["days"])
 
 
 def long_demo(sittings):
@@ -209,7 +235,7 @@ for limit_ms in [20, 300, 1000]:
     expect_on_time(no_repeats(days=1000, dishes=200, days_apart=300), limit_ms, 3)
 
 # Listing this one's caps takes long, and so does making their matrix. If either didn't ask whether
-# to stop, every try would be late.
+# to stop, the run would be late.
 for limit_ms in [20, 750, 1500]:
     expect_on_time(no_repeats(days=1000, dishes=400, days_apart=500), limit_ms, 3)
 
@@ -241,7 +267,7 @@ for days in [84, 182]:
     with open("plan.json", "w") as file:
         json.dump(plan, file)
     for kept in ["1-28", "2"]:
-        before = seconds_so_far()
-        lines = run(1, "revise", "plan.json", "menu.csv", "--keep", kept).stderr.splitlines()
-        assert lines[1:] == ["- main 1 is pinned to day 2", "- Day 2 is kept"], (days, kept, lines)
-        expect_under(seconds_so_far() - before, 10, "naming a kept day", days, kept)
+        code, stderr, seconds = timed_run("revise", "plan.json", "menu.csv", "--keep", kept)
+        named = stderr.splitlines()[1:]
+        assert (code, named) == (1, ["- main 1 is pinned to day 2", "- Day 2 is kept"]), stderr
+        expect_under(seconds, 10, "naming a kept day", days, kept)
