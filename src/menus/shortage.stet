@@ -120,6 +120,8 @@ fn weighted_cap(spacing: Spacing, tour: Tour) -> WeightedCap {
     }
   } by {
     each_run_is_used_once(spacing, tour.starts, menu)
+
+    // Up to `times` servings can all be full ones. Each one more uses up `spare` runs for nothing.
     cases sum_over(weighed, spacing.group.value, menu) <= times
   }
 
@@ -146,6 +148,7 @@ proof fn each_run_is_used_once(spacing: Spacing, starts: [Int], menu: [Int]) {
 }
 
 proof fn runs_add_up(spacing: Spacing, starts: [Int], menu: [Int], end: Int) {
+  require every start in starts { 0 <= start < spacing.cycle_days }
   claim runs_used(spacing, starts, menu, end)
     == if starts.last() is some(last) {
       runs_used(spacing, starts[..starts.size - 1], menu, end)

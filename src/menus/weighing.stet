@@ -113,8 +113,6 @@ fn add_term(edit loads: Loads, choices: [Choices], term: Term, amounts: [Int]) {
         == total_load(old loads, choices, menu, choices.size)
           + term.weight * amount_at(amounts, menu, term.slot)
     }
-  } by {
-    one_slot_changed(old loads, loads, choices, menu, term.slot, choices.size)
   }
 
   add_to_slot(edit loads[term.slot], choices[term.slot].value, amounts, term.weight)
@@ -158,22 +156,4 @@ spec fn load_at(loads: Loads, choices: [Choices], menu: [Int], slot: Int) -> Int
   if not (0 <= slot < loads.size and slot < choices.size and slot < menu.size) { return 0 }
   at = choices[slot].value.find(menu[slot]) else return 0
   if at < loads[slot].size { Int(loads[slot][at]) } else { 0 }
-}
-
-proof fn one_slot_changed(
-  before: Loads,
-  after: Loads,
-  choices: [Choices],
-  menu: [Int],
-  slot: Int,
-  end: Int,
-) {
-  require before.size == after.size
-  require every other in 0..before.size { other == slot or before[other] == after[other] }
-  claim total_load(after, choices, menu, end) - total_load(before, choices, menu, end)
-    == if 0 <= slot < end {
-      load_at(after, choices, menu, slot) - load_at(before, choices, menu, slot)
-    } else {
-      0
-    }
 }
