@@ -2,7 +2,7 @@
 import csv
 import server/scenarios { CommandResult, run_command, start_command, write_file }
 
-const plan_json = `
+const soup_plan = `
   {
     "days": 3,
     "meals": [{"name": "lunch", "courses": ["main"]}],
@@ -20,30 +20,32 @@ const plan_json = `
   `
 
 fn with_tool(scene: fn()) {
-  scenarios.run(main, autostart: false, files: [("plan.json", plan_json)], scene)
+  scenarios.run(main, autostart: false, files: [("plan.json", soup_plan)], scene)
 }
 
-fn check_rows(rows: Str) -> CommandResult {
-  write_file("menu.csv", "day,meal,course,dish\n{rows}")
-  run_command("check plan.json menu.csv")
+fn run_on_menu(command: Str, plan: Str, menu: Str, arguments: Str = "") -> CommandResult {
+  write_file("menu.csv", menu)
+  run_on(plan, "{command} plan.json menu.csv {arguments}".trim())
 }
 
-const first_days = "1,lunch,main,\"Cod, fried\"\n2,lunch,main,Soup\n"
+const header = "day,meal,course,dish\n"
+const first_days = header + "1,lunch,main,\"Cod, fried\"\n2,lunch,main,Soup\n"
 
 test "check passes a good menu, and says what's wrong with a bad one" with scenarios {
   with_tool(() => {
-    expect check_rows(first_days + "3,lunch,main,Beans")
+    expect run_on_menu("check", soup_plan, first_days + "3,lunch,main,Beans")
       == CommandResult { stdout: "The menu keeps every rule.\n" }
-    expect check_rows(first_days + "3,lunch,main,\"Cod, fried\"") == CommandResult {
-      exit_code: 1,
-      stdout: """
-        The menu breaks these rules:
-        - Fish apart: Cod, fried on day 3 and Cod, fried on day 1 of the next cycle are 1 day apart
+    expect run_on_menu("check", soup_plan, first_days + "3,lunch,main,\"Cod, fried\"")
+      == CommandResult {
+        exit_code: 1,
+        stdout: """
+          The menu breaks these rules:
+          - Fish apart: Cod, fried on day 3 and Cod, fried on day 1 of the next cycle are 1 day apart
 
-        """,
-    }
+          """,
+      }
 
-    expect check_rows(first_days) == CommandResult {
+    expect run_on_menu("check", soup_plan, first_days) == CommandResult {
       exit_code: 1,
       stdout: """
         The menu doesn't fill the meals properly, so its rules weren't checked:
@@ -59,8 +61,8 @@ test "solve prints a table, or a file that check reads" with scenarios {
     solved = run_command("solve plan.json")
     expect solved.exit_code == 0 and solved.stdout.lines().size == 3
     expect solved.stdout.starts_with("Day 1  lunch  Cod, fried\nDay 2  lunch  ")
-    write_file("menu.csv", run_command("solve plan.json --csv --seed 7").stdout)
-    expect run_command("check plan.json menu.csv").exit_code == 0
+    menu = run_command("solve plan.json --csv --seed 7").stdout
+    expect run_on_menu("check", soup_plan, menu).exit_code == 0
   })
 }
 
@@ -74,7 +76,7 @@ test "a seed always gives the same menu, and other seeds give others" with scena
 
 test "impossible and out of time are different answers" with scenarios {
   with_tool(() => {
-    write_file("clash.json", plan_json.replace(`"days_apart": 2`, `"days_apart": 4`))
+    write_file("clash.json", soup_plan.replace(`"days_apart": 2`, `"days_apart": 4`))
     expect run_command("solve clash.json") == CommandResult {
       exit_code: 1,
       stderr: """
@@ -108,14 +110,14 @@ test "input that can't be used ends with 2" with scenarios {
   with_tool(() => {
     expect run_command("allergens x")
       == CommandResult { exit_code: 2, stderr: "menus: x: no such file or folder\n" }
-    write_file("typo.json", plan_json.replace(`["milk"]}`, `["mlik"]}`))
+    write_file("typo.json", soup_plan.replace(`["milk"]}`, `["mlik"]}`))
     expect run_command("allergens typo.json") == CommandResult {
       exit_code: 2,
       stderr: `menus: typo.json: the ingredient "cream" names the allergen "mlik", which isn't declared`
         + "\n",
     }
 
-    expect check_rows("0,lunch,main,Soup").exit_code == 2
+    expect run_on_menu("check", soup_plan, header + "0,lunch,main,Soup").exit_code == 2
     expect run_command("bake plan.json").exit_code == 2
   })
 }
@@ -128,7 +130,7 @@ test "lost output ends with 4" with scenarios {
   })
 }
 
-const pork_json = `
+const sausage_plan = `
   {
     "days": 2,
     "meals": [{"name": "lunch", "courses": ["main"]}],
@@ -145,7 +147,9 @@ const pork_json = `
 const no_pork =
   `{"name": "No pork", "dishes": {"containing": ["pork"]}, "per": "cycle", "at_most": 0}`
 
-fn pork_plan(limit: Str) -> Text { pork_json.replace(`"limits": []`, "\"limits\": [{limit}]") }
+fn pork_plan(limit: Str) -> Text {
+  sausage_plan.replace(`"limits": []`, "\"limits\": [{limit}]")
+}
 
 fn run_on(plan: Str, command: Str = "solve plan.json") -> CommandResult {
   write_file("plan.json", plan)
@@ -172,7 +176,7 @@ test "every command refuses a ban on pork while a sausage has no recipe" with sc
 
   command = each("solve plan.json", "check plan.json menu.csv", "allergens plan.json")
   with_tool(() => {
-    write_file("menu.csv", "day,meal,course,dish\n1,lunch,main,Sausage\n2,lunch,main,Sausage")
+    write_file("menu.csv", header + "1,lunch,main,Sausage\n2,lunch,main,Sausage")
     expect run_on(plan, command) == no_recipe("No pork", "Sausage")
   })
 }
@@ -194,17 +198,22 @@ test "a budget or a spacing on pork needs the recipes of the dishes that it coul
     with scenarios {
   budget =
     pork_plan(`{"name": "Pork budget", "of": {"ingredient": "pork"}, "per": "cycle", "at_most": 5}`)
-  spacing = pork_json.replace(
+  ham_budget = budget.replace(`"per"`, `"dishes": {"named": ["Ham"]}, "per"`)
+  spacing = sausage_plan.replace(
     `"limits": []`,
     `"spacings": [{"name": "Pork apart", "dishes": {"containing": ["pork"]}, "days_apart": 2}]`,
   )
 
   with_tool(() => {
     expect run_on(budget) == no_recipe("Pork budget", "Sausage")
-    expect run_on(budget.replace(`"per"`, `"dishes": {"named": ["Ham"]}, "per"`)).exit_code == 0
-    expect check_rows("1,lunch,main,Ham\n2,lunch,main,Sausage").exit_code == 0
+    expect run_on(ham_budget).exit_code == 0
+    expect run_on_menu(
+      "check",
+      ham_budget,
+      header + "1,lunch,main,Ham\n2,lunch,main,Sausage",
+    ).exit_code == 0
     expect run_on(spacing) == no_recipe("Pork apart", "Sausage")
-    expect run_on(pork_json).exit_code == 0
+    expect run_on(sausage_plan).exit_code == 0
   })
 }
 
@@ -226,10 +235,7 @@ test "check refuses a column that it wouldn't read, but not notes or empty ones"
     ("day,meal,course,dish,,\n1,lunch,main,Ham,,\n2,lunch,main,Chili,,\n", passed),
   )
 
-  with_tool(() => {
-    write_file("menu.csv", file)
-    expect run_on(pork_json, "check plan.json menu.csv") == expected
-  })
+  with_tool(() => { expect run_on_menu("check", sausage_plan, file) == expected })
 }
 
 fn plan_sized(days: Int, dishes: Size) -> Text {
@@ -250,7 +256,7 @@ test "a plan may have 1,000 days or 2,000 dishes" with scenarios {
 test "every command refuses a larger plan, and names the field and its limit" with scenarios {
   command = each("solve plan.json", "check plan.json menu.csv", "allergens plan.json")
   with_tool(() => {
-    write_file("menu.csv", "day,meal,course,dish\n")
+    write_file("menu.csv", header)
     expect run_on(plan_sized(1001, 1), command)
       == refusal("plan.json: there are 1,001 days, but a description may have at most 1,000")
     expect run_on(plan_sized(1_000_000_000, 1), command) == refusal(
@@ -261,7 +267,7 @@ test "every command refuses a larger plan, and names the field and its limit" wi
   })
 }
 
-const plan_q = `
+const fish_plan = `
   {
     "days": 4,
     "meals": [{"name": "lunch", "courses": ["main"]}],
@@ -280,17 +286,13 @@ const plan_q = `
   }
   `
 
-const menu_m = "day,meal,course,dish\n1,lunch,main,Cod\n2,lunch,main,Chili\n3,lunch,main,Pie\n4,lunch,main,Chili\n"
+const fish_menu =
+  header + "1,lunch,main,Cod\n2,lunch,main,Chili\n3,lunch,main,Pie\n4,lunch,main,Chili\n"
 
-fn without_pie() -> Text { plan_q.replace(`"Pie": {"courses": ["main"]},`, "") }
+fn without_pie() -> Text { fish_plan.replace(`"Pie": {"courses": ["main"]},`, "") }
 
 fn tuna_pinned() -> Text {
-  plan_q.replace(`"pins": []`, `"pins": [{"dish": "Tuna", "day": 4}]`)
-}
-
-fn revise_with(plan: Str, menu: Str, options: Str = "") -> CommandResult {
-  write_file("menu.csv", menu)
-  run_on(plan, "revise plan.json menu.csv {options}".trim())
+  fish_plan.replace(`"pins": []`, `"pins": [{"dish": "Tuna", "day": 4}]`)
 }
 
 // A lunch a day of these dishes, which have been shown to be the fewest new servings.
@@ -314,10 +316,11 @@ test "revise leaves a good menu alone, and fills in for a withdrawn dish with va
   seed = "--seed {each(1..5)}"
   with_tuna: List<Text> = ["Cod", "Chili", "Tuna", "Chili"]
   with_tool(() => {
-    expect revise_with(plan_q, menu_m, seed) == revised_to(["Cod", "Chili", "Pie", "Chili"], 0, [])
-    expect revise_with(without_pie(), menu_m, seed)
+    expect run_on_menu("revise", fish_plan, fish_menu, seed)
+      == revised_to(["Cod", "Chili", "Pie", "Chili"], 0, [])
+    expect run_on_menu("revise", without_pie(), fish_menu, seed)
       == revised_to(with_tuna, 1, ["day 3 lunch main: Pie -> Tuna"])
-    expect revise_with(without_pie(), menu_m.replace("Pie", ""), seed)
+    expect run_on_menu("revise", without_pie(), fish_menu.replace("Pie", ""), seed)
       == revised_to(with_tuna, 1, ["day 3 lunch main: nothing -> Tuna"])
   })
 }
@@ -325,14 +328,14 @@ test "revise leaves a good menu alone, and fills in for a withdrawn dish with va
 test "revise makes room for a pin across the end of the cycle" with scenarios {
   options = each("", "--keep 2-3", "--keep 3,2-3")
   with_tool(() => {
-    expect revise_with(tuna_pinned(), menu_m, options) == revised_for_tuna()
+    expect run_on_menu("revise", tuna_pinned(), fish_menu, options) == revised_for_tuna()
   })
 }
 
 test "a kept day is named in a clash, whichever --keep lists it" with scenarios {
   options = each("--keep 1-2", "--keep 1 --keep 2", "--keep 2 --keep 1")
   with_tool(() => {
-    expect revise_with(tuna_pinned(), menu_m, options) == CommandResult {
+    expect run_on_menu("revise", tuna_pinned(), fish_menu, options) == CommandResult {
       exit_code: 1,
       stderr: """
         No menu is possible. With these dishes, these rules can't all be kept:
@@ -348,11 +351,11 @@ test "a kept day is named in a clash, whichever --keep lists it" with scenarios 
 test "revise refuses days that can't be kept, and says why" with scenarios {
   outside = "is outside the cycle, which has days 1 to 4"
   (plan, list, message): (Text, Text, Text) = each(
-    (plan_q, "5", "--keep: day 5 {outside}"),
-    (plan_q, "0", "--keep: day 0 {outside}"),
-    (plan_q, "3-2", "--keep: the range 3-2 runs backward"),
-    (plan_q, "1,,2", `--keep: "1,,2" isn't a list of days and ranges, such as 1-5,8`),
-    (plan_q, "1-1000000000", "--keep: day 1000000000 {outside}"),
+    (fish_plan, "5", "--keep: day 5 {outside}"),
+    (fish_plan, "0", "--keep: day 0 {outside}"),
+    (fish_plan, "3-2", "--keep: the range 3-2 runs backward"),
+    (fish_plan, "1,,2", `--keep: "1,,2" isn't a list of days and ranges, such as 1-5,8`),
+    (fish_plan, "1-1000000000", "--keep: day 1000000000 {outside}"),
     (
       without_pie(),
       "3",
@@ -361,15 +364,15 @@ test "revise refuses days that can't be kept, and says why" with scenarios {
   )
 
   with_tool(() => {
-    expect revise_with(plan, menu_m, "--keep {list}") == refusal(message)
+    expect run_on_menu("revise", plan, fish_menu, "--keep {list}") == refusal(message)
   })
 }
 
 test "revise follows a cycle that got shorter or longer" with scenarios {
   with_tool(() => {
-    expect revise_with(plan_q.replace(`"days": 4`, `"days": 3`), menu_m)
+    expect run_on_menu("revise", fish_plan.replace(`"days": 4`, `"days": 3`), fish_menu)
       == revised_to(["Cod", "Chili", "Pie"], 0, ["day 4 lunch main: Chili -> nothing"])
-    expect revise_with(plan_q.replace(`"days": 4`, `"days": 5`), menu_m)
+    expect run_on_menu("revise", fish_plan.replace(`"days": 4`, `"days": 5`), fish_menu)
       == revised_to(["Cod", "Chili", "Pie", "Chili", "Pie"], 1, [
         "day 5 lunch main: nothing -> Pie",
       ])
@@ -386,7 +389,7 @@ const two_mains = `
 
 fn revise_mains(dishes: [Text], options: Str = "") -> CommandResult {
   rows = dishes.map(dish => "1,lunch,main,{dish}\n").join("")
-  revise_with(two_mains, "day,meal,course,dish\n{rows}", options)
+  run_on_menu("revise", two_mains, header + rows, options)
 }
 
 test "revise ignores the order in a course, and drops its repeated and unknown dishes"
@@ -405,16 +408,17 @@ test "revise ends as solve does if there's no menu or no time" with scenarios {
   options = each("", "--time-limit 0s")
   with_tool(() => {
     plan = tuna_pinned().replace(`"day": 4}`, `"day": 4}, {"dish": "Cod", "day": 1}`)
-    revised = revise_with(plan, menu_m, options)
+    revised = run_on_menu("revise", plan, fish_menu, options)
     expect revised.exit_code == if options == "" { 1 } else { 3 }
     expect revised == run_command("solve plan.json {options}".trim())
   })
 }
 
 test "revise refuses a menu's file just as check does" with scenarios {
-  menu = each("", menu_m.replace("dish", "Dish"), menu_m + "0,lunch,main,", menu_m + "4,lunch")
+  menu =
+    each("", fish_menu.replace("dish", "Dish"), fish_menu + "0,lunch,main,", fish_menu + "4,lunch")
   with_tool(() => {
-    revised = revise_with(plan_q, menu)
+    revised = run_on_menu("revise", fish_plan, menu)
     expect revised.exit_code == 2 and revised == run_command("check plan.json menu.csv")
   })
 }
@@ -431,8 +435,9 @@ test "a serving that stays keeps its note, in a file that check passes" with sce
   stderr = revised_for_tuna().stderr
     + "Note dropped from day 1 lunch main: a\nNote dropped from day 4 lunch main: d\n"
   with_tool(() => {
-    expect revise_with(tuna_pinned(), noted) == CommandResult { ..revised_for_tuna(), stderr }
-    revised = revise_with(tuna_pinned(), noted, "--csv")
+    expect run_on_menu("revise", tuna_pinned(), noted)
+      == CommandResult { ..revised_for_tuna(), stderr }
+    revised = run_on_menu("revise", tuna_pinned(), noted, "--csv")
     expect revised == CommandResult {
       stderr,
       stdout: """
@@ -445,25 +450,19 @@ test "a serving that stays keeps its note, in a file that check passes" with sce
         """,
     }
 
-    write_file("menu.csv", revised.stdout)
-    expect run_command("check plan.json menu.csv").exit_code == 0
-    expect revise_with(plan_q, menu_m, "--csv").stdout == menu_m
+    expect run_on_menu("check", tuna_pinned(), revised.stdout).exit_code == 0
+    expect run_on_menu("revise", fish_plan, fish_menu, "--csv").stdout == fish_menu
   })
-}
-
-fn swap_with(plan: Str, menu: Str, arguments: Str) -> CommandResult {
-  write_file("menu.csv", menu)
-  run_on(plan, "swap plan.json menu.csv {arguments}")
 }
 
 test "swap exchanges two days, whichever is named first" with scenarios {
   days = each("1 3", "3 1")
   with_tool(() => {
-    expect swap_with(plan_q, menu_m, days) == CommandResult {
+    expect run_on_menu("swap", fish_plan, fish_menu, days) == CommandResult {
       stdout: "Day 1  lunch  Pie\nDay 2  lunch  Chili\nDay 3  lunch  Cod\nDay 4  lunch  Chili\n",
     }
 
-    expect swap_with(plan_q, menu_m, "{days} --csv") == CommandResult {
+    expect run_on_menu("swap", fish_plan, fish_menu, "{days} --csv") == CommandResult {
       stdout: """
         day,meal,course,dish
         1,lunch,main,Pie
@@ -492,13 +491,14 @@ test "a note moves with its serving, and comes back with it" with scenarios {
     """
 
   with_tool(() => {
-    swapped = swap_with(plan_q, noted, "1 3 --csv")
+    swapped = run_on_menu("swap", fish_plan, noted, "1 3 --csv")
     expect swapped == noted_lunches(["Pie,c", "Chili,b", "Cod,a", "Chili,d"])
-    expect swap_with(plan_q, swapped.stdout, "1 3 --csv")
+    expect run_on_menu("swap", fish_plan, swapped.stdout, "1 3 --csv")
       == noted_lunches(["Cod,a", "Chili,b", "Pie,c", "Chili,d"])
-    expect swap_with(plan_q, noted, "2 4 --csv")
+    expect run_on_menu("swap", fish_plan, noted, "2 4 --csv")
       == noted_lunches(["Cod,a", "Chili,d", "Pie,c", "Chili,b"])
-    expect swap_with(plan_q, noted, "1 3") == swap_with(plan_q, menu_m, "1 3")
+    expect run_on_menu("swap", fish_plan, noted, "1 3")
+      == run_on_menu("swap", fish_plan, fish_menu, "1 3")
   })
 }
 
@@ -519,7 +519,9 @@ test "swap refuses days that can't be swapped, and says why" with scenarios {
     ("1", "too few arguments for PLAN MENU DAY-A DAY-B: expected 4 (see --help)"),
   )
 
-  with_tool(() => { expect swap_with(plan_q, menu_m, days) == refusal(message) })
+  with_tool(() => {
+    expect run_on_menu("swap", fish_plan, fish_menu, days) == refusal(message)
+  })
 }
 
 test "swap takes no option but --csv" with scenarios {
@@ -530,16 +532,16 @@ test "swap takes no option but --csv" with scenarios {
   )
 
   with_tool(() => {
-    refused = swap_with(plan_q, menu_m, arguments)
+    refused = run_on_menu("swap", fish_plan, fish_menu, arguments)
     expect refused.exit_code == 2 and refused.stdout == "" and refused.stderr.contains(named)
   })
 }
 
 test "swap refuses a menu's file just as check does" with scenarios {
-  with_cost = menu_m.replace("\n", ",1\n").replace("dish,1", "dish,cost")
-  menu = each(with_cost, "", menu_m + "0,lunch,main,", menu_m + "4,lunch")
+  with_cost = fish_menu.replace("\n", ",1\n").replace("dish,1", "dish,cost")
+  menu = each(with_cost, "", fish_menu + "0,lunch,main,", fish_menu + "4,lunch")
   with_tool(() => {
-    refused = swap_with(plan_q, menu, "1 3")
+    refused = run_on_menu("swap", fish_plan, menu, "1 3")
     expect refused.exit_code == 2 and refused == run_command("check plan.json menu.csv")
   })
 }
@@ -571,7 +573,7 @@ const unsorted_menu = """
 
 test "swap lists meals in solve's order, and a course's dishes in the menu's" with scenarios {
   with_tool(() => {
-    expect swap_with(two_open_days, unsorted_menu, "1 2") == CommandResult {
+    expect run_on_menu("swap", two_open_days, unsorted_menu, "1 2") == CommandResult {
       stdout: """
         Day 1  lunch   Cod  Chili
         Day 1  supper  Pie
@@ -581,7 +583,7 @@ test "swap lists meals in solve's order, and a course's dishes in the menu's" wi
         """,
     }
 
-    expect swap_with(two_open_days, unsorted_menu, "3 4") == CommandResult {
+    expect run_on_menu("swap", two_open_days, unsorted_menu, "3 4") == CommandResult {
       stdout: """
         Day 1  lunch   Pie  Chili
         Day 1  supper  Cod
@@ -596,7 +598,7 @@ test "swap lists meals in solve's order, and a course's dishes in the menu's" wi
 test "swap prints no menu that breaks a rule or misfills a meal, and says why" with scenarios {
   options = each("", " --csv")
   with_tool(() => {
-    expect swap_with(plan_q, menu_m, "1 2{options}") == CommandResult {
+    expect run_on_menu("swap", fish_plan, fish_menu, "1 2{options}") == CommandResult {
       exit_code: 1,
       stderr: """
         The days weren't swapped, since the menu would break these rules:
@@ -605,7 +607,7 @@ test "swap prints no menu that breaks a rule or misfills a meal, and says why" w
         """,
     }
 
-    expect swap_with(two_open_days, unsorted_menu, "2 3{options}") == CommandResult {
+    expect run_on_menu("swap", two_open_days, unsorted_menu, "2 3{options}") == CommandResult {
       exit_code: 1,
       stderr: """
         The days weren't swapped, since the menu wouldn't fill the meals properly:
@@ -624,7 +626,7 @@ test "swap prints no menu that breaks a rule or misfills a meal, and says why" w
 test "swap never drops a row that's repeated, empty or outside the cycle" with scenarios {
   row = each("1,lunch,main,Cod", "2,lunch,main,", "5,lunch,main,Pie")
   with_tool(() => {
-    swapped = swap_with(plan_q, menu_m + row, "1 3 --csv")
+    swapped = run_on_menu("swap", fish_plan, fish_menu + row, "1 3 --csv")
     expect swapped.exit_code == 1 and swapped.stdout == ""
   })
 }
@@ -646,7 +648,7 @@ test "every command refuses a null in an allergen rule, and names its field" wit
   )
 
   with_tool(() => {
-    write_file("menu.csv", menu_m)
+    write_file("menu.csv", fish_menu)
     expect is_refusal_of("limits[0].dishes.free_of", run_on(plan, command))
   })
 }
@@ -665,7 +667,7 @@ test "a null isn't taken for a field that's left out" with scenarios {
   })
 }
 
-const plan_p = `
+const chili_or_pie = `
   {
     "days": 2,
     "meals": [{"name": "lunch", "courses": ["main"]}],
@@ -675,7 +677,7 @@ const plan_p = `
   `
 
 fn pinned_to_day_1(dish: Str) -> Text {
-  plan_p.replace(`"pins": []`, `"pins": [{"dish": "DISH", "day": 1}]`).replace("DISH", dish)
+  chili_or_pie.replace(`"pins": []`, `"pins": [{"dish": "DISH", "day": 1}]`).replace("DISH", dish)
 }
 
 fn noted_rows(rows: [Text]) -> Text { "day,meal,course,dish,notes\n" + rows.join("\n") }
@@ -698,9 +700,9 @@ test "revise lists the notes of a gap and of a day that's gone, in the order of 
     """
 
   with_tool(() => {
-    expect revise_with(pinned_to_day_1("Chili"), menu, "--csv")
+    expect run_on_menu("revise", pinned_to_day_1("Chili"), menu, "--csv")
       == CommandResult { ..noted_lunches(["Chili,", "Pie,x"]), stderr }
-    expect revise_with(pinned_to_day_1("Chili"), menu).stderr == stderr
+    expect run_on_menu("revise", pinned_to_day_1("Chili"), menu).stderr == stderr
   })
 }
 
@@ -714,7 +716,7 @@ test "a serving that's listed twice keeps its first note that isn't empty" with 
   menu =
     noted_rows(["1,lunch,main,Chili,{first}", "1,lunch,main,Chili,no cheese", "2,lunch,main,Pie,x"])
   with_tool(() => {
-    expect revise_with(plan_p, menu, "--csv") == CommandResult {
+    expect run_on_menu("revise", chili_or_pie, menu, "--csv") == CommandResult {
       ..noted_lunches(["Chili,{kept}", "Pie,x"]),
       stderr: "New servings: 0. No menu has fewer.\n- day 1 lunch main: Chili -> nothing\n{dropped}",
     }
@@ -724,7 +726,7 @@ test "a serving that's listed twice keeps its first note that isn't empty" with 
 test "a replaced dish's note is listed as dropped, but only if a menu is given" with scenarios {
   menu = noted_rows(["1,lunch,main,Chili,no cheese", "2,lunch,main,Pie,"])
   with_tool(() => {
-    expect revise_with(pinned_to_day_1("Pie"), menu, "--csv") == CommandResult {
+    expect run_on_menu("revise", pinned_to_day_1("Pie"), menu, "--csv") == CommandResult {
       ..noted_lunches(["Pie,", "Pie,"]),
       stderr: """
         New servings: 1. No menu has fewer.
@@ -734,7 +736,7 @@ test "a replaced dish's note is listed as dropped, but only if a menu is given" 
         """,
     }
 
-    expect revise_with(pinned_to_day_1("Pie"), menu, "--csv --keep 1") == CommandResult {
+    expect run_on_menu("revise", pinned_to_day_1("Pie"), menu, "--csv --keep 1") == CommandResult {
       exit_code: 1,
       stderr: """
         No menu is possible. With these dishes, these rules can't all be kept:
@@ -772,14 +774,14 @@ test "each note in any menu stays with its own serving, or is listed as dropped"
   is_pinned: Bool,
 ) with scenarios {
   set_time_limit(120s)
-  plan = if is_pinned { pinned_to_day_1("Pie") } else { plan_p }
+  plan = if is_pinned { pinned_to_day_1("Pie") } else { chili_or_pie }
   rows: List<List<Text>> = drawn.map(row => {
     ["{row.day}", "lunch", "main", name_of_drawn(row.dish), text_of_drawn(row.note)]
   })
 
   menu = noted_rows(rows.map(row => "\"{row.join("\",\"")}\""))
   with_tool(() => {
-    revised = revise_with(plan, menu, "--csv")
+    revised = run_on_menu("revise", plan, menu, "--csv")
     given = csv.rows(revised.stdout, ',')[1..]
     expect revised.exit_code == 0 and given.size == 2
     for served in given {
@@ -792,19 +794,20 @@ test "each note in any menu stays with its own serving, or is listed as dropped"
         .filter(line => not line.starts_with("- "))
         .map(line => copy line)
       == lost.map(row => "Note dropped from day {row[0]} lunch main: {row[4].replace("\n", "�")}")
-    expect revise_with(plan, menu).stderr == revised.stderr
+    expect run_on_menu("revise", plan, menu).stderr == revised.stderr
   })
 }
 
 test "a dish with no name is refused, since a menu's file would show it as a gap" with scenarios {
   command = each("solve plan.json", "check plan.json menu.csv", "revise plan.json menu.csv")
   with_tool(() => {
-    write_file("menu.csv", "day,meal,course,dish\n1,lunch,main,\n1,lunch,main,Pie\n")
+    write_file("menu.csv", header + "1,lunch,main,\n1,lunch,main,Pie\n")
     expect run_on(two_mains.replace("Chili", ""), command)
       == refusal("plan.json: a dish's name is empty")
-    expect revise_with(
+    expect run_on_menu(
+      "revise",
       two_mains.replace("Chili", "Stew"),
-      "day,meal,course,dish\n1,lunch,main,Stew\n1,lunch,main,Pie\n",
+      header + "1,lunch,main,Stew\n1,lunch,main,Pie\n",
     ) == revised_to(["Stew  Pie"], 0, [])
   })
 }
