@@ -28,6 +28,14 @@ fn run_on_menu(command: Str, plan: Str, menu: Str, arguments: Str = "") -> Comma
   run_on(plan, "{command} plan.json menu.csv {arguments}".trim())
 }
 
+const every_command: List<Text> = [
+  "solve plan.json",
+  "check plan.json menu.csv",
+  "revise plan.json menu.csv",
+  "swap plan.json menu.csv 1 2",
+  "allergens plan.json",
+]
+
 const header = "day,meal,course,dish\n"
 const first_days = header + "1,lunch,main,\"Cod, fried\"\n2,lunch,main,Soup\n"
 
@@ -174,7 +182,7 @@ test "every command refuses a ban on pork while a sausage has no recipe" with sc
     whole.replace(`"Sausage": {`, `"Sausage": {"ingredients": {}, "allergens": [], `),
   )
 
-  command = each("solve plan.json", "check plan.json menu.csv", "allergens plan.json")
+  command = each(every_command)
   with_tool(() => {
     write_file("menu.csv", header + "1,lunch,main,Sausage\n2,lunch,main,Sausage")
     expect run_on(plan, command) == no_recipe("No pork", "Sausage")
@@ -254,7 +262,7 @@ test "a plan may have 1,000 days or 2,000 dishes" with scenarios {
 }
 
 test "every command refuses a larger plan, and names the field and its limit" with scenarios {
-  command = each("solve plan.json", "check plan.json menu.csv", "allergens plan.json")
+  command = each(every_command)
   with_tool(() => {
     write_file("menu.csv", header)
     expect run_on(plan_sized(1001, 1), command)
@@ -639,14 +647,7 @@ fn is_refusal_of(field: Str, ended: CommandResult) -> Bool {
 
 test "every command refuses a null in an allergen rule, and names its field" with scenarios {
   plan = demo.replace(`"free_of": ["peanut", "tree nut"]`, `"free_of": null`)
-  command = each(
-    "solve plan.json",
-    "check plan.json menu.csv",
-    "revise plan.json menu.csv",
-    "swap plan.json menu.csv 7 8",
-    "allergens plan.json",
-  )
-
+  command = each(every_command)
   with_tool(() => {
     write_file("menu.csv", fish_menu)
     expect is_refusal_of("limits[0].dishes.free_of", run_on(plan, command))
@@ -799,7 +800,7 @@ test "each note in any menu stays with its own serving, or is listed as dropped"
 }
 
 test "a dish with no name is refused, since a menu's file would show it as a gap" with scenarios {
-  command = each("solve plan.json", "check plan.json menu.csv", "revise plan.json menu.csv")
+  command = each(every_command)
   with_tool(() => {
     write_file("menu.csv", header + "1,lunch,main,\n1,lunch,main,Pie\n")
     expect run_on(two_mains.replace("Chili", ""), command)
