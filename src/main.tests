@@ -1,34 +1,21 @@
 // These tests run the real main on a simulated machine.
 import csv
 import server/scenarios { CommandResult, run_command, start_command, write_file }
+import ./tests/samples {
+  chili_or_pie, demo, fish_menu, fish_plan, header, pinned_to_day_1, sausage_plan, soup_plan,
+  tuna_pinned, two_mains,
+}
 
-const soup_plan = `
-  {
-    "days": 3,
-    "meals": [{"name": "lunch", "courses": ["main"]}],
-    "allergens": ["fish", "milk"],
-    "tags": ["fish"],
-    "ingredients": {"cream": {"allergens": ["milk"]}, "stock": {}},
-    "dishes": {
-      "Cod, fried": {"courses": ["main"], "tags": ["fish"], "allergens": ["fish"]},
-      "Soup": {"courses": ["main"], "ingredients": {"cream": 1, "stock": 1}},
-      "Beans": {"courses": ["main"], "allergens": []}
-    },
-    "spacings": [{"name": "Fish apart", "dishes": {"tagged": ["fish"]}, "days_apart": 2}],
-    "pins": [{"dish": "Cod, fried", "day": 1}]
-  }
-  `
-
-fn with_tool(scene: fn()) {
+pub fn with_tool(scene: fn()) {
   scenarios.run(main, autostart: false, files: [("plan.json", soup_plan)], scene)
 }
 
-fn run_on_menu(command: Str, plan: Str, menu: Str, arguments: Str = "") -> CommandResult {
+pub fn run_on_menu(command: Str, plan: Str, menu: Str, arguments: Str = "") -> CommandResult {
   write_file("menu.csv", menu)
   run_on(plan, "{command} plan.json menu.csv {arguments}".trim())
 }
 
-const every_command: List<Text> = [
+pub const every_command: List<Text> = [
   "solve plan.json",
   "check plan.json menu.csv",
   "revise plan.json menu.csv",
@@ -36,7 +23,6 @@ const every_command: List<Text> = [
   "allergens plan.json",
 ]
 
-const header = "day,meal,course,dish\n"
 const first_days = header + "1,lunch,main,\"Cod, fried\"\n2,lunch,main,Soup\n"
 
 test "check passes a good menu, and says what's wrong with a bad one" with scenarios {
@@ -138,20 +124,6 @@ test "lost output ends with 4" with scenarios {
   })
 }
 
-const sausage_plan = `
-  {
-    "days": 2,
-    "meals": [{"name": "lunch", "courses": ["main"]}],
-    "ingredients": {"pork": {"allergens": []}, "beans": {"allergens": []}},
-    "dishes": {
-      "Ham": {"courses": ["main"], "ingredients": {"pork": 5}},
-      "Chili": {"courses": ["main"], "ingredients": {"beans": 5}},
-      "Sausage": {"courses": ["main"]}
-    },
-    "limits": []
-  }
-  `
-
 const no_pork =
   `{"name": "No pork", "dishes": {"containing": ["pork"]}, "per": "cycle", "at_most": 0}`
 
@@ -159,12 +131,12 @@ fn pork_plan(limit: Str) -> Text {
   sausage_plan.replace(`"limits": []`, "\"limits\": [{limit}]")
 }
 
-fn run_on(plan: Str, command: Str = "solve plan.json") -> CommandResult {
+pub fn run_on(plan: Str, command: Str = "solve plan.json") -> CommandResult {
   write_file("plan.json", plan)
   run_command(command)
 }
 
-fn refusal(message: Str) -> CommandResult {
+pub fn refusal(message: Str) -> CommandResult {
   CommandResult { exit_code: 2, stderr: "menus: {message}\n" }
 }
 
@@ -275,36 +247,10 @@ test "every command refuses a larger plan, and names the field and its limit" wi
   })
 }
 
-const fish_plan = `
-  {
-    "days": 4,
-    "meals": [{"name": "lunch", "courses": ["main"]}],
-    "tags": ["fish"],
-    "dishes": {
-      "Cod": {"courses": ["main"], "tags": ["fish"]},
-      "Tuna": {"courses": ["main"], "tags": ["fish"]},
-      "Pie": {"courses": ["main"]},
-      "Chili": {"courses": ["main"]}
-    },
-    "spacings": [
-      {"name": "Fish", "dishes": {"tagged": ["fish"]}, "days_apart": 2},
-      {"name": "No repeats", "each_dish": true, "days_apart": 2}
-    ],
-    "pins": []
-  }
-  `
-
-const fish_menu =
-  header + "1,lunch,main,Cod\n2,lunch,main,Chili\n3,lunch,main,Pie\n4,lunch,main,Chili\n"
-
 fn without_pie() -> Text { fish_plan.replace(`"Pie": {"courses": ["main"]},`, "") }
 
-fn tuna_pinned() -> Text {
-  fish_plan.replace(`"pins": []`, `"pins": [{"dish": "Tuna", "day": 4}]`)
-}
-
 // A lunch a day of these dishes, which have been shown to be the fewest new servings.
-fn revised_to(dishes: [Text], new_servings: Int, changes: [Text]) -> CommandResult {
+pub fn revised_to(dishes: [Text], new_servings: Int, changes: [Text]) -> CommandResult {
   CommandResult {
     stdout: List.filled_by(dishes.size, day => "Day {day + 1}  lunch  {dishes[day]}\n").join(""),
     stderr: "New servings: {new_servings}. No menu has fewer.\n"
@@ -312,7 +258,7 @@ fn revised_to(dishes: [Text], new_servings: Int, changes: [Text]) -> CommandResu
   }
 }
 
-fn revised_for_tuna() -> CommandResult {
+pub fn revised_for_tuna() -> CommandResult {
   revised_to(["Pie", "Chili", "Pie", "Tuna"], 2, [
     "day 1 lunch main: Cod -> Pie",
     "day 4 lunch main: Chili -> Tuna",
@@ -386,14 +332,6 @@ test "revise follows a cycle that got shorter or longer" with scenarios {
       ])
   })
 }
-
-const two_mains = `
-  {
-    "days": 1,
-    "meals": [{"name": "lunch", "courses": ["main", "main"]}],
-    "dishes": {"Chili": {"courses": ["main"]}, "Pie": {"courses": ["main"]}}
-  }
-  `
 
 fn revise_mains(dishes: [Text], options: Str = "") -> CommandResult {
   rows = dishes.map(dish => "1,lunch,main,{dish}\n").join("")
@@ -639,8 +577,6 @@ test "swap never drops a row that's repeated, empty or outside the cycle" with s
   })
 }
 
-const demo: Str = embed "../demo/school.json"
-
 fn is_refusal_of(field: Str, ended: CommandResult) -> Bool {
   ended.exit_code == 2 and ended.stdout == "" and ended.stderr.contains("\"{field}\"")
 }
@@ -666,19 +602,6 @@ test "a null isn't taken for a field that's left out" with scenarios {
   with_tool(() => {
     expect is_refusal_of(field, run_on(demo.replace(written, with_null)))
   })
-}
-
-const chili_or_pie = `
-  {
-    "days": 2,
-    "meals": [{"name": "lunch", "courses": ["main"]}],
-    "dishes": {"Chili": {"courses": ["main"]}, "Pie": {"courses": ["main"]}},
-    "pins": []
-  }
-  `
-
-fn pinned_to_day_1(dish: Str) -> Text {
-  chili_or_pie.replace(`"pins": []`, `"pins": [{"dish": "DISH", "day": 1}]`).replace("DISH", dish)
 }
 
 fn noted_rows(rows: [Text]) -> Text { "day,meal,course,dish,notes\n" + rows.join("\n") }
