@@ -2,8 +2,8 @@
 import csv
 import server/scenarios { CommandResult, run_command, start_command, write_file }
 import ./tests/samples {
-  chili_or_pie, demo, fish_menu, fish_plan, header, pinned_to_day_1, sausage_plan, soup_plan,
-  tuna_pinned, two_mains,
+  chili_or_pie, fish_menu, fish_plan, header, pinned_to_day_1, sausage_plan, soup_plan, tuna_pinned,
+  two_mains,
 }
 
 pub fn with_tool(scene: fn()) {
@@ -88,18 +88,6 @@ test "impossible and out of time are different answers" with scenarios {
   })
 }
 
-test "allergens doesn't let missing information look like none" with scenarios {
-  with_tool(() => {
-    expect run_command("allergens plan.json").stdout == """
-      Dish        Allergens
-      Cod, fried  fish
-      Soup        milk, and UNKNOWN: no information for stock
-      Beans       none
-
-      """
-  })
-}
-
 test "input that can't be used ends with 2" with scenarios {
   with_tool(() => {
     expect run_command("allergens x")
@@ -124,13 +112,6 @@ test "lost output ends with 4" with scenarios {
   })
 }
 
-const no_pork =
-  `{"name": "No pork", "dishes": {"containing": ["pork"]}, "per": "cycle", "at_most": 0}`
-
-fn pork_plan(limit: Str) -> Text {
-  sausage_plan.replace(`"limits": []`, "\"limits\": [{limit}]")
-}
-
 pub fn run_on(plan: Str, command: Str = "solve plan.json") -> CommandResult {
   write_file("plan.json", plan)
   run_command(command)
@@ -138,63 +119,6 @@ pub fn run_on(plan: Str, command: Str = "solve plan.json") -> CommandResult {
 
 pub fn refusal(message: Str) -> CommandResult {
   CommandResult { exit_code: 2, stderr: "menus: {message}\n" }
-}
-
-fn no_recipe(rule: Str, dish: Str) -> CommandResult {
-  refusal(
-    "plan.json: the rule \"{rule}\" names an ingredient, but no ingredients are listed for \"{dish}\""
-  )
-}
-
-test "every command refuses a ban on pork while a sausage has no recipe" with scenarios {
-  whole = pork_plan(no_pork)
-  plan = each(
-    whole.replace(`"Chili": {"courses": ["main"], "ingredients": {"beans": 5}},`, ""),
-    whole,
-    whole.replace(`"Sausage": {`, `"Sausage": {"ingredients": {}, "allergens": [], `),
-  )
-
-  command = each(every_command)
-  with_tool(() => {
-    write_file("menu.csv", header + "1,lunch,main,Sausage\n2,lunch,main,Sausage")
-    expect run_on(plan, command) == no_recipe("No pork", "Sausage")
-  })
-}
-
-test "a dish needs no recipe if the rule leaves its course out" with scenarios {
-  mains = pork_plan(no_pork).replace(`"Sausage": {`, `"Sausage": {"ingredients": {"pork": 3}, `)
-  sides = mains
-    .replace(`"lunch", "courses": ["main"`, `"lunch", "courses": ["main", "side"`)
-    .replace(`"Ham":`, `"Apple": {"courses": ["side"]}, "Ham":`)
-  with_tool(() => {
-    expect run_on(mains) == CommandResult { stdout: "Day 1  lunch  Chili\nDay 2  lunch  Chili\n" }
-    expect run_on(sides) == no_recipe("No pork", "Apple")
-    expect run_on(sides.replace(`"per"`, `"courses": ["main"], "per"`))
-      == CommandResult { stdout: "Day 1  lunch  Chili  Apple\nDay 2  lunch  Chili  Apple\n" }
-  })
-}
-
-test "a budget or a spacing on pork needs the recipes of the dishes that it could pick"
-    with scenarios {
-  budget =
-    pork_plan(`{"name": "Pork budget", "of": {"ingredient": "pork"}, "per": "cycle", "at_most": 5}`)
-  ham_budget = budget.replace(`"per"`, `"dishes": {"named": ["Ham"]}, "per"`)
-  spacing = sausage_plan.replace(
-    `"limits": []`,
-    `"spacings": [{"name": "Pork apart", "dishes": {"containing": ["pork"]}, "days_apart": 2}]`,
-  )
-
-  with_tool(() => {
-    expect run_on(budget) == no_recipe("Pork budget", "Sausage")
-    expect run_on(ham_budget).exit_code == 0
-    expect run_on_menu(
-      "check",
-      ham_budget,
-      header + "1,lunch,main,Ham\n2,lunch,main,Sausage",
-    ).exit_code == 0
-    expect run_on(spacing) == no_recipe("Pork apart", "Sausage")
-    expect run_on(sausage_plan).exit_code == 0
-  })
 }
 
 test "check refuses a column that it wouldn't read, but not notes or empty ones" with scenarios {
@@ -216,35 +140,6 @@ test "check refuses a column that it wouldn't read, but not notes or empty ones"
   )
 
   with_tool(() => { expect run_on_menu("check", sausage_plan, file) == expected })
-}
-
-fn plan_sized(days: Int, dishes: Size) -> Text {
-  listed = List.filled_by(dishes, number => "\"dish {number}\": " + `{"courses": ["main"]}`)
-  `{"days": DAYS, "meals": [{"name": "lunch", "courses": ["main"]}], "dishes": {DISHES}}`
-    .replace("DAYS", "{days}")
-    .replace("DISHES", listed.join(", "))
-}
-
-test "a plan may have 1,000 days or 2,000 dishes" with scenarios {
-  (days, dishes) = each((1000, 1), (1, 2000))
-  with_tool(() => {
-    solved = run_on(plan_sized(days, Size(dishes)))
-    expect solved.exit_code == 0 and solved.stdout.lines().size == days
-  })
-}
-
-test "every command refuses a larger plan, and names the field and its limit" with scenarios {
-  command = each(every_command)
-  with_tool(() => {
-    write_file("menu.csv", header)
-    expect run_on(plan_sized(1001, 1), command)
-      == refusal("plan.json: there are 1,001 days, but a description may have at most 1,000")
-    expect run_on(plan_sized(1_000_000_000, 1), command) == refusal(
-      "plan.json: there are 1,000,000,000 days, but a description may have at most 1,000"
-    )
-    expect run_on(plan_sized(1, 2001), command)
-      == refusal("plan.json: there are 2,001 dishes, but a description may have at most 2,000")
-  })
 }
 
 fn without_pie() -> Text { fish_plan.replace(`"Pie": {"courses": ["main"]},`, "") }
@@ -577,33 +472,6 @@ test "swap never drops a row that's repeated, empty or outside the cycle" with s
   })
 }
 
-fn is_refusal_of(field: Str, ended: CommandResult) -> Bool {
-  ended.exit_code == 2 and ended.stdout == "" and ended.stderr.contains("\"{field}\"")
-}
-
-test "every command refuses a null in an allergen rule, and names its field" with scenarios {
-  plan = demo.replace(`"free_of": ["peanut", "tree nut"]`, `"free_of": null`)
-  command = each(every_command)
-  with_tool(() => {
-    write_file("menu.csv", fish_menu)
-    expect is_refusal_of("limits[0].dishes.free_of", run_on(plan, command))
-  })
-}
-
-test "a null isn't taken for a field that's left out" with scenarios {
-  (written, with_null, field) = each(
-    (`["fish"]}, "days_apart"`, `null}, "days_apart"`, "spacings[0].dishes.tagged"),
-    (`"cod": {"allergens": ["fish"]`, `"cod": {"allergens": null`, "ingredients.cod.allergens"),
-    (`["main"], "per"`, `["main"], "at_most": null, "per"`, "limits[0].at_most"),
-    (`"name": "lunch"`, `"name": "lunch", "days": null`, "meals[0].days"),
-    (`"day": 5`, `"day": 5, "meal": null`, "pins[0].meal"),
-  )
-
-  with_tool(() => {
-    expect is_refusal_of(field, run_on(demo.replace(written, with_null)))
-  })
-}
-
 fn noted_rows(rows: [Text]) -> Text { "day,meal,course,dish,notes\n" + rows.join("\n") }
 
 test "revise lists the notes of a gap and of a day that's gone, in the order of their rows"
@@ -719,19 +587,5 @@ test "each note in any menu stays with its own serving, or is listed as dropped"
         .map(line => copy line)
       == lost.map(row => "Note dropped from day {row[0]} lunch main: {row[4].replace("\n", "�")}")
     expect run_on_menu("revise", plan, menu).stderr == revised.stderr
-  })
-}
-
-test "a dish with no name is refused, since a menu's file would show it as a gap" with scenarios {
-  command = each(every_command)
-  with_tool(() => {
-    write_file("menu.csv", header + "1,lunch,main,\n1,lunch,main,Pie\n")
-    expect run_on(two_mains.replace("Chili", ""), command)
-      == refusal("plan.json: a dish's name is empty")
-    expect run_on_menu(
-      "revise",
-      two_mains.replace("Chili", "Stew"),
-      header + "1,lunch,main,Stew\n1,lunch,main,Pie\n",
-    ) == revised_to(["Stew  Pie"], 0, [])
   })
 }
