@@ -1,7 +1,8 @@
 // What becomes of a menu's notes when it's revised or swapped.
 import csv
 import server/scenarios { CommandResult }
-import ../main { revised_for_tuna, run_on_menu, with_tool }
+import ../main { run_on_menu, with_tool }
+import ./revise { revised_for_tuna }
 import ./samples { chili_or_pie, fish_menu, fish_plan, pinned_to_day_1, tuna_pinned }
 
 fn noted_rows(rows: [Text]) -> Text { "day,meal,course,dish,notes\n" + rows.join("\n") }

@@ -1,6 +1,7 @@
 // What a plan may say, and how every command refuses one that it can't use.
 import server/scenarios { CommandResult, run_command, write_file }
-import ../main { every_command, refusal, revised_to, run_on, run_on_menu, with_tool }
+import ../main { every_command, refusal, run_on, run_on_menu, with_tool }
+import ./revise { revised_to }
 import ./samples { demo, fish_menu, header, sausage_plan, two_mains }
 
 const no_pork =
