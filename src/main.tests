@@ -1,4 +1,5 @@
-// These tests run the real main on a simulated machine.
+// Runs the real main on a simulated machine. The tests here are of how any command ends, and the
+// rest are filed by topic in tests/.
 import server/scenarios { CommandResult, run_command, start_command, write_file }
 import ./tests/samples { header, soup_plan }
 
@@ -6,9 +7,18 @@ pub fn with_tool(scene: fn()) {
   scenarios.run(main, autostart: false, files: [("plan.json", soup_plan)], scene)
 }
 
+pub fn run_on(plan: Str, command: Str = "solve plan.json") -> CommandResult {
+  write_file("plan.json", plan)
+  run_command(command)
+}
+
 pub fn run_on_menu(command: Str, plan: Str, menu: Str, arguments: Str = "") -> CommandResult {
   write_file("menu.csv", menu)
   run_on(plan, "{command} plan.json menu.csv {arguments}".trim())
+}
+
+pub fn refusal(message: Str) -> CommandResult {
+  CommandResult { exit_code: 2, stderr: "menus: {message}\n" }
 }
 
 pub const every_command: List<Text> = [
@@ -41,13 +51,4 @@ test "lost output ends with 4" with scenarios {
     process.close_output()
     expect process.wait_for_exit(1m) == 4
   })
-}
-
-pub fn run_on(plan: Str, command: Str = "solve plan.json") -> CommandResult {
-  write_file("plan.json", plan)
-  run_command(command)
-}
-
-pub fn refusal(message: Str) -> CommandResult {
-  CommandResult { exit_code: 2, stderr: "menus: {message}\n" }
 }
