@@ -21,6 +21,14 @@ pub fn refusal(message: Str) -> CommandResult {
   CommandResult { exit_code: 2, stderr: "menus: {message}\n" }
 }
 
+pub fn clash_of(rules: [Text]) -> CommandResult {
+  CommandResult {
+    exit_code: 1,
+    stderr: "No menu is possible. With these dishes, these rules can't all be kept:\n"
+      + rules.map(rule => "- {rule}\n").join(""),
+  }
+}
+
 pub const every_command: List<Text> = [
   "solve plan.json",
   "check plan.json menu.csv",

@@ -1,7 +1,7 @@
 // What becomes of a menu's notes when it's revised or swapped.
 import csv
 import server/scenarios { CommandResult }
-import ../main { run_on_menu, with_tool }
+import ../main { clash_of, refusal, run_on_menu, with_tool }
 import ./revise { revised_for_tuna }
 import ./samples { chili_or_pie, fish_menu, fish_plan, pinned_to_day_1, tuna_pinned }
 
@@ -99,15 +99,8 @@ test "a replaced dish's note is listed as dropped, but only if a menu is given" 
         """,
     }
 
-    expect run_on_menu("revise", pinned_to_day_1("Pie"), menu, "--csv --keep 1") == CommandResult {
-      exit_code: 1,
-      stderr: """
-        No menu is possible. With these dishes, these rules can't all be kept:
-        - Pie is pinned to day 1
-        - Day 1 is kept
-
-        """,
-    }
+    expect run_on_menu("revise", pinned_to_day_1("Pie"), menu, "--csv --keep 1")
+      == clash_of(["Pie is pinned to day 1", "Day 1 is kept"])
   })
 }
 
@@ -179,5 +172,55 @@ test "a note moves with its serving, and comes back with it" with scenarios {
       == noted_lunches(["Cod,a", "Chili,d", "Pie,c", "Chili,b"])
     expect run_on_menu("swap", fish_plan, noted, "1 3")
       == run_on_menu("swap", fish_plan, fish_menu, "1 3")
+  })
+}
+
+// A spreadsheet adds a byte-order mark, and ends its lines with CR LF.
+fn saved_by_spreadsheet(last_row: Text) -> Text {
+  rows = noted_rows(["1,lunch,main,Chili,mild", "2,lunch,main,Pie,", last_row])
+  "\u{feff}" + (rows + "\n").replace("\n", "\r\n")
+}
+
+test "a spreadsheet's file is read with its notes, and printed plainly" with scenarios {
+  menu = saved_by_spreadsheet(",,,,")
+  with_tool(() => {
+    expect run_on_menu("check", chili_or_pie, menu).exit_code == 0
+    expect run_on_menu("revise", chili_or_pie, menu, "--csv") == CommandResult {
+      ..noted_lunches(["Chili,mild", "Pie,"]),
+      stderr: "New servings: 0. No menu has fewer.\n",
+    }
+
+    expect run_on_menu("swap", chili_or_pie, menu, "1 2 --csv")
+      == noted_lunches(["Pie,", "Chili,mild"])
+  })
+}
+
+test "a row with only a note is refused, by its line" with scenarios {
+  (command, arguments) = each(("check", ""), ("revise", ""), ("swap", "1 2"))
+  menu = saved_by_spreadsheet(",,,,order napkins")
+  with_tool(() => {
+    expect run_on_menu(command, chili_or_pie, menu, arguments)
+      == refusal("menu.csv: day: is empty, but must be a whole number, on line 4")
+  })
+}
+
+test "a dropped note is listed for each row that has it, unless time ran out" with scenarios {
+  menu = noted_rows(["1,lunch,main,Chili,mild", "1,lunch,main,Chili,mild", "2,lunch,main,Pie,"])
+  with_tool(() => {
+    expect run_on_menu("revise", pinned_to_day_1("Pie"), menu) == CommandResult {
+      stdout: "Day 1  lunch  Pie\nDay 2  lunch  Pie\n",
+      stderr: """
+        New servings: 1. No menu has fewer.
+        - day 1 lunch main: Chili, Chili -> Pie
+        Note dropped from day 1 lunch main: mild
+        Note dropped from day 1 lunch main: mild
+
+        """,
+    }
+
+    expect run_on_menu("revise", pinned_to_day_1("Pie"), menu, "--time-limit 0s") == CommandResult {
+      exit_code: 3,
+      stderr: "Time ran out after 0s. A menu may still exist, so try a longer --time-limit.\n",
+    }
   })
 }

@@ -1,8 +1,8 @@
 // What a plan may say, and how every command refuses one that it can't use.
 import server/scenarios { CommandResult, run_command, write_file }
-import ../main { every_command, refusal, run_on, run_on_menu, with_tool }
+import ../main { clash_of, every_command, refusal, run_on, run_on_menu, with_tool }
 import ./revise { revised_to }
-import ./samples { demo, fish_menu, header, sausage_plan, two_mains }
+import ./samples { chili_or_pie, demo, fish_menu, header, sausage_plan, two_mains }
 
 const no_pork =
   `{"name": "No pork", "dishes": {"containing": ["pork"]}, "per": "cycle", "at_most": 0}`
@@ -147,5 +147,38 @@ test "allergens doesn't let missing information look like none" with scenarios {
       Beans       none
 
       """
+  })
+}
+
+const brownie_plan = `
+  {
+    "days": 1,
+    "meals": [{"name": "lunch", "courses": ["main"]}],
+    "allergens": ["milk", "nut"],
+    "dishes": {"Brownie": {"courses": ["main"]}},
+    "limits": [{"name": "No nuts", "dishes": {"may_contain": ["nut"]}, "per": "cycle", "at_most": 0}]
+  }
+  `
+
+test "the allergens of a dish with no recipe are its whole label" with scenarios {
+  labeled = brownie_plan.replace(`"Brownie": {`, `"Brownie": {"allergens": ["milk"], `)
+  with_tool(() => {
+    expect run_on(brownie_plan) == clash_of(["No nuts"])
+    expect run_on(labeled) == CommandResult { stdout: "Day 1  lunch  Brownie\n" }
+  })
+}
+
+fn with_daily_limit(at_most: Str) -> Text {
+  limit = `{"name": "Servings", "per": "day", "at_most": BOUND}`.replace("BOUND", at_most)
+  chili_or_pie.replace(`"pins": []`, "\"limits\": [{limit}]")
+}
+
+test "a bound that's too large to be an amount is refused" with scenarios {
+  with_tool(() => {
+    solved = run_on(with_daily_limit("9223372036854"))
+    expect solved.exit_code == 0 and solved.stdout.lines().size == 2
+    refused = run_on(with_daily_limit("9223372036855"))
+    expect is_refusal_of("limits[0].at_most", refused)
+      and refused.stderr.contains("is out of range")
   })
 }

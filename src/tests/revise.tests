@@ -1,7 +1,7 @@
 // The revise command. What it does with notes is in notes.tests.
 import server/scenarios { CommandResult, run_command }
-import ../main { refusal, run_on_menu, with_tool }
-import ./samples { fish_menu, fish_plan, header, tuna_pinned, two_mains }
+import ../main { clash_of, refusal, run_on_menu, with_tool }
+import ./samples { chili_or_pie, fish_menu, fish_plan, header, tuna_pinned, two_mains }
 
 fn without_pie() -> Text { fish_plan.replace(`"Pie": {"courses": ["main"]},`, "") }
 
@@ -45,16 +45,8 @@ test "revise makes room for a pin across the end of the cycle" with scenarios {
 test "a kept day is named in a clash, whichever --keep lists it" with scenarios {
   options = each("--keep 1-2", "--keep 1 --keep 2", "--keep 2 --keep 1")
   with_tool(() => {
-    expect run_on_menu("revise", tuna_pinned(), fish_menu, options) == CommandResult {
-      exit_code: 1,
-      stderr: """
-        No menu is possible. With these dishes, these rules can't all be kept:
-        - Fish
-        - Tuna is pinned to day 4
-        - Day 1 is kept
-
-        """,
-    }
+    expect run_on_menu("revise", tuna_pinned(), fish_menu, options)
+      == clash_of(["Fish", "Tuna is pinned to day 4", "Day 1 is kept"])
   })
 }
 
@@ -122,5 +114,19 @@ test "revise refuses a menu's file just as check does" with scenarios {
   with_tool(() => {
     revised = run_on_menu("revise", fish_plan, menu)
     expect revised.exit_code == 2 and revised == run_command("check plan.json menu.csv")
+  })
+}
+
+test "a kept day with a dish twice is a clash, and a day with no meals may be kept" with scenarios {
+  plan = chili_or_pie.replace(`"lunch", "courses": [`, `"lunch", "days": [1], "courses": ["main", `)
+  menu = header + "1,lunch,main,Pie\n1,lunch,main,Pie\n"
+  with_tool(() => {
+    expect run_on_menu("revise", plan, menu, "--keep 1")
+      == clash_of(["No dish twice in one meal", "Day 1 is kept"])
+
+    revised = run_on_menu("revise", plan, menu, "--keep 2")
+    expect revised.exit_code == 0
+    expect revised.stderr
+      == "New servings: 1. No menu has fewer.\n- day 1 lunch main: Pie -> Chili\n"
   })
 }

@@ -1,7 +1,7 @@
 // The solve command.
 import server/scenarios { CommandResult, run_command, write_file }
-import ../main { run_on_menu, with_tool }
-import ./samples { soup_plan }
+import ../main { clash_of, run_on, run_on_menu, with_tool }
+import ./samples { demo, soup_plan }
 
 test "solve prints a table, or a file that check reads" with scenarios {
   with_tool(() => {
@@ -38,5 +38,16 @@ test "impossible and out of time are different answers" with scenarios {
       exit_code: 3,
       stderr: "Time ran out after 0s. A menu may still exist, so try a longer --time-limit.\n",
     }
+  })
+}
+
+test "tuna on the demo's first day clashes with the fish on its last" with scenarios {
+  plan = demo.replace(`"day": 10}`, `"day": 10}, {"dish": "Tuna bake", "day": 1}`)
+  with_tool(() => {
+    expect run_on(plan) == clash_of([
+      "Fish 4 days apart",
+      "Fish fingers is pinned to day 10",
+      "Tuna bake is pinned to day 1",
+    ])
   })
 }
