@@ -1,4 +1,5 @@
 import random
+import ./stopper { Stopper }
 
 const sample_json = `
   {
@@ -274,13 +275,10 @@ test "a solve stays canceled, though the caller says so only once" {
     }
     `)
 
-  var asked = 0
-  outcome = plan.solve_until(() => {
-    asked += 1
-    asked == 1000 or asked >= 100_000
-  })
+  var stopper = Stopper(:only_at(1000))
+  outcome = plan.solve_until(() => stopper.should_stop() or stopper.asked >= 100_000)
 
-  expect outcome == :out_of_time and asked < 100_000
+  expect outcome == :out_of_time and stopper.asked < 100_000
 }
 
 test "a menu that passes the check comes back as it was, even with no time" {
@@ -431,21 +429,15 @@ test "a revision names a clash about as soon as a solve does with its kept days 
   kept = List.filled_by(rng.below(8), _ => Day(rng.between(1, 14))) + [served.day]
   changed = with_slip(two_weeks(), each(Slip.all), served, absent)
 
-  var pinned = copy changed, solving = 0, revising = 0
+  var pinned = copy changed
   for serving in menu.filter(serving => kept.has(serving.day)) {
     pinned.pins.push(Pin { dish: serving.dish, day: serving.day, meal: serving.meal })
   }
 
-  solved = Plan(pinned).solve_until(() => {
-    solving += 1
-    false
-  })
-
-  revised = Plan(changed).revise_until(menu, kept, () => {
-    revising += 1
-    revising > 2 * solving
-  })
-
+  var solving = Stopper(:not_at_all)
+  solved = Plan(pinned).solve_until(() => solving.should_stop())
+  var revising = Stopper(:after(2 * solving.asked))
+  revised = Plan(changed).revise_until(menu, kept, () => revising.should_stop())
   expect solved is :impossible(_)
   expect revised is :impossible(clash) and clash.is_minimal
 }

@@ -5,6 +5,7 @@ import ./menus {
   Amount, Clash, Day, Description, Dish, Food, LimitRule, Meal, Measure, Mistake, Names, Per, Pin,
   Plan, Revision, RevisionOutcome, Selection, Serving, SpacingRule, SwapOutcome,
 }
+import ./stopper { Stopper }
 
 fn ingredient(description: Description, name: Str) -> Food {
   description.ingredients.get(name) else panic("it's declared")
@@ -516,13 +517,9 @@ test "a solve that's stopped says so, or gives an answer that the model agrees w
   outcomes = every_menu(description).map(menu => broken_rules(description, menu))
   var patience = 0, had_answer = false, needed = List<Text>()
   loop {
-    var asked = 0
-    outcome = plan.solve_until(() => {
-      asked += 1
-      asked > patience
-    })
-
-    was_stopped = asked > patience
+    var stopper = Stopper(:after(patience))
+    outcome = plan.solve_until(() => stopper.should_stop())
+    was_stopped = stopper.has_said_stop
     match outcome {
       :solved(menu) =>
         expect plan.check(menu) == :valid and broken_rules(description, menu).is_empty()
@@ -552,19 +549,11 @@ test "wherever a solve is told to stop, once is as good as saying so from then o
   plan = Plan(description)
   var stop_at = 1
   loop {
-    var asked = 0
-    told_always = plan.solve_until(() => {
-      asked += 1
-      asked >= stop_at
-    })
-
-    if asked < stop_at { break }
-    asked = 0
-    told_once = plan.solve_until(() => {
-      asked += 1
-      asked == stop_at
-    })
-
+    var stopper = Stopper(:after(stop_at - 1))
+    told_always = plan.solve_until(() => stopper.should_stop())
+    if not stopper.has_said_stop { break }
+    stopper = Stopper(:only_at(stop_at))
+    told_once = plan.solve_until(() => stopper.should_stop())
     expect told_once == told_always
     stop_at += 1 + stop_at / 8
   }
@@ -761,15 +750,11 @@ test "a revision that's told once to stop asks no more, and its answer is true a
   trial = random_trial(u64(each(0..60))) else return
   var stop_at = 1, had_answer = false, fewest = Int.max_value()
   loop {
-    var asked = 0
-    outcome = trial.plan.revise_until(trial.rows, trial.kept, () => {
-      asked += 1
-      asked == stop_at
-    })
-
-    expect asked <= stop_at
-    check_revision(trial, outcome, asked == stop_at)
-    if asked < stop_at { break }
+    var stopper = Stopper(:only_at(stop_at))
+    outcome = trial.plan.revise_until(trial.rows, trial.kept, () => stopper.should_stop())
+    expect stopper.asked <= stop_at
+    check_revision(trial, outcome, stopper.has_said_stop)
+    if not stopper.has_said_stop { break }
     expect outcome is not :out_of_time or not had_answer
     had_answer = outcome is not :out_of_time
     if outcome is :revised(revision) {

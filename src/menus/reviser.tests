@@ -1,5 +1,6 @@
 import ./problem { Rule, Total }
 import ./samples { any_of, every_menu, random_caps, random_former }
+import ./stopper { Stopper }
 
 fn task_of(choices: [Choices], caps: [Cap], former: Former) -> Task {
   rules = caps.map(cap => Rule {
@@ -16,11 +17,8 @@ fn task_of(choices: [Choices], caps: [Cap], former: Former) -> Task {
 
 // Returns true if it was told to stop, which it is from the question after `patience` on.
 fn answers_truly(task: Task, patience: Int) -> Bool {
-  var asked = 0
-  progress = revise(task, 1, () => {
-    asked += 1
-    asked > patience
-  })
+  var stopper = Stopper(:after(patience))
+  progress = revise(task, 1, () => stopper.should_stop())
 
   counts = every_menu(task.problem.choices)
     .filter(menu => is_solution(task.problem, menu))
@@ -29,11 +27,11 @@ fn answers_truly(task: Task, patience: Int) -> Bool {
   expect progress.best.map(menu => is_solution(task.problem, menu)) else true
   expect counts.is_empty() or not progress.is_impossible
 
-  was_stopped = asked > patience
+  was_stopped = stopper.has_said_stop
   expect was_stopped or progress.is_impossible or progress.is_fewest(task.former)
 
   // Once it's told, it only asks again on its way out.
-  expect asked <= patience + 5
+  expect stopper.asked <= patience + 5
   was_stopped
 }
 

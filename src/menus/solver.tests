@@ -1,5 +1,6 @@
 import ./problem { Rule, Slot, Spacing, Total }
 import ./samples { any_of, every_menu, random_caps }
+import ./stopper { Stopper }
 
 // A week with one slot a day, and the dishes beans, beef and fish.
 const fish: List<Int> = [0, 0, 1]
@@ -63,13 +64,10 @@ fn can_keep(problem: Problem, rules: [Int]) -> Bool {
 
 // Returns true if it was told to stop, which it is from the question after `patience` on.
 fn answers_truly(problem: Problem, patience: Int) -> Bool {
-  var asked = 0
-  outcome = solve(problem, 1, () => {
-    asked += 1
-    asked > patience
-  })
+  var stopper = Stopper(:after(patience))
+  outcome = solve(problem, 1, () => stopper.should_stop())
 
-  was_stopped = asked > patience
+  was_stopped = stopper.has_said_stop
   match outcome {
     :solved(menu) => expect is_solution(problem, menu)
     :out_of_time => expect was_stopped
@@ -84,7 +82,7 @@ fn answers_truly(problem: Problem, patience: Int) -> Bool {
   }
 
   // Once it's told, it only asks again on its way out.
-  expect asked <= patience + 5
+  expect stopper.asked <= patience + 5
   was_stopped
 }
 

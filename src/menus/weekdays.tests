@@ -2,6 +2,7 @@
 // soon and its days don't all serve as many. These cycles are far too large to try every menu.
 import random
 import ./menus { Clash, Day, Description, Dish, Meal, Plan, SpacingRule }
+import ./stopper { Stopper }
 
 data Cycle { mains: List<Int>, days_apart: Int }  // It has a number of mains for each day.
 
@@ -78,17 +79,11 @@ fn expect_clash_one_dish_short(cycle: Cycle) {
   fills_a_lunch = cycle.mains.all(mains => mains <= dishes)
   rules: List<Text> = [if fills_a_lunch { "No repeats" } else { "No dish twice in one meal" }]
   clash = Clash { rules, needed: rules, is_minimal: true }
-  var asked = 0
-  expect plan.solve_until(() => {
-    asked += 1
-    asked > 200_000
-  }) == :impossible(clash)
+  var stopper = Stopper(:after(200_000))
+  expect plan.solve_until(() => stopper.should_stop()) == :impossible(clash)
 
-  asked = 0
-  expect plan.revise_until([], [], () => {
-    asked += 1
-    asked > 200_000
-  }) == :impossible(clash)
+  stopper = Stopper(:after(200_000))
+  expect plan.revise_until([], [], () => stopper.should_stop()) == :impossible(clash)
 }
 
 test "weekday lunches that are one dish short get their clash, whatever their spacing" {
