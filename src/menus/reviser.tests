@@ -1,14 +1,9 @@
-import ./problem { Rule, Total }
-import ./samples { any_of, every_menu, random_caps, random_former }
+import ./samples { any_of, every_menu, problem_of, random_caps, random_former }
 import ./stopper { Stopper }
 
 fn task_of(choices: [Choices], caps: [Cap], former: Former) -> Task {
-  rules = caps.map(cap => Rule {
-    requirements: [:total(Total { slots: cap.slots, amounts: cap.amounts, at_most: cap.most })],
-  })
-
   Task {
-    problem: Problem { choices, rules },
+    problem: problem_of(choices, caps),
     seated: choices,
     former,
     cycle: Cycle { days: List.filled_by(choices.size, day => day), length: choices.size },

@@ -1,7 +1,7 @@
 // Small problems, and a brute-force answer to them, for the tests of the solver's parts.
 import random
 import ./caps { Cap }
-import ./problem { Choices }
+import ./problem { Choices, Problem, Rule, Total }
 
 pub fn any_of(dish_count: Size, slot_count: Size) -> List<Choices> {
   List.filled(slot_count, Frozen.of(List.filled_by(dish_count, dish => dish)))
@@ -28,6 +28,15 @@ pub fn random_caps(seed: u64) -> (List<Choices>, List<Cap>) {
   })
 
   (choices, caps)
+}
+
+// Each cap becomes a rule of its own.
+pub fn problem_of(choices: [Choices], caps: [Cap]) -> Problem {
+  rules = caps.map(cap => Rule {
+    requirements: [:total(Total { slots: cap.slots, amounts: cap.amounts, at_most: cap.most })],
+  })
+
+  Problem { choices, rules }
 }
 
 pub fn fits(choices: [Choices], caps: [Cap], menu: [Int]) -> Bool {

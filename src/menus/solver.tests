@@ -1,5 +1,5 @@
 import ./problem { Rule, Slot, Spacing, Total }
-import ./samples { any_of, every_menu, random_caps }
+import ./samples { any_of, every_menu, problem_of, random_caps }
 import ./stopper { Stopper }
 
 // A week with one slot a day, and the dishes beans, beef and fish.
@@ -48,15 +48,6 @@ test "a week has room for fish twice at three days apart, but not three times" {
     == minimal_clash([0, 1])
 }
 
-fn random_problem(seed: u64) -> Problem {
-  (choices, caps) = random_caps(seed)
-  rules = caps.map(cap => Rule {
-    requirements: [:total(Total { slots: cap.slots, amounts: cap.amounts, at_most: cap.most })],
-  })
-
-  Problem { choices, rules }
-}
-
 fn can_keep(problem: Problem, rules: [Int]) -> Bool {
   smaller = Problem { choices: problem.choices, rules: rules.map(index => problem.rules[index]) }
   every_menu(problem.choices).any(menu => is_solution(smaller, menu))
@@ -87,7 +78,8 @@ fn answers_truly(problem: Problem, patience: Int) -> Bool {
 }
 
 test "wherever time runs out, the solver says so or gives a true answer" {
-  problem = random_problem(u64(each(0..40)))
+  (choices, caps) = random_caps(u64(each(0..40)))
+  problem = problem_of(choices, caps)
   var patience = 0
   while answers_truly(problem, patience) { patience += 1 + patience / 8 }
 }
