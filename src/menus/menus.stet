@@ -1,9 +1,10 @@
 // Builds and checks repeating cafeteria menus. This module is the library's interface.
 //
-// Write a Description, or read one from JSON, and make a Plan of it.
+// Write a Description, or read one from JSON, and make a Plan of it. The workings behind its
+// methods are in the parts checking, solving and revising.
 pub module
 
-part revising, lemmas/menus, lemmas/revising, lemmas/swapping
+part checking, revising, solving, lemmas/menus, lemmas/revising, lemmas/swapping
 
 import json { Json }
 import ./calendar { Calendar, Place, Scope, are_places_of, check_days, max_days }
@@ -247,31 +248,6 @@ pub fn Plan.solve_until(self, should_stop: fn() -> Bool, seed: u64 = 1) -> Outco
   })
 }
 
-// Each part of the solver asks `should_stop` for itself, so once that's true it has to stay true.
-fn Plan.find_outcome(self, seed: u64, should_stop: fn() -> Bool) -> Outcome {
-  claim if result is :solved(menu) { is_valid_menu(@description, menu) }
-  claim if result is :impossible(clash) { is_clash(@description, clash.rules) }
-  claim if result is :impossible(clash) { are_needed(@description, clash.needed, clash.rules) }
-
-  whole = Problem { choices: @layout.choices, rules: @rules.map(named => named.rule) }
-  match solver.solve(whole, seed, should_stop) {
-    :solved(menu) => {
-      varied = vary(whole, @cycle(), menu, should_stop)
-      servings = @servings(varied)
-      proof solution_is_valid(self, whole, varied, servings)
-      :solved(servings)
-    }
-    :impossible(clash) => {
-      names = clash.rules.map(index => @rules[index].name)
-      proof clash_is_real(self, whole, clash.rules, names)
-      needed = clash.needed.map(index => @rules[index].name)
-      proof needs_are_real(self, whole, clash, names, needed)
-      :impossible(Clash { rules: names, needed, is_minimal: clash.is_minimal })
-    }
-    :out_of_time => :out_of_time
-  }
-}
-
 // Mends a menu that's in use, with as few new servings as possible. That menu may have any fault,
 // and a serving with an empty dish is taken as a gap. The kept days stay as they are, and it fails
 // if one of them is outside the cycle, or doesn't fill its meals.
@@ -377,21 +353,6 @@ pub fn after_swap(serving: Serving, a: Day, b: Day) -> Serving {
   Serving { ..serving, day }
 }
 
-fn Plan.cycle(self) -> Cycle {
-  Cycle { days: @layout.calendar.places.map(place => place.day), length: @layout.calendar.days }
-}
-
-fn Plan.servings(self, menu: [Int]) -> List<Serving> {
-  proved require fills(@layout.choices, menu)
-  claim @layout.spells(menu, result)
-
-  List.filled_by(menu.size, slot => {
-    place = @layout.calendar.places[slot]
-    dish = @layout.kitchen.entries[menu[slot]].name
-    Serving { day: place.day, meal: place.meal, course: place.course, dish }
-  })
-}
-
 // Checks a menu, whose servings may be in any order.
 pub fn Plan.check(self, servings: [Serving]) -> Verdict {
   claim (result is :valid) == is_valid_menu(@description, servings)
@@ -419,174 +380,4 @@ pub fn Plan.check(self, servings: [Serving]) -> Verdict {
   proof rules_agree(self, menu, ordered, servings)
   violations = @violations(menu)
   if violations.is_empty() { :valid } else { :broken(violations) }
-}
-
-// Lists whatever keeps the servings from filling these places exactly.
-fn Plan.faults(self, places: [Place], servings: [Serving]) -> List<Text> {
-  spec is_whole = fills_places(@description, places, servings)
-
-  claim result.is_empty() == is_whole
-
-  var room = count_slots(places), faults = List<Text>()
-  for at, serving in servings {
-    invariant if is_whole { faults.is_empty() }
-    invariant if faults.is_empty() {
-      (every done in servings[..at] { is_suitable(@description, done) }) and every each: Place {
-        0 <= (room.get(each) else 0) == places.count_of(each) - count_at(servings[..at], each)
-      }
-    }
-
-    place = place_for(serving)
-    prove count_at(servings[..at], place) < count_at(servings, place)
-    edit free = room.get(place) else {
-      faults.push("{place}: there's no such course to serve \"{serving.dish}\" in")
-      continue
-    }
-
-    if free == 0 {
-      faults.push("{place}: \"{serving.dish}\" is one dish too many")
-      continue
-    }
-
-    free -= 1
-    if @dish_fault(serving) is some(fault) { faults.push(fault) }
-  }
-
-  gaps = list_gaps(places, room)
-  prove if faults.is_empty() and gaps.is_empty() {
-    every place: Place { count_at(servings, place) == places.count_of(place) }
-  }
-
-  faults + gaps
-}
-
-internal fn place_for(serving: Serving) -> Place {
-  Place { day: serving.day, meal: serving.meal, course: serving.course }
-}
-
-fn count_slots(places: [Place]) -> Map<Place, Int> {
-  claim every place: Place { (result.get(place) else 0) == places.count_of(place) }
-
-  var counts = Map<Place, Int>()
-  for at, place in places {
-    invariant every each: Place { (counts.get(each) else 0) == places[..at].count_of(each) }
-
-    counts.increment(place)
-  }
-
-  counts
-}
-
-fn Plan.dish_fault(self, serving: Serving) -> Text? {
-  claim (result is none) == is_suitable(@description, serving)
-
-  place = place_for(serving)
-  dish = @layout.kitchen.find_dish(serving.dish)
-    else return "{place}: there's no dish called \"{serving.dish}\""
-  if Scope.of_dish(@layout.kitchen.entries[dish].dish).covers(place) { return none }
-  "{place}: \"{serving.dish}\" isn't a dish for that meal and course"
-}
-
-fn list_gaps(places: [Place], take room: Map<Place, Int>) -> List<Text> {
-  claim result.is_empty() == every place in places { ((old room).get(place) else 0) <= 0 }
-
-  var gaps = List<Text>()
-  for place in places {
-    invariant if gaps.is_empty() { identical(room, old room) }
-
-    left = room.get(place) else 0
-    if left <= 0 { continue }
-    room[place] = left - 1
-    gaps.push("{place}: a dish is missing")
-  }
-
-  gaps
-}
-
-// Puts each serving in a slot. Those for one place keep their order.
-fn in_order(places: [Place], servings: [Serving]) -> List<Serving> {
-  proved require every place: Place { count_at(servings, place) == places.count_of(place) }
-  claim are_in_order(places, result) and is_permutation(result, servings)
-
-  var waiting = Map<Place, List<Serving>>()
-  for at, serving in reverse servings {
-    invariant are_waiting(waiting, servings[at..], [])
-
-    waiting.get_or_insert(place_for(serving), []).push(serving)
-  }
-
-  var ordered = List<Serving>()
-  for slot, place in places {
-    invariant are_in_order(places[..slot], ordered) and are_waiting(waiting, servings, ordered)
-
-    ordered.push(waiting.get_or_insert(place, []).pop() else panic("each slot has a serving"))
-  }
-
-  prove ordered.map(serving => place_of(serving)) == places
-  prove every serving in ordered + servings { (waiting.get(place_of(serving)) else []).size == 0 }
-  ordered
-}
-
-fn Plan.numbered(self, ordered: [Serving]) -> List<Int> {
-  proved require are_in_order(@layout.calendar.places, ordered)
-  proved require every serving in ordered { is_suitable(@description, serving) }
-  claim @layout.spells(result, ordered)
-
-  var menu = List<Int>()
-  for slot, serving in ordered {
-    invariant menu.size == slot and every at, dish in menu {
-      0 <= dish < @layout.kitchen.entries.size
-        and @layout.kitchen.entries[dish].name == ordered[at].dish
-    }
-
-    menu.push(@layout.kitchen.find_dish(serving.dish) else panic("an unknown dish is a fault"))
-  }
-
-  menu
-}
-
-fn Plan.violations(self, menu: [Int]) -> List<Violation> {
-  claim result.is_empty() == every named in @rules { keeps(named.rule, menu) }
-  claim every named in @rules {
-    keeps(named.rule, menu) or any violation in result { violation.rule == named.name }
-  }
-
-  claim every violation in result {
-    any named in @rules { violation.rule == named.name and not keeps(named.rule, menu) }
-  }
-
-  var violations = List<Violation>()
-  for named in @rules { violations.append(@violations_of(named, menu)) }
-  violations
-}
-
-fn Plan.violations_of(self, named: NamedRule, menu: [Int]) -> List<Violation> {
-  claim result.is_empty() == keeps(named.rule, menu)
-  claim every violation in result { violation.rule == named.name }
-
-  var violations = List<Violation>()
-  for index, requirement in named.rule.requirements {
-    breach = checker.find_breach(requirement, menu) else continue
-    violations.push(Violation { rule: named.name, detail: @explain(breach, named, index, menu) })
-  }
-
-  violations
-}
-
-fn Plan.explain(self, breach: Breach, named: NamedRule, requirement: Int, menu: [Int]) -> Text {
-  subject = named.subjects[requirement]
-  match breach {
-    :too_little(sum, least) =>
-      "{subject} has {named.shown(sum)}, but needs at least {named.shown(least)}"
-    :too_much(sum, most) =>
-      "{subject} has {named.shown(sum)}, but may have at most {named.shown(most)}"
-    :too_close(pairs) => pairs.map(pair => @explain_pair(pair, menu)).join("; ")
-  }
-}
-
-fn Plan.explain_pair(self, pair: checker.ClosePair, menu: [Int]) -> Text {
-  first = "{@layout.kitchen.entries[menu[pair.first.index]].name} on day {pair.first.day + 1}"
-  second = "{@layout.kitchen.entries[menu[pair.second.index]].name} on day {pair.second.day + 1}"
-  cycle = if pair.wraps { " of the next cycle" } else { "" }
-  "{first} and {second}{cycle} are {pair.days_apart.with_noun("day", "days")} apart"
 }
