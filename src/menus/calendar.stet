@@ -1,7 +1,7 @@
 // Lays a cycle's meals out as slots, and finds the slots that a rule covers.
 import json { Json }
 import ./kitchen { Dish, Names }
-import ./meaning { suits }
+import ./meaning { place_of, suits }
 import ./mistake { Mistake, check_declared }
 import ./problem { Days }
 
@@ -24,6 +24,17 @@ pub data Place { day: Day, meal: Text, course: Text }
 
 pub Place is Shown {
   fn text(self) -> Text { "day {@day} {@meal} {@course}" }
+}
+
+// A dish at its place. A menu is a list of these.
+pub data Serving { day: Day, meal: Text, course: Text, dish: Text }
+
+pub fn Serving.place(self) -> Place { Place { day: @day, meal: @meal, course: @course } }
+
+// The servings are listed slot by slot.
+pub spec fn are_in_order(places: [Place], servings: [Serving]) -> Bool {
+  servings.size == places.size
+    and every slot, serving in servings { place_of(serving) == places[slot] }
 }
 
 // The part of the menu that a rule covers. What's left out isn't narrowed.

@@ -1,7 +1,6 @@
 // Lists how one menu differs from another, course by course.
-import ./calendar { Day, Place }
-import ./meaning { Serving, are_changes, place_of, times_coming, times_going }
-import ./menus { place_for }
+import ./calendar { Day, Place, Serving }
+import ./meaning { are_changes, place_of, times_coming, times_going }
 
 // The dishes that leave one course of one meal, and those that join it. Each list is sorted.
 pub data Change { day: Day, meal: Text, course: Text, going: List<Text>, coming: List<Text> }
@@ -41,7 +40,7 @@ pub fn dishes_by_place(menu: [Serving]) -> Map<Place, List<Text>> {
       (dishes.get(place_of(each)) else []).count_of(each.dish) == menu[..at].count_of(each)
     }
 
-    dishes.get_or_insert(place_for(serving), []).push(serving.dish)
+    dishes.get_or_insert(serving.place(), []).push(serving.dish)
   }
 
   dishes

@@ -16,7 +16,7 @@ fn Plan.faults(self, places: [Place], servings: [Serving]) -> List<Text> {
       }
     }
 
-    place = place_for(serving)
+    place = serving.place()
     prove count_at(servings[..at], place) < count_at(servings, place)
     edit free = room.get(place) else {
       faults.push("{place}: there's no such course to serve \"{serving.dish}\" in")
@@ -40,10 +40,6 @@ fn Plan.faults(self, places: [Place], servings: [Serving]) -> List<Text> {
   faults + gaps
 }
 
-internal fn place_for(serving: Serving) -> Place {
-  Place { day: serving.day, meal: serving.meal, course: serving.course }
-}
-
 fn count_slots(places: [Place]) -> Map<Place, Int> {
   claim every place: Place { (result.get(place) else 0) == places.count_of(place) }
 
@@ -60,7 +56,7 @@ fn count_slots(places: [Place]) -> Map<Place, Int> {
 fn Plan.dish_fault(self, serving: Serving) -> Text? {
   claim (result is none) == is_suitable(@description, serving)
 
-  place = place_for(serving)
+  place = serving.place()
   dish = @layout.kitchen.find_dish(serving.dish)
     else return "{place}: there's no dish called \"{serving.dish}\""
   if Scope.of_dish(@layout.kitchen.entries[dish].dish).covers(place) { return none }
@@ -92,7 +88,7 @@ fn in_order(places: [Place], servings: [Serving]) -> List<Serving> {
   for at, serving in reverse servings {
     invariant are_waiting(waiting, servings[at..], [])
 
-    waiting.get_or_insert(place_for(serving), []).push(serving)
+    waiting.get_or_insert(serving.place(), []).push(serving)
   }
 
   var ordered = List<Serving>()

@@ -1,12 +1,11 @@
 // What must never happen to a diner, shown to follow from the definitions in meaning.stet. A
 // definition that missed the point of its rule would fail here, though the code agreed with it.
-import ./calendar { Day, is_covered, share_a_period }
+import ./calendar { Day, Serving, is_covered, share_a_period }
 import ./kitchen { Selection, food_of }
 import ./meaning {
-  Serving, amount_of, cookbook_of, has_recipes_for, is_picked, is_valid_menu, keeps_limit,
-  keeps_rule, period_total, place_of, scope_of, stay_apart, is_revision, is_revision_clash,
-  is_true_revision, keeps_day, keeps_named, times_coming, times_going, exchanged,
-  with_days_exchanged, servings_in,
+  amount_of, cookbook_of, has_recipes_for, is_picked, is_valid_menu, keeps_limit, keeps_rule,
+  period_total, place_of, scope_of, stay_apart, is_revision, is_revision_clash, is_true_revision,
+  keeps_day, keeps_named, times_coming, times_going, exchanged, with_days_exchanged, servings_in,
 }
 import ./menus {
   Clash, Description, Plan, Revision, any_order_is_valid, counts_are_exchanged,

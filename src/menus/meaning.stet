@@ -2,16 +2,13 @@
 //
 // These are the definitions that the library's claims are about. They're never run, and they know
 // nothing of slots or of how the solver counts.
-import ./calendar { Day, Place, Scope, are_places_of, is_covered, share_a_period }
+import ./calendar { Day, Place, Scope, Serving, are_places_of, is_covered, share_a_period }
 import ./changes { Change }
 import ./kitchen { Dish, Selection, is_selected }
 import ./menus { Clash, Description, Revision }
 import ./pantry { Amount, Ingredients, amount_in, deepest }
 import ./problem { Days }
 import ./rules { LimitRule, Measure, Pin, SpacingRule, WrittenRule }
-
-// A menu is a list of these.
-pub data Serving { day: Day, meal: Text, course: Text, dish: Text }
 
 // The ingredients and the dishes, as they were described.
 pub spec data Cookbook { ingredients: Ingredients, dishes: Map<Text, Dish> }

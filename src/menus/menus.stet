@@ -7,7 +7,7 @@ pub module
 part checking, revising, solving, lemmas/menus, lemmas/revising, lemmas/swapping
 
 import json { Json }
-import ./calendar { Calendar, Place, Scope, are_places_of, check_days, max_days }
+import ./calendar { Calendar, Scope, are_in_order, are_places_of, check_days, max_days }
 import ./changes { changes_between }
 import ./checker { Breach }
 import ./kitchen { Entry, Kitchen, Vocabulary, food_of, max_dishes }
@@ -46,8 +46,9 @@ pub type Mistake = mistake.Mistake
 pub type Names = kitchen.Names
 pub type Per = calendar.Per
 pub type Pin = rules.Pin
+pub type Place = calendar.Place
 pub type Selection = kitchen.Selection
-pub type Serving = meaning.Serving
+pub type Serving = calendar.Serving
 pub type SpacingRule = rules.SpacingRule
 
 // All that a dietitian says about her kitchen and her cycle.

@@ -3,16 +3,16 @@ part lemmas/rules
 
 import json { Json }
 import ./calendar {
-  Calendar, Day, DayList, Per, Period, Place, Scope, is_covered, share_a_period, slots_covered,
+  Calendar, Day, DayList, Per, Period, Place, Scope, Serving, is_covered, share_a_period,
+  slots_covered,
 }
 import ./kitchen { Entry, Kitchen, Names, Selection }
 import ./meaning {
-  Cookbook, Serving, amount_of, are_similar, could_apply, finest_places, has_no_dish_twice,
-  has_recipe, in_fine_units, is_in_bounds, is_picked, is_pinned, is_repeat, keeps_limit, keeps_pin,
+  Cookbook, amount_of, are_similar, could_apply, finest_places, has_no_dish_twice, has_recipe,
+  in_fine_units, is_in_bounds, is_picked, is_pinned, is_repeat, keeps_limit, keeps_pin,
   keeps_spacing, name_of, needs_recipe, period_total, place_of, repeats, scope_of, stay_apart,
   suits,
 }
-import ./menus { place_for }
 import ./mistake { Mistake, check_declared }
 import ./pantry { Amount }
 import ./problem {
@@ -539,7 +539,7 @@ fn Layout.served_again(self, serving: Serving, times: Int, day_slots: [Int]) -> 
   }
 
   dish = @kitchen.find_dish(serving.dish) else panic("a kept day's dishes are known")
-  slots = day_slots.filter(slot => @calendar.places[slot] == place_for(serving))
+  slots = day_slots.filter(slot => @calendar.places[slot] == serving.place())
   prove every menu: [Int] {
     every servings: [Serving] {
       if @spells(menu, servings) {

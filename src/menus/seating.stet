@@ -4,10 +4,9 @@
 // in its course's other slots. Otherwise a search would try every order of every course.
 part lemmas/seating
 
-import ./calendar { Place }
+import ./calendar { Place, Serving, are_in_order }
 import ./changes { dishes_by_place }
-import ./meaning { Serving, new_servings, place_of }
-import ./menus { are_in_order }
+import ./meaning { new_servings, place_of }
 import ./novelty { Former, is_new, new_in }
 import ./problem { Choices, fills }
 import ./rules { Layout }

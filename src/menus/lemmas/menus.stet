@@ -89,12 +89,6 @@ spec fn fills_places(description: Description, places: [Place], servings: [Servi
     and every serving in servings { is_suitable(description, serving) }
 }
 
-// The servings are listed slot by slot.
-internal spec fn are_in_order(places: [Place], servings: [Serving]) -> Bool {
-  servings.size == places.size
-    and every slot, serving in servings { place_of(serving) == places[slot] }
-}
-
 // Each of the servings is either waiting under its own place, or has been taken.
 spec fn are_waiting(
   waiting: Map<Place, List<Serving>>,
