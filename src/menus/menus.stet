@@ -28,7 +28,7 @@ import ./seating {
   are_seated, can_be_seated, former_dishes, is_seating_of, seated_choices, seats_of,
 }
 import ./solver { are_needed_in, cannot_all_be_kept, keeps_others }
-import ./stopping { stop_if }
+import ./stopping { Latch, stop_if }
 import ./variety { Cycle, vary }
 
 pub type AllergenReport = pantry.AllergenReport
@@ -242,11 +242,8 @@ pub fn Plan.solve_until(self, should_stop: fn() -> Bool, seed: u64 = 1) -> Outco
   claim if result is :impossible(clash) { is_clash(@description, clash.rules) }
   claim if result is :impossible(clash) { are_needed(@description, clash.needed, clash.rules) }
 
-  var is_stopped = false
-  @find_outcome(seed, () => {
-    if not is_stopped { is_stopped = should_stop() }
-    is_stopped
-  })
+  var latch = Latch()
+  @find_outcome(seed, () => latch.ask(should_stop))
 }
 
 // Mends a menu that's in use, with as few new servings as possible. That menu may have any fault,
@@ -296,11 +293,8 @@ pub fn Plan.revise_until(
   }
 
   request = @request(in_use, kept)
-  var is_stopped = false
-  @find_revision(request, seed, () => {
-    if not is_stopped { is_stopped = should_stop() }
-    is_stopped
-  })
+  var latch = Latch()
+  @find_revision(request, seed, () => latch.ask(should_stop))
 }
 
 // Exchanges the servings of two days, and lists the menu in `solve`'s order. Dishes that share a

@@ -31,7 +31,7 @@ fn Plan.request(self, rows: [Serving], days: [Day]) -> Request {
   Request { rows, in_use, days: proof_only(days), kept, on_kept_days, names }
 }
 
-// Each part of the reviser asks `should_stop` for itself, so once that's true it has to stay true.
+// Once `should_stop` is true it has to stay true, as a Latch does.
 fn Plan.find_revision(
   self,
   request: Request,

@@ -1,7 +1,7 @@
 // Carries a plan to the solver, and its answer back.
 part of menus
 
-// Each part of the solver asks `should_stop` for itself, so once that's true it has to stay true.
+// Once `should_stop` is true it has to stay true, as a Latch does.
 fn Plan.find_outcome(self, seed: u64, should_stop: fn() -> Bool) -> Outcome {
   claim if result is :solved(menu) { is_valid_menu(@description, menu) }
   claim if result is :impossible(clash) { is_clash(@description, clash.rules) }
