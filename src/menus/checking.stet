@@ -143,24 +143,27 @@ fn Plan.violations_of(self, named: NamedRule, menu: [Int]) -> List<Violation> {
   var violations = List<Violation>()
   for index, requirement in named.rule.requirements {
     breach = checker.find_breach(requirement, menu) else continue
-    violations.push(Violation { rule: named.name, detail: @explain(breach, named, index, menu) })
+    violations.push(Violation {
+      rule: named.name,
+      detail: @breach_text(breach, named, index, menu),
+    })
   }
 
   violations
 }
 
-fn Plan.explain(self, breach: Breach, named: NamedRule, requirement: Int, menu: [Int]) -> Text {
+fn Plan.breach_text(self, breach: Breach, named: NamedRule, requirement: Int, menu: [Int]) -> Text {
   subject = named.subjects[requirement]
   match breach {
     :too_little(sum, least) =>
       "{subject} has {named.shown(sum)}, but needs at least {named.shown(least)}"
     :too_much(sum, most) =>
       "{subject} has {named.shown(sum)}, but may have at most {named.shown(most)}"
-    :too_close(pairs) => pairs.map(pair => @explain_pair(pair, menu)).join("; ")
+    :too_close(pairs) => pairs.map(pair => @close_pair_text(pair, menu)).join("; ")
   }
 }
 
-fn Plan.explain_pair(self, pair: checker.ClosePair, menu: [Int]) -> Text {
+fn Plan.close_pair_text(self, pair: checker.ClosePair, menu: [Int]) -> Text {
   first = "{@layout.kitchen.entries[menu[pair.first.index]].name} on day {pair.first.day + 1}"
   second = "{@layout.kitchen.entries[menu[pair.second.index]].name} on day {pair.second.day + 1}"
   cycle = if pair.wraps { " of the next cycle" } else { "" }

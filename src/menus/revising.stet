@@ -62,7 +62,7 @@ fn Plan.find_revision(
   if progress.is_impossible {
     // Seats are only harmless under all of the rules, so the clash is narrowed without them.
     proof seats_are_not_to_blame(self, request, task)
-    clash = solver.explain(task.problem, seed, should_stop)
+    clash = solver.name_clash(task.problem, seed, should_stop)
     named = Clash {
       rules: clash.rules.map(index => request.names[index]),
       needed: clash.needed.map(index => request.names[index]),

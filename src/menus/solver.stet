@@ -56,14 +56,14 @@ pub fn solve(problem: Problem, seed: u64, should_stop: fn() -> Bool) -> Outcome 
   (finding, rounds) = decide(problem, none, edit rng, should_stop) catch _ { return :out_of_time }
   match finding {
     :menu(menu) => :solved(menu)
-    :no_menu => :impossible(find_clash(problem, rounds + 1, edit rng, should_stop))
+    :no_menu => :impossible(narrow_clash(problem, rounds + 1, edit rng, should_stop))
     :undecided => :out_of_time
   }
 }
 
 // Names the clash in a problem that was refuted in some other way. It's refuted here again, to
 // learn how much work that takes. With too little, every try at dropping a rule would be wasted.
-pub fn explain(problem: Problem, seed: u64, should_stop: fn() -> Bool) -> Clash {
+pub fn name_clash(problem: Problem, seed: u64, should_stop: fn() -> Bool) -> Clash {
   proved require every menu: [Int] { not solves(problem, menu) }
   claim cannot_all_be_kept(problem, result.rules)
   claim are_needed_in(problem, result)
@@ -165,7 +165,7 @@ pub fn all_caps(problem: Problem, should_stop: fn() -> Bool) -> List<Cap> {
 // Drops rules from an impossible problem for as long as it's still proved impossible. The largest
 // go first, since the later tries are quicker without them, and the groups grow while they succeed.
 // A rule that's hard to settle is tried again at the end, with more work.
-fn find_clash(
+fn narrow_clash(
   problem: Problem,
   first_rounds: Int,
   edit rng: Rng,
