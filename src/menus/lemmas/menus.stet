@@ -69,6 +69,15 @@ proof fn order_is_ignored(description: Description, rule: WrittenRule, a: [Servi
   }
 }
 
+internal proof fn any_order_is_valid(description: Description, menu: [Serving], other: [Serving]) {
+  require is_valid_menu(description, menu), is_permutation(other, menu)
+  claim is_valid_menu(description, other)
+
+  prove every rule in rules_of(description) { keeps_rule(description, rule, other) } by {
+    order_is_ignored(description, rule, other, menu)
+  }
+}
+
 // A menu in numbers keeps each rule just if its servings do, in whatever order they're listed.
 proof fn rules_agree(plan: Plan, menu: [Int], ordered: [Serving], servings: [Serving]) {
   require plan.layout.spells(menu, ordered), is_permutation(ordered, servings)

@@ -269,9 +269,7 @@ proof fn same_menu_is_best(
   require is_valid_menu(description, in_use), is_permutation(menu, in_use)
   claim is_revision(description, in_use, kept, menu) and new_servings(in_use, menu) == 0
 
-  prove every rule in rules_of(description) { keeps_rule(description, rule, menu) } by {
-    order_is_ignored(description, rule, menu, in_use)
-  }
+  any_order_is_valid(description, in_use, menu)
 }
 
 proof fn seats_are_not_to_blame(plan: Plan, request: Request, task: Task) {

@@ -19,12 +19,3 @@ internal proof fn exchanging_again_undoes(menu: [Serving], a: Day, b: Day, swapp
     counts_are_exchanged(menu, a, b, exchanged(serving, a, b))
   }
 }
-
-internal proof fn any_order_is_valid(description: Description, menu: [Serving], other: [Serving]) {
-  require is_valid_menu(description, menu), is_permutation(other, menu)
-  claim is_valid_menu(description, other)
-
-  prove every rule in rules_of(description) { keeps_rule(description, rule, other) } by {
-    order_is_ignored(description, rule, other, menu)
-  }
-}
