@@ -1,18 +1,11 @@
 // Solves a problem with as few new servings as it can.
 import random
 import ./budget { explore_within, floor_under }
-import ./caps { Cap, is_candidate }
 import ./checker { is_solution }
-import ./guide { Guide }
-import ./matrix { Matrix }
+import ./methods { Methods, first_round_work, set_up }
 import ./novelty { Former, count_new, new_in }
 import ./problem { Choices, Problem, fills, solves }
-import ./relaxation { Relaxation }
-import ./repair { Repair }
 import ./scout { Scout }
-import ./search { propagate }
-import ./shortage { is_short_of_dishes }
-import ./solver { all_caps, first_round_work, take_turns }
 import ./stopping { stop_if }
 import ./trimming { Trimming }
 import ./variety { Cycle, vary_among }
@@ -54,47 +47,37 @@ fn Progress.advance(edit self, task: Task, seed: u64, should_stop: fn() -> Bool)
   claim @is_true_of(task)
 
   var rng = random.new(seed)
-  caps = all_caps(task.problem, should_stop)
-  var choices = copy task.seated, guide = Guide(choices, caps, rng.next(), should_stop)
-  if propagate(edit choices, caps, edit guide, should_stop) is some(finding) {
-    @is_impossible = finding is :no_menu
+  var methods = set_up(task.problem, task.seated, edit rng, should_stop) else {
+    @is_impossible = true
     return
   }
 
-  @is_impossible = is_short_of_dishes(task.problem, choices, should_stop)
-  if @is_impossible { return }
-
-  var scout = Scout(caps), affordable = copy choices
-  @least = floor_under(task.former, choices, caps, edit guide, edit scout, should_stop).least
-  matrix = Matrix(choices, caps, should_stop)
-  var repair = Repair(matrix, caps, rng.next(), should_stop)
-  var trimming = Trimming(matrix, caps, task.former, none, rng.next(), should_stop)
-  var relaxation = Relaxation(matrix, caps, should_stop), work = first_round_work
+  var scout = Scout(methods.caps), affordable = copy methods.choices
+  @least = floor_under(
+    task.former,
+    affordable,
+    methods.caps,
+    edit methods.guide,
+    edit scout,
+    should_stop,
+  ).least
+  var trimming = Trimming(methods.matrix, methods.caps, task.former, none, rng.next(), should_stop)
+  var work = first_round_work
   while not @is_fewest(task.former) {
-    invariant @is_true_of(task)
-      and has_all(task, choices, none)
-      and has_all(task, affordable, @least)
+    invariant @is_true_of(task) and allows_all(task, methods) and has_all(task, affordable, @least)
 
     stop_if(should_stop)
-    if trimming.run(matrix, caps, @least, work, should_stop) is some(menu) {
-      @accept(menu, task, caps, guide, should_stop)
+    if trimming.run(methods.matrix, methods.caps, @least, work, should_stop) is some(menu) {
+      @accept(menu, task, methods, should_stop)
     } else if @best is not none {
       // It may be stuck, or be behind a menu that another method found.
-      trimming = Trimming(matrix, caps, task.former, @unvaried, rng.next(), should_stop)
+      trimming =
+        Trimming(methods.matrix, methods.caps, task.former, @unvaried, rng.next(), should_stop)
     }
 
     if @best is none {
-      match take_turns(
-        edit repair,
-        edit relaxation,
-        edit guide,
-        matrix,
-        edit choices,
-        caps,
-        work,
-        should_stop,
-      ) {
-        :menu(menu) => @accept(menu, task, caps, guide, should_stop)
+      match methods.take_turns(work, should_stop) {
+        :menu(menu) => @accept(menu, task, methods, should_stop)
         :no_menu => @is_impossible = true
         :undecided => {}
       }
@@ -102,22 +85,24 @@ fn Progress.advance(edit self, task: Task, seed: u64, should_stop: fn() -> Bool)
       if @is_impossible { return }
     }
 
-    guide.work_left = work
-    while guide.work_left > 0 and not @is_fewest(task.former) {
+    methods.guide.work_left = work
+    while methods.guide.work_left > 0 and not @is_fewest(task.former) {
       // No seated menu has fewer than the least, so if none has that many, it goes up by one.
-      invariant @is_true_of(task) and has_all(task, affordable, @least)
+      invariant @is_true_of(task)
+        and allows_all(task, methods)
+        and has_all(task, affordable, @least)
 
       match explore_within(
         task.former,
         @least,
         edit affordable,
-        caps,
-        edit guide,
+        methods.caps,
+        edit methods.guide,
         edit scout,
         should_stop,
       ) {
-        :menu(menu) => @accept(menu, task, caps, guide, should_stop)
-        :no_menu => (@least, affordable) = (@least + 1, copy choices)
+        :menu(menu) => @accept(menu, task, methods, should_stop)
+        :no_menu => (@least, affordable) = (@least + 1, copy methods.choices)
         :undecided => break
       }
     }
@@ -126,11 +111,16 @@ fn Progress.advance(edit self, task: Task, seed: u64, should_stop: fn() -> Bool)
   }
 }
 
-// The choices leave out no seated solution that is within the budget.
-spec fn has_all(task: Task, choices: [Choices], budget: Int?) -> Bool {
+spec fn allows_all(task: Task, methods: Methods) -> Bool {
   every menu: [Int] {
-    if is_seated_solution(task, menu)
-        and (if budget is some(most) { new_in(task.former, menu) <= most }) {
+    if is_seated_solution(task, menu) { methods.allows(menu) }
+  }
+}
+
+// The choices leave out no seated solution that is within the budget.
+spec fn has_all(task: Task, choices: [Choices], budget: Int) -> Bool {
+  every menu: [Int] {
+    if is_seated_solution(task, menu) and new_in(task.former, menu) <= budget {
       fills(choices, menu)
     }
   }
@@ -145,8 +135,7 @@ fn Progress.accept(
   edit self,
   menu: [Int],
   task: Task,
-  caps: [Cap],
-  guide: Guide,
+  methods: Methods,
   should_stop: fn() -> Bool,
 ) {
   claim identical(@best, old @best) or (@best is some(best) and solves(task.problem, best))
@@ -154,8 +143,8 @@ fn Progress.accept(
   if @best is some(best) and count_new(task.former, best) <= count_new(task.former, menu) { return }
   varied = vary_among(
     (slot, dish) => task.replacements(slot, dish),
-    caps,
-    guide.bundles,
+    methods.caps,
+    methods.guide.bundles,
     task.cycle,
     menu,
     should_stop,

@@ -1,3 +1,4 @@
+import ./caps { Cap }
 import ./samples { any_of, every_menu, problem_of, random_caps, random_former }
 import ./stopper { Stopper }
 

@@ -1,26 +1,15 @@
 // Solves a problem, or names the rules that make it impossible.
 import random { Rng }
-import ./caps { Cap, caps_of, is_candidate, is_under_all }
 import ./checker { is_solution }
-import ./guide { Guide }
-import ./matrix { Matrix }
-import ./problem { Choices, Problem, Rule, fills, keeps, solves }
-import ./relaxation { Relaxation }
-import ./repair { Repair }
-import ./rounding { rounded_caps }
-import ./search { Finding, explore, propagate }
-import ./shortage { is_short_of_dishes }
-import ./stopping { stop_if }
+import ./methods { first_round_work, set_up }
+import ./problem { Problem, Rule, fills, keeps, solves }
+import ./search { Finding }
 
 pub type Outcome = solved(List<Int>) | impossible(Clash) | out_of_time
 
 // Positions in a problem's rules. Leaving out a needed one allows a menu, and the clash is minimal
 // if they're all needed.
 pub data Clash { rules: List<Int>, needed: List<Int>, is_minimal: Bool }
-
-// The work of the first round, in steps of a few nanoseconds. Rounds are measured in work and not
-// in time, so that a seed gives the same answer on any machine that's given long enough.
-pub const first_round_work = 100_000
 
 // No menu keeps all of these rules, even if the problem's other rules are dropped.
 pub spec fn cannot_all_be_kept(problem: Problem, rules: [Int]) -> Bool {
@@ -72,9 +61,8 @@ pub fn name_clash(problem: Problem, seed: u64, should_stop: fn() -> Bool) -> Cla
   Clash { rules: List.filled_by(problem.rules.size, index => index), needed: [], is_minimal: false }
 }
 
-// Three methods take turns: repair finds most menus, counting refutes most impossible problems, and
-// the exhaustive search settles the rest. Each round is twice as long as the last. Returns the
-// finding, and how many rounds it took. If it's stopped, it either fails or is undecided.
+// The methods take turns, and each round is twice as long as the last. Returns the finding, and how
+// many rounds it took. If it's stopped, it either fails or is undecided.
 fn decide(
   problem: Problem,
   max_rounds: Int?,
@@ -86,31 +74,15 @@ fn decide(
     every menu: [Int] { not solves(problem, menu) }
   }
 
-  caps = all_caps(problem, should_stop)
-  stop_if(should_stop)
-  var choices = copy problem.choices, guide = Guide(choices, caps, rng.next(), should_stop)
-  if propagate(edit choices, caps, edit guide, should_stop) is some(early) { return (early, 0) }
-  if is_short_of_dishes(problem, choices, should_stop) { return (:no_menu, 0) }
-  matrix = Matrix(choices, caps, should_stop)
-  var repair = Repair(matrix, caps, rng.next(), should_stop)
-  var relaxation = Relaxation(matrix, caps, should_stop)
+  var methods = set_up(problem, problem.choices, edit rng, should_stop) else return (:no_menu, 0)
   var rounds = 0, work = first_round_work
   while rounds != max_rounds and not should_stop() {
     invariant every menu: [Int] {
-      if solves(problem, menu) { fills(choices, menu) }
+      if solves(problem, menu) { methods.allows(menu) }
     }
 
     rounds += 1
-    finding = take_turns(
-      edit repair,
-      edit relaxation,
-      edit guide,
-      matrix,
-      edit choices,
-      caps,
-      work,
-      should_stop,
-    )
+    finding = methods.take_turns(work, should_stop)
     if finding is :menu(menu) and not is_solution(problem, menu) {
       panic("a menu that's under every cap keeps every rule")
     }
@@ -120,46 +92,6 @@ fn decide(
   }
 
   (:undecided, rounds)
-}
-
-// One round, in which each method gets this much work until one of them has an answer.
-pub fn take_turns(
-  edit repair: Repair,
-  edit relaxation: Relaxation,
-  edit guide: Guide,
-  matrix: Matrix,
-  edit choices: List<Choices>,
-  caps: [Cap],
-  work: Int,
-  should_stop: fn() -> Bool,
-) -> Finding {
-  claim every menu: [Int] {
-    if succeeds and is_candidate(old choices, caps, menu) {
-      result is not :no_menu and fills(choices, menu)
-    }
-  }
-
-  if repair.run(matrix, caps, work, should_stop) is some(menu) { return :menu(menu) }
-  if relaxation.run(matrix, choices, caps, work, should_stop) { return :no_menu }
-  guide.work_left = work
-  explore(edit choices, caps, edit guide, should_stop)
-}
-
-pub fn all_caps(problem: Problem, should_stop: fn() -> Bool) -> List<Cap> {
-  claim every menu: [Int] {
-    if succeeds and solves(problem, menu) { is_under_all(result, menu) }
-  }
-
-  var caps = List<Cap>()
-  for rule in problem.rules { caps.append(caps_of(rule, should_stop)) }
-
-  var rounded = List<Cap>()
-  for cap in caps {
-    stop_if(should_stop)
-    rounded.append(rounded_caps(cap))
-  }
-
-  caps + rounded
 }
 
 // Drops rules from an impossible problem for as long as it's still proved impossible. The largest
