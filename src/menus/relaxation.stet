@@ -8,7 +8,7 @@ import ./caps { Cap, is_candidate }
 import ./matrix { Matrix }
 import ./problem { Choices }
 import ./stopping { stop_if }
-import ./weighing { Weight, rules_out_every_menu }
+import ./weighing { Weight, WeightedCap, is_under_weighted, rules_out_every_menu }
 
 // Below this error, the blends are taken to fit, and so counting can prove nothing.
 const negligible_error = 1e-9
@@ -77,7 +77,7 @@ pub fn Relaxation.run(
     })
 
     if seems_conclusive(forces, slopes, caps)
-        and rules_out_every_menu(whole_weights(forces, matrix.scales), choices, caps, should_stop) {
+        and is_conclusive(whole_weights(forces, matrix.scales), choices, caps, should_stop) {
       return true
     }
 
@@ -174,6 +174,29 @@ fn make_blend(edit shares: List<F64>) {
   }
 
   for edit share in shares { share = max(share - cut, 0.0) }
+}
+
+// Puts the weights, one for each cap, to the proof.
+fn is_conclusive(
+  weights: [Weight],
+  choices: [Choices],
+  caps: [Cap],
+  should_stop: fn() -> Bool,
+) -> Bool {
+  claim if succeeds and result {
+    every menu: [Int] { not is_candidate(choices, caps, menu) }
+  }
+
+  var weighted = List<WeightedCap>()
+  for index, weight in weights {
+    invariant every menu: [Int] {
+      if is_candidate(choices, caps, menu) { weighted.all(cap => is_under_weighted(cap, menu)) }
+    }
+
+    if weight > 0 { weighted.push(:whole(caps[index], weight)) }
+  }
+
+  rules_out_every_menu(choices, weighted, should_stop)
 }
 
 // The proof's own test, in floats, with a margin for the rounding of the weights.

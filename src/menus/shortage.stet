@@ -10,7 +10,9 @@ import ./problem {
 }
 import ./stopping { stop_if }
 import ./tour { Tour, find_tour }
-import ./weighing { Term, Weight, WeightedCap, is_under_weighted, outweighs_caps, weighted_sum }
+import ./weighing {
+  Term, Weight, WeightedCap, is_under_weighted, rules_out_every_menu, weighted_sum,
+}
 
 // `choices` may be fewer than the problem's own.
 pub fn is_short_of_dishes(problem: Problem, choices: [Choices], should_stop: fn() -> Bool) -> Bool {
@@ -60,7 +62,7 @@ fn are_too_few(spacings: [Spacing], choices: [Choices], should_stop: fn() -> Boo
       if dishes.any(dish => rival.group.value[dish] == 1) { caps.push(weighted_cap(rival, tour)) }
     }
 
-    if caps.size == dishes.size and outweighs_caps(choices, caps, should_stop) { return true }
+    if caps.size == dishes.size and rules_out_every_menu(choices, caps, should_stop) { return true }
   }
 
   false
@@ -125,7 +127,7 @@ fn weighted_cap(spacing: Spacing, tour: Tour) -> WeightedCap {
     cases sum_over(weighed, spacing.group.value, menu) <= times
   }
 
-  WeightedCap { terms, amounts: spacing.group, most: full * times }
+  :by_slot(terms, spacing.group, full * times)
 }
 
 // Adds up how many of these runs each serving is in, over the spacing's slots before `end`.

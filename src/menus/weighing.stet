@@ -3,7 +3,7 @@
 // Multiply each cap by a weight and add them all up, and the result is one more cap that any menu
 // has to stay under. If the lightest dish in every slot already passes it, there's no menu. The
 // weights are only a guess, and the sum is worked out here in exact arithmetic.
-import ./caps { Cap, is_candidate, is_under }
+import ./caps { Cap, is_under }
 import ./problem { Amounts, Choices, amount_at, fills, sum_over }
 import ./stopping { stop_if }
 
@@ -12,48 +12,29 @@ pub type Weight = i128 where it >= 0
 // For each slot, what each of its choices adds to the weighted sum.
 type Loads = List<List<i128>>
 
-pub fn rules_out_every_menu(
-  weights: [Weight],
-  choices: [Choices],
-  caps: [Cap],
-  should_stop: fn() -> Bool,
-) -> Bool {
-  claim if succeeds and result {
-    every menu: [Int] { not is_candidate(choices, caps, menu) }
-  }
+// A cap has one weight for all of it, or else a weight for each slot's amount.
+pub type WeightedCap =
+  | whole(cap: read Cap, weight: Weight)
+  | by_slot(terms: List<Term>, amounts: Amounts, most: Int)
 
-  var loads: Loads = choices.map(dishes => dishes.value.map(_ => i128(0))), most = i128(0)
-  for index, cap in caps {
-    invariant every menu: [Int] {
-      if is_candidate(choices, caps, menu) {
-        total_load(loads, choices, menu, choices.size) <= most
-      }
-    }
-
-    weight = weights[index]
-    if weight == 0 { continue }
-    stop_if(should_stop)
-    add_cap(edit loads, choices, cap, weight)
-    most += weight * cap.most
-  }
-
-  least_load(loads, choices) > most
-}
-
-// A cap whose slots each have a weight of their own, by which their amounts are multiplied.
-pub data WeightedCap { terms: List<Term>, amounts: Amounts, most: Int }
 pub data Term { slot: Int, weight: Weight }
 
 pub spec fn weighted_sum(terms: [Term], amounts: [Int], menu: [Int]) -> Int {
   terms.sum(term => term.weight * amount_at(amounts, menu, term.slot))
 }
 
-pub spec fn is_under_weighted(cap: WeightedCap, menu: [Int]) -> Bool {
-  weighted_sum(cap.terms, cap.amounts.value, menu) <= cap.most
+pub spec fn is_under_weighted(weighted: WeightedCap, menu: [Int]) -> Bool {
+  match weighted {
+    :whole(cap, _) => is_under(cap, menu)
+    :by_slot(terms, amounts, most) => weighted_sum(terms, amounts.value, menu) <= most
+  }
 }
 
-// The same proof, for caps that already have their weights.
-pub fn outweighs_caps(choices: [Choices], caps: [WeightedCap], should_stop: fn() -> Bool) -> Bool {
+pub fn rules_out_every_menu(
+  choices: [Choices],
+  caps: [WeightedCap],
+  should_stop: fn() -> Bool,
+) -> Bool {
   claim every menu: [Int] {
     if succeeds and result and fills(choices, menu) {
       not caps.all(cap => is_under_weighted(cap, menu))
@@ -61,7 +42,7 @@ pub fn outweighs_caps(choices: [Choices], caps: [WeightedCap], should_stop: fn()
   }
 
   var loads: Loads = choices.map(dishes => dishes.value.map(_ => i128(0))), most = i128(0)
-  for cap in caps {
+  for weighted in caps {
     invariant has_shape(loads, choices) and every menu: [Int] {
       if fills(choices, menu) and caps.all(each => is_under_weighted(each, menu)) {
         total_load(loads, choices, menu, choices.size) <= most
@@ -69,20 +50,16 @@ pub fn outweighs_caps(choices: [Choices], caps: [WeightedCap], should_stop: fn()
     }
 
     stop_if(should_stop)
-    spec before = loads
-    for at, term in cap.terms {
-      invariant has_shape(loads, choices) and every menu: [Int] {
-        if fills(choices, menu) {
-          total_load(loads, choices, menu, choices.size)
-            == total_load(before, choices, menu, choices.size)
-              + weighted_sum(cap.terms[..at], cap.amounts.value, menu)
-        }
+    match weighted {
+      :whole(cap, weight) => {
+        add_cap(edit loads, choices, cap, weight)
+        most += weight * cap.most
       }
-
-      add_term(edit loads, choices, term, cap.amounts.value)
+      :by_slot(terms, amounts, ceiling) => {
+        add_terms(edit loads, choices, terms, amounts.value)
+        most += ceiling
+      }
     }
-
-    most += cap.most
   }
 
   least_load(loads, choices) > most
@@ -102,6 +79,19 @@ fn add_cap(edit loads: Loads, choices: [Choices], cap: Cap, weight: Weight) {
   for slot in cap.slots {
     add_term(edit loads, choices, Term { slot, weight }, cap.amounts.value)
   }
+}
+
+fn add_terms(edit loads: Loads, choices: [Choices], terms: [Term], amounts: [Int]) {
+  proved require has_shape(loads, choices)
+  claim has_shape(loads, choices)
+  claim every menu: [Int] {
+    if fills(choices, menu) {
+      total_load(loads, choices, menu, choices.size)
+        == total_load(old loads, choices, menu, choices.size) + weighted_sum(terms, amounts, menu)
+    }
+  }
+
+  for term in terms { add_term(edit loads, choices, term, amounts) }
 }
 
 fn add_term(edit loads: Loads, choices: [Choices], term: Term, amounts: [Int]) {
