@@ -204,7 +204,7 @@ pub fn revision_text(revision: Revision) -> Text {
 }
 
 fn change_text(change: Change) -> Text {
-  "day {change.day} {change.meal} {change.course}: {dish_list(change.going)} -> {dish_list(change.coming)}"
+  "{change.place()}: {dish_list(change.going)} -> {dish_list(change.coming)}"
 }
 
 fn dish_list(dishes: [Text]) -> Text {
@@ -214,8 +214,7 @@ fn dish_list(dishes: [Text]) -> Text {
 pub fn dropped_notes_text(dropped: [Note]) -> Text {
   dropped
     .map(note => {
-      place = "day {note.serving.day} {note.serving.meal} {note.serving.course}"
-      printf.replace_control_chars("Note dropped from {place}: {note.text}") + "\n"
+      printf.replace_control_chars("Note dropped from {note.serving.place()}: {note.text}") + "\n"
     })
     .join("")
 }

@@ -5,6 +5,8 @@ import ./meaning { are_changes, place_of, times_coming, times_going }
 // The dishes that leave one course of one meal, and those that join it. Each list is sorted.
 pub data Change { day: Day, meal: Text, course: Text, going: List<Text>, coming: List<Text> }
 
+pub fn Change.place(self) -> Place { Place { day: @day, meal: @meal, course: @course } }
+
 // The changes are in the order of `after`, followed by those to courses that only `before` has.
 pub fn changes_between(before: [Serving], after: [Serving]) -> List<Change> {
   claim are_changes(before, result, after)
