@@ -2,9 +2,10 @@
 import cli
 import io
 import system
-import ./formats { Sheet }
+import ./formats
 import ./menus/meaning { is_valid_menu, with_days_exchanged }
 import ./menus/menus { Day, Mistake, Plan, Serving }
+import ./sheets { Sheet }
 
 // Builds, checks and revises repeating cafeteria menus. PLAN is a JSON file, and MENU is a CSV
 // file.
@@ -75,7 +76,7 @@ fn solve(plan: Plan, options: Solve) -> Answer {
 
   match plan.solve(options.time_limit, options.seed) {
     :solved(menu) => Answer {
-      text: if options.csv { formats.menu_csv(menu) } else { formats.menu_table(menu) },
+      text: if options.csv { sheets.menu_csv(menu) } else { formats.menu_table(menu) },
     }
     :impossible(clash) => Answer { remark: formats.clash_text(clash), exit: :refuted }
     :out_of_time => out_of_time(options)
@@ -90,12 +91,12 @@ fn revise(plan: Plan, in_use: Sheet, kept: [Day], options: Solve) -> Answer {
   match outcome {
     :revised(revision) => Answer {
       text: if options.csv {
-        formats.menu_csv(revision.menu, in_use.notes.map(notes => formats.first_notes(notes)))
+        sheets.menu_csv(revision.menu, in_use.notes.map(notes => sheets.first_notes(notes)))
       } else {
         formats.menu_table(revision.menu)
       },
       remark: formats.revision_text(revision)
-        + formats.dropped_notes_text(formats.dropped_notes(in_use.notes else [], revision.menu)),
+        + formats.dropped_notes_text(sheets.dropped_notes(in_use.notes else [], revision.menu)),
     }
     :impossible(clash) => Answer { remark: formats.clash_text(clash), exit: :refuted }
     :out_of_time => out_of_time(options)
@@ -115,9 +116,9 @@ fn swap_days(plan: Plan, sheet: Sheet, a: Day, b: Day, options: Swap) -> Answer 
   match outcome {
     :swapped(menu) => Answer {
       text: if options.csv {
-        formats.menu_csv(
+        sheets.menu_csv(
           menu,
-          sheet.notes.map(notes => formats.notes_after_swap(formats.first_notes(notes), a, b)),
+          sheet.notes.map(notes => sheets.notes_after_swap(sheets.first_notes(notes), a, b)),
         )
       } else {
         formats.menu_table(menu)
@@ -149,14 +150,14 @@ fn check(plan: Plan, menu: [Serving]) -> Answer {
 fn run(command: Command) -> Answer {
   match command {
     :solve(plan, options) => solve(read_plan(plan), options)
-    :check(plan, menu) => check(read_plan(plan), read_csv(menu, formats.read_menu))
+    :check(plan, menu) => check(read_plan(plan), read_csv(menu, sheets.read_menu))
     :revise(file, menu, days, options) => {
       plan = read_plan(file)
-      revise(plan, read_csv(menu, formats.read_sheet), read_kept(plan, days.keep), options)
+      revise(plan, read_csv(menu, sheets.read_sheet), read_kept(plan, days.keep), options)
     }
     :swap(file, menu, a, b, options) => {
       plan = read_plan(file)
-      sheet = read_csv(menu, formats.read_sheet)
+      sheet = read_csv(menu, sheets.read_sheet)
       swap_days(plan, sheet, read_day(plan, a), read_day(plan, b), options)
     }
     :allergens(plan) => Answer { text: formats.allergen_table(read_plan(plan).allergen_reports()) }
