@@ -1,4 +1,4 @@
-import ./sheets { read_menu }
+import ./sheets { read_sheet }
 
 test "a dish's line has each of its allergens and unknowns, and says none only if it has neither" {
   contains: List<Text> = each([], ["milk"], ["milk", "tree nut"], [""])
@@ -29,11 +29,11 @@ test "a clash lists its needed rules apart only if it was cut short and has some
 }
 
 test "a menu's table has each dish on the line of its own day and meal" {
-  menu = read_menu(
+  sheet = read_sheet(
     "day,meal,course,dish\n1,lunch,main,Cod\n1,lunch,side,Peas\n1,tea,main,Pie\n2,lunch,main,Ham"
   )
 
-  expect menu_table(menu) == "Day 1  lunch  Cod  Peas\nDay 1  tea    Pie\nDay 2  lunch  Ham\n"
+  expect menu_table(sheet.menu) == "Day 1  lunch  Cod  Peas\nDay 1  tea    Pie\nDay 2  lunch  Ham\n"
 }
 
 test "a revision is said to have the fewest only if it was shown to" {

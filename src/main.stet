@@ -4,7 +4,7 @@ import io
 import system
 import ./formats
 import ./menus/meaning { is_valid_menu, with_days_exchanged }
-import ./menus/menus { Day, Mistake, Plan, Serving }
+import ./menus/menus { Day, Plan, Serving }
 import ./sheets { Sheet }
 
 // Builds, checks and revises repeating cafeteria menus. PLAN is a JSON file, and MENU is a CSV
@@ -54,9 +54,9 @@ fn read_plan(file: cli.File) -> Plan {
   Plan.from_json(text) catch e { fail BadInput { message: "{file.text()}: {e.message}" } }
 }
 
-fn read_csv<T: Owned>(file: cli.File, decode: fn(Str) -> T fails Mistake) -> T {
+fn read_sheet(file: cli.File) -> Sheet {
   text = io.read_text(file.path()) catch e { fail BadInput { message: e.unquoted() } }
-  decode(text) catch e { fail BadInput { message: "{file.text()}: {e.message}" } }
+  sheets.read_sheet(text) catch e { fail BadInput { message: "{file.text()}: {e.message}" } }
 }
 
 fn read_kept(plan: Plan, lists: [Text]) -> List<Day> {
@@ -75,9 +75,7 @@ fn solve(plan: Plan, options: Solve) -> Answer {
   }
 
   match plan.solve(options.time_limit, options.seed) {
-    :solved(menu) => Answer {
-      text: if options.csv { sheets.menu_csv(menu) } else { formats.menu_table(menu) },
-    }
+    :solved(menu) => Answer { text: menu_text(Sheet { menu }, options.csv) }
     :impossible(clash) => Answer { remark: formats.clash_text(clash), exit: :refuted }
     :out_of_time => out_of_time(options)
   }
@@ -89,14 +87,13 @@ fn revise(plan: Plan, in_use: Sheet, kept: [Day], options: Solve) -> Answer {
   }
 
   match outcome {
-    :revised(revision) => Answer {
-      text: if options.csv {
-        sheets.menu_csv(revision.menu, in_use.notes.map(notes => sheets.first_notes(notes)))
-      } else {
-        formats.menu_table(revision.menu)
-      },
-      remark: formats.revision_text(revision)
-        + formats.dropped_notes_text(sheets.dropped_notes(in_use.notes else [], revision.menu)),
+    :revised(revision) => {
+      revised = Sheet { menu: revision.menu, notes: in_use.notes }
+      Answer {
+        text: menu_text(revised, options.csv),
+        remark: formats.revision_text(revision)
+          + formats.dropped_notes_text(revised.dropped_notes()),
+      }
     }
     :impossible(clash) => Answer { remark: formats.clash_text(clash), exit: :refuted }
     :out_of_time => out_of_time(options)
@@ -114,19 +111,17 @@ fn swap_days(plan: Plan, sheet: Sheet, a: Day, b: Day, options: Swap) -> Answer 
 
   outcome = plan.swap(sheet.menu, a, b) catch e { fail BadInput { message: e.message } }
   match outcome {
-    :swapped(menu) => Answer {
-      text: if options.csv {
-        sheets.menu_csv(
-          menu,
-          sheet.notes.map(notes => sheets.notes_after_swap(sheets.first_notes(notes), a, b)),
-        )
-      } else {
-        formats.menu_table(menu)
-      },
+    :swapped(menu) => {
+      notes = sheet.notes.map(each => sheets.notes_after_swap(each, a, b))
+      Answer { text: menu_text(Sheet { menu, notes }, options.csv) }
     }
     :misfilled(faults) => Answer { remark: formats.misfilled_swap_text(faults), exit: :refuted }
     :broken(violations) => Answer { remark: formats.broken_swap_text(violations), exit: :refuted }
   }
+}
+
+fn menu_text(sheet: Sheet, is_csv: Bool) -> Text {
+  if is_csv { sheet.to_csv() } else { formats.menu_table(sheet.menu) }
 }
 
 fn out_of_time(options: Solve) -> Answer {
@@ -150,14 +145,14 @@ fn check(plan: Plan, menu: [Serving]) -> Answer {
 fn run(command: Command) -> Answer {
   match command {
     :solve(plan, options) => solve(read_plan(plan), options)
-    :check(plan, menu) => check(read_plan(plan), read_csv(menu, sheets.read_menu))
+    :check(plan, menu) => check(read_plan(plan), read_sheet(menu).menu)
     :revise(file, menu, days, options) => {
       plan = read_plan(file)
-      revise(plan, read_csv(menu, sheets.read_sheet), read_kept(plan, days.keep), options)
+      revise(plan, read_sheet(menu), read_kept(plan, days.keep), options)
     }
     :swap(file, menu, a, b, options) => {
       plan = read_plan(file)
-      sheet = read_csv(menu, sheets.read_sheet)
+      sheet = read_sheet(menu)
       swap_days(plan, sheet, read_day(plan, a), read_day(plan, b), options)
     }
     :allergens(plan) => Answer { text: formats.allergen_table(read_plan(plan).allergen_reports()) }
