@@ -1,21 +1,14 @@
 #!/usr/bin/env python3
 """Runs the built program on a clash in the demo that takes far longer to narrow than to prove."""
-import json
-import os
-import subprocess
+from plans import demo
+from program import run, save_plan
 
-with open(os.path.join(os.path.dirname(__file__), "../demo/school.json")) as file:
-    plan = json.load(file)
+plan = demo()
 next(limit for limit in plan["limits"] if limit["name"] == "Beef budget")["at_most"] = 8
 for spacing, days_apart in zip(plan["spacings"], [2, 3, 5]):
     spacing["days_apart"] = days_apart
-with open("plan.json", "w") as file:
-    json.dump(plan, file)
 
-command = [os.environ["PROGRAM"], "solve", "plan.json", "--time-limit", "5s"]
-done = subprocess.run(command, capture_output=True, text=True, timeout=150)
-assert done.returncode == 1, done
-
+done = run("solve", save_plan(plan), "--time-limit", "5s", exit_code=1)
 lines = done.stderr.splitlines()
 needed = ["- Beef budget", "- Pasta 2 days apart", "- No dish again within 4 days"]
 cut_short = [

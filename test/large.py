@@ -3,102 +3,36 @@
 
 It also times how soon a solve or a revision stops, on that and on other cycles of up to 1,000 days.
 """
-import json
 import mmap
 import os
-import random
 import resource
 import subprocess
 import time
 
-
-def hospital(days):
-    rng = random.Random(1)
-    dishes = {}
-    for course, count in [("cereal", 80), ("main", 80), ("side", 80), ("dessert", 40)]:
-        for number in range(count):
-            ingredients = {"salt": rng.randint(1, 10) / 10}
-            tags = []
-            if rng.random() < 0.2:
-                ingredients[rng.choice(["pesto", "stock"])] = 1
-            if course == "main" and number < 25:
-                ingredients["ragu"] = rng.randint(8, 30)
-            elif course == "main" and number < 65:
-                tags = ["fish" if number < 35 else "vegetarian"]
-            dishes[f"{course} {number}"] = {
-                "courses": [course],
-                "tags": tags,
-                "ingredients": ingredients,
-                "equipment": {"oven": rng.choice([0, 0, 0, 0.5, 1, 2.5])},
-            }
-
-    hot_meal = ["main", "main", "side", "side", "dessert"]
-    each_meal = {"courses": ["main"], "per": "meal", "at_least": 1}
-    return {
-        "days": days,
-        "meals": [
-            {"name": "breakfast", "courses": ["cereal", "cereal"]},
-            {"name": "lunch", "courses": hot_meal},
-            {"name": "supper", "courses": hot_meal},
-        ],
-        "allergens": ["nut"],
-        "tags": ["fish", "vegetarian"],
-        "equipment": ["oven"],
-        "ingredients": {
-            "salt": {"allergens": []},
-            "beef": {"allergens": []},
-            "pesto": {"allergens": ["nut"]},
-            "stock": {},
-            "ragu": {"made_of": {"beef": 0.4, "salt": 0.01}},
-        },
-        "dishes": dishes,
-        "limits": [
-            {"name": "Fish weekly", "dishes": {"tagged": ["fish"]}, "per": "week", "at_least": 2},
-            {"name": "Nut-free", "dishes": {"free_of": ["nut"]}, **each_meal},
-            {"name": "Vegetarian", "dishes": {"tagged": ["vegetarian"]}, **each_meal},
-            {"name": "Oven", "of": {"equipment": "oven"}, "per": "day", "at_most": 6},
-            {"name": "Salt", "of": {"ingredient": "salt"}, "per": "day", "at_most": 6.5},
-            {"name": "Beef", "of": {"ingredient": "beef"}, "per": "cycle", "at_most": 5 * days},
-        ],
-        "spacings": [
-            {"name": "Fish apart", "dishes": {"tagged": ["fish"]}, "days_apart": 3},
-            {"name": "No repeats", "each_dish": True, "days_apart": 10},
-        ],
-        "pins": [{"dish": f"main {65 + week}", "day": 7 * week + 3} for week in range(4)],
-    }
-
-
-def run(expected_code, *arguments):
-    command = [os.environ["PROGRAM"], *arguments]
-    done = subprocess.run(command, capture_output=True, text=True, timeout=150)
-    assert done.returncode == expected_code, (arguments, done.returncode, done.stderr)
-    return done
+from plans import hospital, long_demo, no_repeats
+from program import command_line, run, save_menu, save_plan
 
 
 def solve(expected_code, plan, time_limit="120s"):
-    with open("plan.json", "w") as file:
-        json.dump(plan, file)
-    return run(expected_code, "solve", "plan.json", "--csv", "--time-limit", time_limit)
+    save_plan(plan)
+    return run("solve", "plan.json", "--csv", "--time-limit", time_limit, exit_code=expected_code)
 
 
 for days in [28, 364]:
     menu = solve(0, hospital(days)).stdout
     assert len(menu.splitlines()) == 1 + 12 * days
-    with open("menu.csv", "w") as file:
-        file.write(menu)
-    run(0, "check", "plan.json", "menu.csv")
-    assert len(run(0, "allergens", "plan.json").stdout.splitlines()) == 1 + 280
+    save_menu(menu)
+    run("check", "plan.json", "menu.csv", exit_code=0)
+    assert len(run("allergens", "plan.json", exit_code=0).stdout.splitlines()) == 1 + 280
 
     # A dish is withdrawn, and only a small part of the menu has to change.
     plan = hospital(days)
     del plan["dishes"]["main 40"]
-    with open("plan.json", "w") as file:
-        json.dump(plan, file)
-    revised = run(0, "revise", "plan.json", "menu.csv", "--csv", "--time-limit", "10s").stdout
+    save_plan(plan)
+    revised = run("revise", "plan.json", "menu.csv", "--csv", "--time-limit", "10s", exit_code=0).stdout
     assert len(set(revised.splitlines()) - set(menu.splitlines())) < 12 * days / 20
-    with open("menu.csv", "w") as file:
-        file.write(revised)
-    run(0, "check", "plan.json", "menu.csv")
+    save_menu(revised)
+    run("check", "plan.json", "menu.csv", exit_code=0)
 
 # Four weeks need fish 8 times, and at 4 days apart there's room for 7.
 plan = hospital(28)
@@ -155,7 +89,7 @@ def timed_run(*arguments):
     """Returns the exit code, standard error, and the seconds that were the run's own doing."""
     before = seconds_so_far()
     with open("stderr.txt", "w+") as stderr:
-        command = [os.environ["PROGRAM"], *arguments]
+        command = command_line(*arguments)
         with subprocess.Popen(command, stdout=subprocess.DEVNULL, stderr=stderr) as process:
             lost = seconds_lost_by(process)
         stderr.seek(0)
@@ -174,8 +108,7 @@ def seconds_to_run(expected_code, *arguments):
 
 
 def expect_on_time(plan, limit_ms, expected_code, command=("solve", "plan.json")):
-    with open("plan.json", "w") as file:
-        json.dump(plan, file)
+    save_plan(plan)
 
     # The limit starts once the plan has been read, so that's timed apart. Allowing as much again
     # covers freeing the solver's memory, on a slow machine too.
@@ -192,39 +125,10 @@ def refutes_in(limit_ms):
 
 
 def expect_refused_at_once(plan):
-    with open("plan.json", "w") as file:
-        json.dump(plan, file)
+    save_plan(plan)
     code, stderr, seconds = timed_run("solve", "plan.json")
     assert code == 2 and "at most 1,000" in stderr, (code, stderr)
     expect_under(seconds, 1, "refusing", plan["days"])
-
-
-def long_demo(sittings):
-    """Returns 1,000 days of the demo, with this many lunches a day that each keep its spacings."""
-    with open(os.path.join(os.path.dirname(__file__), "../demo/school.json")) as file:
-        plan = json.load(file)
-    names = [f"lunch {number}" for number in range(sittings)]
-    plan["days"] = 1000
-    plan["meals"] = [{**plan["meals"][0], "name": name} for name in names]
-    plan["spacings"] = [
-        {**spacing, "name": f"{spacing['name']} at {name}", "meals": [name]}
-        for spacing in plan["spacings"]
-        for name in names
-    ]
-    plan["limits"] = [limit for limit in plan["limits"] if limit["name"] != "Beef budget"]
-    for limit in plan["limits"]:
-        if limit["per"] == "day":
-            limit["per"] = "meal"
-    return plan
-
-
-def no_repeats(days, dishes, days_apart):
-    return {
-        "days": days,
-        "meals": [{"name": "lunch", "courses": ["main"]}],
-        "dishes": {f"main {number}": {"courses": ["main"]} for number in range(dishes)},
-        "spacings": [{"name": "No repeats", "each_dish": True, "days_apart": days_apart}],
-    }
 
 
 # Time runs out at various points of setting a problem up.
@@ -248,8 +152,7 @@ expect_on_time(long_demo(10), 5000, 0)
 
 # Fifty dishes, twice each, can't fill a year. Most of the time goes on the count that proves it, so
 # on any machine one of these limits runs out during that count.
-with open("plan.json", "w") as file:
-    json.dump(no_repeats(days=364, dishes=50, days_apart=180), file)
+save_plan(no_repeats(days=364, dishes=50, days_apart=180))
 assert any(refutes_in(250 << doublings) for doublings in range(8))
 
 # A slip in the days is refused before any time or memory goes on them.
@@ -261,11 +164,9 @@ for days in [84, 182]:
     plan = hospital(days)
     menu = solve(0, plan).stdout
     assert not {"2,lunch,main,main 1", "2,supper,main,main 1"} & set(menu.splitlines())
-    with open("menu.csv", "w") as file:
-        file.write(menu)
+    save_menu(menu)
     plan["pins"].append({"dish": "main 1", "day": 2})
-    with open("plan.json", "w") as file:
-        json.dump(plan, file)
+    save_plan(plan)
     for kept in ["1-28", "2"]:
         code, stderr, seconds = timed_run("revise", "plan.json", "menu.csv", "--keep", kept)
         named = stderr.splitlines()[1:]
