@@ -1,6 +1,6 @@
 // Times every stretch between two questions about stopping, since a time limit can run out in any
 // of them. Each is compared with the whole solve or revision, so the machine's speed doesn't
-// matter.
+// matter as long as it's steady.
 import unix { Process }
 import /src/menus/menus { Day, Description, Dish, Meal, Plan, Serving, SpacingRule }
 
@@ -43,7 +43,8 @@ fn plan_of(shape: Shape) -> Plan {
   })
 }
 
-// This is processor time, which a busy machine doesn't add to.
+// This is processor time, which leaves out waits for a core. A busy host can still add to it, as
+// timing.py explains, and unlike that rig this script takes nothing off.
 fn nanoseconds_so_far() -> Int { Process.read_clock(:thread) }
 
 type Stopwatch { start: Int, last: Int, longest: Int = 0 }
