@@ -42,7 +42,7 @@ for a, b in itertools.combinations(range(1, 11), 2):
         assert (done.returncode, done.stdout) == (1, ""), (a, b)
         assert done.stderr.splitlines()[1:] == checked.stdout.splitlines()[1:], (a, b)
 
-# This is README.md's example. If the solver is tuned, it may need two other days.
+# What solve prints can be swapped too. If the solver is tuned, it may need two other days.
 run("swap", DEMO, save_menu(run("solve", DEMO, "--csv").stdout), 7, 8, exit_code=0)
 
 # The largest cycle, with its rows shuffled and a note on each that CSV has to quote.
