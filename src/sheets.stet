@@ -131,14 +131,5 @@ pub fn notes_after_swap(notes: [Note], a: Day, b: Day) -> List<Note> {
     note_of(result, exchanged(serving, a, b)) == note_of(notes, serving)
   }
 
-  var moved = List<Note>()
-  for at, note in notes {
-    invariant every serving: Serving {
-      note_of(moved, exchanged(serving, a, b)) == note_of(notes[..at], serving)
-    }
-
-    moved.push(Note { serving: after_swap(note.serving, a, b), text: note.text })
-  }
-
-  moved
+  notes.map(note => Note { serving: after_swap(note.serving, a, b), text: note.text })
 }

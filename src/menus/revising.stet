@@ -53,7 +53,6 @@ fn Plan.find_revision(
 
   if @check(request.in_use) is :valid {
     menu = in_order(@layout.calendar.places, request.in_use)
-    proof same_menu_is_best(@description, request.in_use, request.days, menu)
     return :revised(Revision { menu, changes: [], new_servings: 0, is_fewest: true })
   }
 

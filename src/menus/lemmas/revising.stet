@@ -260,18 +260,6 @@ proof fn least_is_real(plan: Plan, request: Request, task: Task, least: Int) {
   claim none_has_fewer(plan.description, request.in_use, request.days, least)
 }
 
-proof fn same_menu_is_best(
-  description: Description,
-  in_use: [Serving],
-  kept: [Day],
-  menu: [Serving],
-) {
-  require is_valid_menu(description, in_use), is_permutation(menu, in_use)
-  claim is_revision(description, in_use, kept, menu) and new_servings(in_use, menu) == 0
-
-  any_order_is_valid(description, in_use, menu)
-}
-
 proof fn seats_are_not_to_blame(plan: Plan, request: Request, task: Task) {
   require is_request_for(plan, request), is_task_for(plan, request, task)
   require every menu: [Int] { not is_seated_solution(task, menu) }
